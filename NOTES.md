@@ -1,0 +1,17 @@
+# Notes
+
+## Open questions
+SPEC.md leaves these open. Each has the answer that the package gives today.
+
+- **What is the total length?** The UTF-8 bytes of every form, repeats included, plus those of the declarations. An agreed prefix is declared whether or not it's used, so using it costs nothing.
+- **What is an allowed boundary?** The point just after `/`, `#` or `:`, unless the caller names other characters. Agreed prefixes may end anywhere.
+- **How is an unshortened identifier told from a short form?** A short form is `label:remainder`. An unshortened identifier is put in `<` and `>` if it has a colon or begins with `<`, and is otherwise left alone.
+- **Does saving text come before a memorable label?** No. One-letter labels would always save the most, so each shared beginning is named first, and the choice is the best one for those names.
+
+## Rules that must always hold
+1. Every form that I get back expands to exactly the identifier that I gave.
+2. An identifier that wasn't shortened is never read as a short form, whatever labels are declared.
+3. The labels that I had agreed on still mean what they meant.
+4. A new prefix ends at an allowed boundary, and I get no more of them than my limit.
+5. Every new prefix pays for its declaration: without it, the total would be longer.
+6. No other choice of shared beginnings within my limit would save more text.
