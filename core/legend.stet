@@ -1,0 +1,159 @@
+// How identifiers are written with a set of prefixes, and how they're read back.
+//
+// A form is one of three things, which its own text tells apart whatever labels are declared:
+//   <identifier>     if it begins with "<"
+//   label:remainder  if it otherwise has a colon
+//   identifier       if neither
+
+// A label, and the beginning of an identifier that it stands for.
+pub data Prefix { label: Text, namespace: Text }
+
+// Why a prefix can't be declared. Each case holds its label.
+pub type PrefixError = invalid_label(Text) | conflicting_label(Text)
+
+pub PrefixError is Shown {
+  fn text(self) -> Text {
+    match self {
+      :invalid_label(label) => "the label \"{label}\" has a colon or begins with <"
+      :conflicting_label(label) => "the label \"{label}\" is given two meanings"
+    }
+  }
+}
+
+// Why a form can't be expanded.
+pub type ExpandError = unknown_label(Text) | unclosed_bracket
+
+pub ExpandError is Shown {
+  fn text(self) -> Text {
+    match self {
+      :unknown_label(label) => "the label \"{label}\" isn't declared"
+      :unclosed_bracket => "a form that begins with < has to end with >"
+    }
+  }
+}
+
+// A set of prefixes in which each label has one meaning.
+pub type Legend {
+  // The namespace of each label, in the order they were declared.
+  namespaces: Map<Text, Text>,
+  // The shortest label of each namespace.
+  labels: Map<Text, Text>,
+  // The sizes of the namespaces. A search tries each size, and not each prefix.
+  sizes: Set<Size>,
+}
+  claim every label, _ in @namespaces { not looks_like_markup(label) }
+  claim every namespace, label in @labels { @namespaces.get(label) == namespace }
+  claim every label, namespace in @namespaces {
+    @sizes.has(namespace.size) and @labels.get(namespace) is some(best) and best.size <= label.size
+  }
+
+// Declares the prefixes in order. One that's repeated exactly is only declared once.
+pub fn Legend.of(prefixes: [Prefix]) -> Legend fails PrefixError {
+  claim if succeeds {
+    every prefix in prefixes { result.namespace(prefix.label) == prefix.namespace }
+  }
+
+  var legend = Legend { namespaces: Map(), labels: Map(), sizes: Set() }
+  for prefix in prefixes { legend.declare(prefix) }
+  legend
+}
+
+pub fn Legend.declare(edit self, prefix: Prefix) fails PrefixError {
+  claim fails
+    == (looks_like_markup(prefix.label)
+      or ((old self).namespace(prefix.label) is some(meaning) and meaning != prefix.namespace))
+  claim if succeeds {
+    @namespace(prefix.label) == prefix.namespace
+  } else {
+    identical(self, old self)
+  }
+
+  claim every other: Text {
+    other == prefix.label or @namespace(other) == (old self).namespace(other)
+  }
+
+  Prefix { label, namespace } = prefix
+  if looks_like_markup(label) { fail :invalid_label(label) }
+  if @namespaces.get(label) is some(meaning) and meaning != namespace {
+    fail :conflicting_label(label)
+  }
+
+  @namespaces[label] = namespace
+  @sizes.add(namespace.size)
+  if @labels.get(namespace) is some(best) and best.size <= label.size { return }
+  @labels[namespace] = label
+}
+
+// Returns what a label stands for, if it's declared.
+pub fn Legend.namespace(self, label: Str) -> Str? { try @namespaces.get(label) }
+
+// Returns the prefixes in the order they were declared.
+pub fn Legend.prefixes(self) -> List<Prefix> {
+  @namespaces.map((label, namespace) => Prefix { label, namespace })
+}
+
+// Returns the shortest form of an identifier. It's left unshortened if no prefix saves anything.
+pub fn Legend.shorten(self, identifier: Str) -> Text {
+  claim @reads_as(result, identifier)
+  claim result.size <= identifier.size + 2
+  claim every label, namespace in @namespaces {
+    if identifier.starts_with(namespace) {
+      result.size <= label.size + 1 + identifier.size - namespace.size
+    }
+  }
+
+  // No namespace that matches can end inside a character.
+  prove every _, namespace in @namespaces {
+    if identifier.starts_with(namespace) { identifier.is_boundary(namespace.size) }
+  } by {
+    utf8_match(identifier, namespace, 0)
+  }
+
+  var best = unshortened(identifier)
+  for size in @sizes {
+    invariant @reads_as(best, identifier)
+    invariant every label, namespace in @namespaces {
+      if identifier.starts_with(namespace) and not _rest.has(namespace.size) {
+        best.size <= label.size + 1 + identifier.size - namespace.size
+      }
+    }
+
+    namespace = identifier.slice(0, size) else continue
+    label = @labels.get(namespace) else continue
+    remainder = identifier[size..]
+    if label.size + 1 + remainder.size < best.size { best = "{label}:{remainder}" }
+  }
+
+  best
+}
+
+// Returns the identifier that a form stands for.
+pub fn Legend.expand(self, form: Str) -> Text fails ExpandError {
+  claim every identifier: Text {
+    @reads_as(form, identifier) == (succeeds and result == identifier)
+  }
+
+  if form.strip_prefix("<") is some(rest) {
+    return rest.strip_suffix(">") else fail :unclosed_bracket
+  }
+
+  (label, after_colon) = form.cut(':')
+  remainder = after_colon else return form
+  namespace = @namespace(label) else fail :unknown_label(label)
+  namespace + remainder
+}
+
+pub fn unshortened(identifier: Str) -> Text {
+  if looks_like_markup(identifier) { "<{identifier}>" } else { identifier }
+}
+
+// Whether expand would take some of this text for a bracket, or for the colon after a label.
+fn looks_like_markup(text: Str) -> Bool { text.starts_with("<") or text.has(':') }
+
+// What a form means, for the claims above.
+pub spec fn Legend.reads_as(self, form: Str, identifier: Str) -> Bool {
+  if form.starts_with("<") { return form.bytes == ['<'] + identifier.bytes + ['>'] }
+  colon = form.bytes.find(':') else return form == identifier
+  @namespaces.get(form[..colon]) is some(namespace)
+    and identifier.bytes == namespace.bytes + form.bytes[colon + 1..]
+}

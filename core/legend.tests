@@ -1,0 +1,57 @@
+fn legend_of(pairs: [(Str, Str)]) -> Legend {
+  Legend.of(pairs.map(((label, namespace)) => Prefix { label, namespace }))
+}
+
+test "an identifier is written with the prefix that makes it shortest" {
+  legend = legend_of([("ex", "http://ex.org/"), ("people", "http://ex.org/people/")])
+  expect legend.shorten("http://ex.org/people/ann") == "people:ann"
+  expect legend.shorten("http://ex.org/places/oslo") == "ex:places/oslo"
+  expect legend.shorten("http://ex.org/") == "ex:"
+}
+
+test "a longer namespace loses if its label is longer still" {
+  legend = legend_of([("ex", "http://ex.org/"), ("articles", "http://ex.org/a/")])
+  expect legend.shorten("http://ex.org/a/1") == "ex:a/1"
+}
+
+test "a prefix that saves nothing isn't used" {
+  expect legend_of([("usr", "/usr")]).shorten("/usr/bin") == "/usr/bin"
+}
+
+test "an identifier that looks like a form is bracketed" {
+  legend = legend_of([("ex", "http://ex.org/")])
+  expect legend.shorten("ex:ann") == "<ex:ann>"
+  expect legend.shorten("<ann>") == "<<ann>>"
+  expect legend.shorten("a>b<c") == "a>b<c"
+  expect legend.expand("<ex:ann>") == "ex:ann"
+  expect legend.expand("ex:ann") == "http://ex.org/ann"
+}
+
+test "awkward identifiers come back as they were" {
+  legend = legend_of([("", "/a/"), ("e", ""), ("é", "ééé")])
+  identifier = each("", ":", "<", ">", "<>", "/a/", "/a/:", "/a/<b>", "aéé", "éééé", "e:\n")
+  expect legend.expand(legend.shorten(identifier)) == identifier
+}
+
+test "two labels may share a namespace, and the shorter is written" {
+  legend = legend_of([("dcterms", "/dc/terms/"), ("dct", "/dc/terms/"), ("dc2", "/dc/terms/")])
+  expect legend.shorten("/dc/terms/title") == "dct:title"
+  expect legend.expand("dcterms:title") == "/dc/terms/title"
+}
+
+test "a label can be declared again, but not with another meaning" {
+  expect legend_of([("a", "/x/"), ("b", "/y/"), ("a", "/x/")]).prefixes().map(p => p.label)
+    == ["a", "b"]
+  expect legend_of([("a", "/x/"), ("a", "/y/")]) fails :conflicting_label("a")
+}
+
+test "a label that couldn't be read back is refused" {
+  expect legend_of([("a:b", "/x/")]) fails :invalid_label("a:b")
+  expect legend_of([("<a", "/x/")]) fails :invalid_label("<a")
+}
+
+test "a damaged form is refused, and not guessed at" {
+  legend = legend_of([("ex", "http://ex.org/")])
+  expect legend.expand("foaf:name") fails :unknown_label("foaf")
+  expect legend.expand(each("<", "<ex:ann")) fails :unclosed_bracket
+}
