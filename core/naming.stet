@@ -1,0 +1,71 @@
+// Makes up a memorable label for a namespace, from the words in it.
+
+// A longer word is abbreviated, as "wikipedia" is to "wiki".
+const longest_whole_word = 8
+const abbreviation_size = 4
+
+const word_characters = ascii_set_where(c => c.is_letter() or c.is_digit())
+
+// These are in so many addresses that they say nothing about one.
+const filler_words: List<Text> = ["http", "https", "www", "api", "com", "org", "net", "edu", "gov"]
+
+// Hands out labels, and never the same one twice.
+pub type Namer {
+  boundaries: AsciiSet,
+  taken: Set<Text>,
+  // The last number that was tried after each name, so that many namesakes don't each count from 2.
+  last_numbers: Map<Text, Int>,
+}
+
+pub fn Namer.new(boundaries: AsciiSet, take reserved: Set<Text>) -> Namer {
+  Namer { boundaries, taken: reserved, last_numbers: Map() }
+}
+
+// Returns the namespace's name if that's free, as in "users". Otherwise it adds another of its
+// words, as in "users_v2", or as a last resort a number.
+pub fn Namer.label(edit self, namespace: Str) -> Text {
+  words = words_nearest_first(namespace, @boundaries)
+  name = words.first_where(starts_like_a_name)
+    else words.first_where(word => word[0].is_letter())
+    else if namespace.starts_with("http") { "web" } else { "ns" }
+
+  if @taken.add(name) { return name }
+  for word in words {
+    if word != name and @taken.add("{name}_{word}") { return "{name}_{word}" }
+  }
+
+  edit number = @last_numbers.get_or_insert(name, 1)
+  loop {
+    number += 1
+    if @taken.add("{name}_{number}") { return "{name}_{number}" }
+  }
+}
+
+// Returns the words of the last segment, then those of the one before, and so on. They're in lower
+// case, and abbreviated.
+fn words_nearest_first(namespace: Str, boundaries: AsciiSet) -> List<Text> {
+  var words = List<Text>()
+  for segment in reverse namespace.split_in(boundaries) {
+    var at = 0
+    while at < segment.size {
+      end = segment.bytes.skip(at, word_characters)
+      if end > at {
+        word = segment[at..end].lower_ascii()
+        if not filler_words.has(word) { words.push(abbreviated(word)) }
+      }
+
+      at = end + 1
+    }
+  }
+
+  words
+}
+
+fn abbreviated(word: Str) -> Str {
+  if word.size <= longest_whole_word { word } else { word.first_bytes(abbreviation_size) }
+}
+
+// This passes over versions, language codes, numbers and most hashes.
+fn starts_like_a_name(word: Str) -> Bool {
+  word.size >= 3 and word.bytes[..3].all(byte => byte.is_letter())
+}
