@@ -1,0 +1,162 @@
+// Picks the candidates that save the most text, by dynamic programming over their tree.
+//
+// Picking the best one at a time wouldn't do, since a prefix that's the best alone can be a waste
+// once those under it are picked. But what a subtree can gain depends on just two things: how many
+// picks it may have, and which is the nearest pick above it. So each subtree is solved for every
+// pair of those, from the leaves up.
+
+// A prefix that could be declared. It applies to the identifiers in start..end, each of which it
+// makes `saving` bytes shorter than its plain text, and its declaration takes `cost` bytes.
+pub data Candidate { start: Size, end: Size, saving: Int, cost: Size }
+
+// How much shorter the total is if this is the only pick. saved is as in select.
+pub fn Candidate.gain_alone(self, saved: [Int]) -> Int {
+  saved[@start..@end].sum(already => max(@saving - already, 0)) - @cost
+}
+
+// Returns the positions of at most `limit` candidates that together save the most. None of them
+// could be dropped without a loss. saved has what each identifier saves with no picks.
+//
+// Any two candidates' ranges are nested or apart, and each comes straight after those inside it.
+pub fn select(candidates: [Candidate], saved: [Int], limit: Size) -> List<Size> {
+  tested claim result.size <= limit
+
+  // The search with no limit is much quicker, so a generous limit shouldn't have to pay for more.
+  unlimited = search(candidates, saved, Budget { slots: 0, slots_per_pick: 0 })
+  if unlimited.size <= limit { return unlimited }
+  search(candidates, saved, Budget { slots: limit, slots_per_pick: 1 })
+}
+
+// How many picks there's room for. If a pick takes no slots, there's room for all.
+data Budget { slots: Size, slots_per_pick: Int } where 0 <= slots_per_pick <= 1
+
+// A set of candidates' positions. Its parts are shared, so joining two sets copies neither.
+type Picks = nothing | one(Size) | both(Frozen<Picks>, Frozen<Picks>)
+
+data Plan { gain: Int, picks: Frozen<Picks> }
+
+// The best plan for part of the tree with at most 0 slots, at most 1, and so on. The last plan also
+// stands for any larger number.
+type Plans = List<Plan>
+
+fn search(candidates: [Candidate], saved: [Int], budget: Budget) -> List<Size> {
+  parents = parents_of(candidates)
+  no_plans: Plans = [Plan { gain: 0, picks: Frozen.of(:nothing) }]
+
+  // For each parent, the plans for its children so far. There's one list of plans for each possible
+  // nearest pick: the parent itself, then each of its ancestors in turn, and lastly none.
+  var finished = Map<Size?, List<Plans>>()
+  for index, _ in candidates {
+    gains = gains_under_ancestors(candidates, parents, index, saved)
+    children = finished.swap_remove(index) else List.filled(gains.size + 1, no_plans)
+    edit siblings =
+      finished.get_or_insert_by(parents[index], () => List.filled(gains.size, no_plans))
+    picks = Frozen.of(Picks.one(index))
+    for nearest, gain in gains {
+      subtree = pick_or_skip(Plan { gain, picks }, children[0], children[nearest + 1], budget)
+      siblings[nearest] = share_slots(siblings[nearest], subtree, budget)
+    }
+  }
+
+  [plans] = finished.get(none) else return []
+  positions(plans[plans.size - 1].picks)
+}
+
+fn parents_of(candidates: [Candidate]) -> List<Size?> {
+  var parents = List<Size?>(), orphans = List<Size>()
+  for index, candidate in candidates {
+    while orphans.last() is some(child) and candidates[child].start >= candidate.start {
+      parents[child] = index
+      _ = orphans.pop()
+    }
+
+    parents.push(none)
+    orphans.push(index)
+  }
+
+  parents
+}
+
+// Returns what picking a candidate gains if the nearest pick above it is its parent, its
+// grandparent and so on, and lastly if there's none.
+//
+// Its identifiers are counted as using it even if that ancestor would save more. Such a pick is a
+// loss that's never chosen, and counting it in full keeps the gains under it from being overstated.
+fn gains_under_ancestors(
+  candidates: [Candidate],
+  parents: [Size?],
+  index: Size,
+  saved: [Int],
+) -> List<Int> {
+  candidate = candidates[index]
+  var counts = Map<Int, Int>()
+  for already in saved[candidate.start..candidate.end] { counts.increment(already) }
+
+  var gains = List<Int>(), above = parents[index]
+  while above is some(ancestor) {
+    var gain = -candidate.cost
+    for already, count in counts {
+      gain += count * (max(candidate.saving, already) - max(candidates[ancestor].saving, already))
+    }
+
+    gains.push(gain)
+    above = parents[ancestor]
+  }
+
+  gains.push(candidate.gain_alone(saved))
+  gains
+}
+
+// Returns the plans for a subtree, given those for its children if its top is picked and if it's
+// skipped. A tie goes to skipping, so that every pick makes the total shorter.
+fn pick_or_skip(top: Plan, if_picked: Plans, if_skipped: Plans, budget: Budget) -> Plans {
+  most = min(max(if_picked.size - 1 + budget.slots_per_pick, if_skipped.size - 1), budget.slots)
+  var plans = List.filled_by(most + 1, slots => copy within(if_skipped, slots))
+  for slots in budget.slots_per_pick..plans.size {
+    rest = within(if_picked, slots - budget.slots_per_pick)
+    if top.gain + rest.gain > plans[slots].gain { plans[slots] = joined(top, rest) }
+  }
+
+  // Slots that gain nothing would only slow down share_slots.
+  while plans.size > 1 and plans[plans.size - 1].gain == plans[plans.size - 2].gain {
+    _ = plans.pop()
+  }
+
+  plans
+}
+
+// Returns the plans for two separate parts of the tree, by trying each way to divide the slots.
+fn share_slots(left: Plans, right: Plans, budget: Budget) -> Plans {
+  most = min(left.size - 1 + right.size - 1, budget.slots)
+  List.filled_by(most + 1, slots => {
+    var best = max(slots - (left.size - 1), 0)
+    for share in best + 1..min(slots + 1, right.size) {
+      if left[slots - share].gain + right[share].gain > left[slots - best].gain + right[best].gain {
+        best = share
+      }
+    }
+
+    joined(left[slots - best], right[best])
+  })
+}
+
+fn within(plans: Plans, slots: Size) -> read Plan { plans[min(slots, plans.size - 1)] }
+
+fn joined(a: Plan, b: Plan) -> Plan {
+  if a.picks.value is :nothing { return b }
+  if b.picks.value is :nothing { return a }
+  Plan { gain: a.gain + b.gain, picks: Frozen.of(:both(a.picks, b.picks)) }
+}
+
+fn positions(picks: Frozen<Picks>) -> List<Size> {
+  var found = List<Size>(), waiting: List<Frozen<Picks>> = [picks]
+  while waiting.pop() is some(next) {
+    match next.value {
+      :nothing => {}
+      :one(position) => found.push(position)
+      :both(a, b) => waiting.extend([a, b])
+    }
+  }
+
+  found
+}
