@@ -1,10 +1,117 @@
 // Shortens long identifiers, such as web addresses and resource paths, with a few named prefixes.
+//
+// `compact` chooses the prefixes and rewrites the identifiers. The Legend that it returns expands
+// them again, and shortens any that come later. Lengths are in UTF-8 bytes.
 
 pub module
 
 import ./core/legend
+import ./core/naming { Namer }
+import ./core/selection { Candidate }
+import ./core/tree
 
 pub type Prefix = legend.Prefix
 pub type Legend = legend.Legend
 pub type PrefixError = legend.PrefixError
 pub type ExpandError = legend.ExpandError
+
+pub data Options {
+  // A new prefix has to end with one of these characters.
+  boundaries: AsciiSet = ascii_set("/#:"),
+  // What a declaration takes besides its label and namespace. The default suits a Prefix that's
+  // printed on a line of its own, as "label = namespace".
+  declaration_overhead: Size = 4,
+}
+
+pub data Compaction {
+  // All the declarations: the agreed prefixes in their order, and then the new ones.
+  legend: Legend,
+  // The new prefixes alone, in order of their namespaces.
+  added: List<Prefix>,
+  // The form of each identifier, in the order they were given.
+  forms: List<Text>,
+}
+
+// Adds at most `limit` prefixes to the agreed ones, and writes each identifier in its shortest
+// form. An identifier counts as often as it appears. Only the agreed prefixes can make this fail.
+pub fn compact(
+  identifiers: [Text],
+  limit: Size,
+  agreed: [Prefix] = [],
+  options: Options = Options {},
+) -> Compaction fails PrefixError {
+  var all = Legend.of(agreed)
+  added = new_prefixes(identifiers, limit, all, options)
+  for prefix in added {
+    all.declare(prefix) catch _ { panic("a new label is always valid and unused") }
+  }
+
+  forms = identifiers.map(identifier => all.shorten(identifier))
+  Compaction { legend: all, added, forms }
+}
+
+// A prefix that could be added, and what the selection needs to know about it.
+data Offer { prefix: Prefix, candidate: Candidate }
+
+fn new_prefixes(
+  identifiers: [Text],
+  limit: Size,
+  agreed: Legend,
+  options: Options,
+) -> List<Prefix> {
+  var sorted = identifiers.map(identifier => identifier[..])
+  sorted.sort()
+
+  // This is negative for an identifier that would need brackets.
+  saved = sorted.map(identifier => identifier.size - agreed.shorten(identifier).size)
+  offers = offers_for(sorted, saved, agreed, options)
+  picks = selection.select(offers.map(offer => offer.candidate), saved, limit)
+  picks.map(pick => copy offers[pick].prefix).sorted_by(prefix => prefix.namespace[..])
+}
+
+// Names each shared beginning that might pay for itself, and returns them in the tree's order.
+// They're all named before any is picked, so that the selection works with their true lengths.
+fn offers_for(sorted: [Str], saved: [Int], agreed: Legend, options: Options) -> List<Offer> {
+  var branches = tree.branches(sorted, options.boundaries)
+  branches.retain(branch => not agreed.has_namespace(branch.namespace))
+
+  // Those that could gain the most, given a one-letter label, get the plainest names.
+  potential = branches.map(branch => priced(branch, 1, options).gain_alone(saved))
+  var ranking = List.filled_by(branches.size, at => at).filter(at => potential[at] > 0)
+  ranking.sort_by_int(at => -potential[at])
+
+  var namer = Namer.new(options.boundaries, reserved_labels(sorted, agreed))
+  var labels = List<Text?>.filled(branches.size, none)
+  for at in ranking { labels[at] = namer.label(branches[at].namespace) }
+
+  var offers = List<Offer>()
+  for at, branch in branches {
+    label = labels[at] else continue
+    candidate = priced(branch, label.size, options)
+    if candidate.gain_alone(saved) > 0 {
+      offers.push(Offer { prefix: Prefix { label, namespace: branch.namespace }, candidate })
+    }
+  }
+
+  offers
+}
+
+fn priced(branch: tree.Branch, label_size: Size, options: Options) -> Candidate {
+  Candidate {
+    start: branch.start,
+    end: branch.end,
+    saving: branch.namespace.size - label_size - ":".size,
+    cost: label_size + branch.namespace.size + options.declaration_overhead,
+  }
+}
+
+// Besides the agreed labels, this has the identifiers' schemes, since a person would take a short
+// form such as "doi:182" for an identifier such as "doi:10.1000/182".
+fn reserved_labels(identifiers: [Str], agreed: Legend) -> Set<Text> {
+  var reserved = Set.of(agreed.prefixes().map(prefix => prefix.label))
+  for identifier in identifiers {
+    if identifier.cut(':') is (scheme, some(_)) { reserved.add(scheme.lower_ascii()) }
+  }
+
+  reserved
+}

@@ -8,6 +8,11 @@
 // A label, and the beginning of an identifier that it stands for.
 pub data Prefix { label: Text, namespace: Text }
 
+// A prefix is shown as its declaration.
+pub Prefix is Shown {
+  fn text(self) -> Text { "{@label} = {@namespace}" }
+}
+
 // Why a prefix can't be declared. Each case holds its label.
 pub type PrefixError = invalid_label(Text) | conflicting_label(Text)
 
@@ -91,6 +96,9 @@ pub fn Legend.namespace(self, label: Str) -> Str? { try @namespaces.get(label) }
 pub fn Legend.prefixes(self) -> List<Prefix> {
   @namespaces.map((label, namespace) => Prefix { label, namespace })
 }
+
+// Whether any label stands for exactly this namespace.
+pub fn Legend.has_namespace(self, namespace: Str) -> Bool { @labels.has(namespace) }
 
 // Returns the shortest form of an identifier. It's left unshortened if no prefix saves anything.
 pub fn Legend.shorten(self, identifier: Str) -> Text {

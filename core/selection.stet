@@ -7,7 +7,7 @@
 
 // A prefix that could be declared. It applies to the identifiers in start..end, each of which it
 // makes `saving` bytes shorter than its plain text, and its declaration takes `cost` bytes.
-pub data Candidate { start: Size, end: Size, saving: Int, cost: Size }
+pub data Candidate { start: Size, end: Size, saving: Int, cost: Int }
 
 // How much shorter the total is if this is the only pick. saved is as in select.
 pub fn Candidate.gain_alone(self, saved: [Int]) -> Int {

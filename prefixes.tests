@@ -1,0 +1,105 @@
+fn numbered(namespace: Str, count: Size) -> List<Text> {
+  List.filled_by(count, i => "{namespace}{i}")
+}
+
+fn declared(compaction: Compaction) -> List<Text> {
+  compaction.legend.prefixes().map(prefix => "{prefix}")
+}
+
+test "shared beginnings are declared, and the forms keep their order" {
+  identifiers: List<Text> = [
+    "https://example.org/people/ann",
+    "/var/log/nginx/error.log",
+    "mailto:ann@example.org",
+    "https://example.org/people/bob",
+    "/var/log/nginx/access.log",
+    "README",
+    "/var/log/nginx/error.log",
+  ]
+
+  compaction = compact(identifiers, 5)
+  expect declared(compaction) == ["nginx = /var/log/nginx/", "people = https://example.org/people/"]
+  expect compaction.forms == [
+    "people:ann",
+    "nginx:error.log",
+    "<mailto:ann@example.org>",
+    "people:bob",
+    "nginx:access.log",
+    "README",
+    "nginx:error.log",
+  ]
+}
+
+test "the limit decides between a common prefix and several closer ones" {
+  identifiers =
+    numbered("https://example.org/people/", 9) + numbered("https://example.org/places/", 9)
+  expect declared(compact(identifiers, 0)) == []
+  expect declared(compact(identifiers, 1)) == ["example = https://example.org/"]
+  expect compact(identifiers, each(2, 1 << 56)).added.map(prefix => prefix.label)
+    == ["people", "places"]
+}
+
+test "nothing is declared for no identifiers, or for one" {
+  expect compact([], 5).forms == [] and compact([], 5).added == []
+  expect compact(["https://example.org/people/ann"], 5).added == []
+}
+
+test "a prefix that only breaks even isn't declared" {
+  // Each use of "lib:" saves 5 bytes, and "lib = /usr/lib/\n" takes 16.
+  expect compact(numbered("/usr/lib/", 3), 1).added == []
+  expect declared(compact(numbered("/usr/lib/", 4), 1)) == ["lib = /usr/lib/"]
+  expect compact(numbered("/usr/lib/", 4), 1, options: Options {
+    declaration_overhead: 7,
+  }).added.size == 1
+
+  expect compact(numbered("/usr/lib/", 4), 1, options: Options {
+    declaration_overhead: each(8, 1 << 56),
+  }).added == []
+}
+
+test "a new prefix ends at one of the caller's boundaries" {
+  identifiers = numbered("com.example.billing.Invoice", 9)
+  expect compact(identifiers, 5).added == []
+  expect compact(identifiers, 5, options: Options { boundaries: "." }).forms[0]
+    == "billing:Invoice0"
+}
+
+test "agreed prefixes are all kept, may end anywhere, and don't count toward the limit" {
+  agreed = [
+    Prefix { label: "go", namespace: "http://obo.org/GO_" },
+    Prefix { label: "unused", namespace: "/x/" },
+  ]
+  compaction =
+    compact(numbered("http://obo.org/GO_", 9) + numbered("/var/log/nginx/", 9), 1, agreed)
+  expect declared(compaction)
+    == ["go = http://obo.org/GO_", "unused = /x/", "nginx = /var/log/nginx/"]
+  expect compaction.forms[0] == "go:0"
+}
+
+test "an agreed label isn't given to a new prefix" {
+  agreed = [Prefix { label: "people", namespace: "/elsewhere/" }]
+  expect declared(compact(numbered("https://example.org/v2/people/", 9), 1, agreed))
+    == ["people = /elsewhere/", "people_v2 = https://example.org/v2/people/"]
+}
+
+test "an agreed namespace isn't given a second label, even a shorter one" {
+  agreed = [Prefix { label: "schema_dot_org", namespace: "https://schema.org/" }]
+  compaction = compact(numbered("https://schema.org/", 99), 5, agreed)
+  expect compaction.added == [] and compaction.forms[0] == "schema_dot_org:0"
+}
+
+test "agreed prefixes that conflict are refused" {
+  agreed = [Prefix { label: "a", namespace: "/x/" }, Prefix { label: "a", namespace: "/y/" }]
+  expect compact([], 1, agreed) fails :conflicting_label("a")
+}
+
+test "a new label is never an identifier's scheme" {
+  compaction = compact(numbered("https://example.org/tel/", 9) + ["TEL:1"], 1)
+  expect compaction.forms[1] == "tel_example:1" and compaction.forms[9] == "<TEL:1>"
+}
+
+test "the plain name goes to the prefix that saves more" {
+  identifiers =
+    numbered("https://example.org/v1/users/", 5) + numbered("https://example.org/v2/users/", 9)
+  expect compact(identifiers, 2).added.map(prefix => prefix.label) == ["users_v1", "users"]
+}
