@@ -1,0 +1,53 @@
+// Runs large and awkwardly shaped collections through the package, and prints how long each takes.
+import prefixes { Prefix }
+import random
+
+fn run(name: Str, identifiers: [Text], limit: Size, agreed: [Prefix] = []) -> Size {
+  start = Clock.monotonic()
+  compaction = prefixes.compact(identifiers, limit, agreed)
+  elapsed = Clock.monotonic() - start
+
+  for i, form in compaction.forms {
+    if compaction.legend.expand(form) != identifiers[i] { panic("{name}: {form} is wrong") }
+  }
+
+  before = identifiers.sum(identifier => identifier.size)
+  after = compaction.forms.sum(form => form.size)
+  Console.print("{name}: {before} bytes to {after}, {compaction.added.size} added, in {elapsed}")
+  compaction.added.size
+}
+
+fn addresses(count: Size) -> List<Text> {
+  var rng = random.new(1)
+  kinds = ["issues", "pulls", "commits", "releases"]
+  List.filled_by(count, _ => {
+    site = rng.below(1 + rng.below(50))
+    project = rng.below(1 + rng.below(2_000))
+    "https://site{site}.example.org/projects/p{project}/{kinds[rng.below(4)]}/{rng.below(100_000)}"
+  })
+}
+
+fn main() -> u8 {
+  web = addresses(1_000_000)
+  agreed = List.filled_by(2_000, i => Prefix {
+    label: "p{i}",
+    namespace: "https://site0.example.org/projects/p{i}/",
+  })
+
+  // Every folder is worth a prefix, and they all want the same label.
+  wide = List.filled_by(400_000, i => "/{i / 4}{"-".repeat(40)}/files/{i % 4}")
+
+  // Every folder is inside the one before.
+  deep = List.filled_by(2_000, i => "/a".repeat(i) + "/file")
+  long = List.filled_by(3, i => "folder/".repeat(1_000_000) + "{i}")
+
+  is_right = run("web", web, 20) == 20
+    and run("web, many prefixes", web, 500) == 500
+    and run("web, many agreed", web, 20, agreed) == 20
+    and run("wide", wide, 100) == 100
+    and run("wide, no limit", wide, wide.size) == 100_000
+    and run("deep", deep, 10) == 10
+    and run("long", long, 10) == 1
+
+  if is_right { 0 } else { 1 }
+}
