@@ -8,7 +8,7 @@ pub module
 import ./core/legend
 import ./core/naming { Namer }
 import ./core/selection { Candidate }
-import ./core/tree
+import ./core/tree { Branch, ends_at_boundary }
 
 pub type Prefix = legend.Prefix
 pub type Legend = legend.Legend
@@ -40,9 +40,23 @@ pub fn compact(
   agreed: [Prefix] = [],
   options: Options = Options {},
 ) -> Compaction fails PrefixError {
+  claim succeeds == legend.are_declarable(agreed)
+  claim if succeeds {
+    result.forms.size == identifiers.size
+      and every i, form in result.forms { result.legend.reads_as(form, identifiers[i]) }
+  }
+
+  claim if succeeds { result.legend.declares_exactly(agreed + result.added) }
+  claim if succeeds { result.added.size <= limit }
+  claim if succeeds {
+    every prefix in result.added { ends_at_boundary(prefix.namespace, options.boundaries) }
+  }
+
   var all = Legend.of(agreed)
   added = new_prefixes(identifiers, limit, all, options)
-  for prefix in added {
+  for at, prefix in added {
+    invariant all.declares_exactly(agreed + added[..at])
+
     all.declare(prefix) catch _ { panic("a new label is always valid and unused") }
   }
 
@@ -59,6 +73,9 @@ fn new_prefixes(
   agreed: Legend,
   options: Options,
 ) -> List<Prefix> {
+  claim result.size <= limit
+  claim every prefix in result { ends_at_boundary(prefix.namespace, options.boundaries) }
+
   var sorted = identifiers.map(identifier => identifier[..])
   sorted.sort()
 
@@ -72,6 +89,8 @@ fn new_prefixes(
 // Names each shared beginning that might pay for itself, and returns them in the tree's order.
 // They're all named before any is picked, so that the selection works with their true lengths.
 fn offers_for(sorted: [Str], saved: [Int], agreed: Legend, options: Options) -> List<Offer> {
+  claim every offer in result { ends_at_boundary(offer.prefix.namespace, options.boundaries) }
+
   var branches = tree.branches(sorted, options.boundaries)
   branches.retain(branch => not agreed.has_namespace(branch.namespace))
 
@@ -96,7 +115,7 @@ fn offers_for(sorted: [Str], saved: [Int], agreed: Legend, options: Options) -> 
   offers
 }
 
-fn priced(branch: tree.Branch, label_size: Size, options: Options) -> Candidate {
+fn priced(branch: Branch, label_size: Size, options: Options) -> Candidate {
   Candidate {
     start: branch.start,
     end: branch.end,

@@ -54,12 +54,16 @@ pub type Legend {
 
 // Declares the prefixes in order. One that's repeated exactly is only declared once.
 pub fn Legend.of(prefixes: [Prefix]) -> Legend fails PrefixError {
-  claim if succeeds {
-    every prefix in prefixes { result.namespace(prefix.label) == prefix.namespace }
-  }
+  claim succeeds == are_declarable(prefixes)
+  claim if succeeds { result.declares_exactly(prefixes) }
 
   var legend = Legend { namespaces: Map(), labels: Map(), sizes: Set() }
-  for prefix in prefixes { legend.declare(prefix) }
+  for at, prefix in prefixes {
+    invariant legend.declares_exactly(prefixes[..at])
+
+    legend.declare(prefix)
+  }
+
   legend
 }
 
@@ -158,10 +162,28 @@ pub fn unshortened(identifier: Str) -> Text {
 // Whether expand would take some of this text for a bracket, or for the colon after a label.
 fn looks_like_markup(text: Str) -> Bool { text.starts_with("<") or text.has(':') }
 
-// What a form means, for the claims above.
+// The claims above are written in terms of these definitions.
+
+// What a form means.
 pub spec fn Legend.reads_as(self, form: Str, identifier: Str) -> Bool {
   if form.starts_with("<") { return form.bytes == ['<'] + identifier.bytes + ['>'] }
   colon = form.bytes.find(':') else return form == identifier
   @namespaces.get(form[..colon]) is some(namespace)
     and identifier.bytes == namespace.bytes + form.bytes[colon + 1..]
+}
+
+// Each of these labels has its meaning, and there are no other labels.
+pub spec fn Legend.declares_exactly(self, prefixes: [Prefix]) -> Bool {
+  (every prefix in prefixes { @namespaces.get(prefix.label) == prefix.namespace })
+    and every label, _ in @namespaces {
+      any prefix in prefixes { prefix.label == label }
+    }
+}
+
+pub spec fn are_declarable(prefixes: [Prefix]) -> Bool {
+  every a in prefixes {
+    not a.label.starts_with("<")
+      and not a.label.has(':')
+      and every b in prefixes { a.label != b.label or a.namespace == b.namespace }
+  }
 }

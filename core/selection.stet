@@ -19,7 +19,7 @@ pub fn Candidate.gain_alone(self, saved: [Int]) -> Int {
 //
 // Any two candidates' ranges are nested or apart, and each comes straight after those inside it.
 pub fn select(candidates: [Candidate], saved: [Int], limit: Size) -> List<Size> {
-  tested claim result.size <= limit
+  claim result.size <= limit
 
   // The search with no limit is much quicker, so a generous limit shouldn't have to pay for more.
   unlimited = search(candidates, saved, Budget { slots: 0, slots_per_pick: 0 })
@@ -40,6 +40,8 @@ data Plan { gain: Int, picks: Frozen<Picks> }
 type Plans = List<Plan>
 
 fn search(candidates: [Candidate], saved: [Int], budget: Budget) -> List<Size> {
+  claim if budget.slots_per_pick == 1 { result.size <= budget.slots }
+
   parents = parents_of(candidates)
   no_plans: Plans = [Plan { gain: 0, picks: Frozen.of(:nothing) }]
 
@@ -47,12 +49,18 @@ fn search(candidates: [Candidate], saved: [Int], budget: Budget) -> List<Size> {
   // nearest pick: the parent itself, then each of its ancestors in turn, and lastly none.
   var finished = Map<Size?, List<Plans>>()
   for index, _ in candidates {
+    invariant every _, lists in finished {
+      every plans in lists { fits(plans, budget) }
+    }
+
     gains = gains_under_ancestors(candidates, parents, index, saved)
     children = finished.swap_remove(index) else List.filled(gains.size + 1, no_plans)
     edit siblings =
       finished.get_or_insert_by(parents[index], () => List.filled(gains.size, no_plans))
     picks = Frozen.of(Picks.one(index))
     for nearest, gain in gains {
+      invariant every plans in siblings { fits(plans, budget) }
+
       subtree = pick_or_skip(Plan { gain, picks }, children[0], children[nearest + 1], budget)
       siblings[nearest] = share_slots(siblings[nearest], subtree, budget)
     }
@@ -110,6 +118,10 @@ fn gains_under_ancestors(
 // Returns the plans for a subtree, given those for its children if its top is picked and if it's
 // skipped. A tie goes to skipping, so that every pick makes the total shorter.
 fn pick_or_skip(top: Plan, if_picked: Plans, if_skipped: Plans, budget: Budget) -> Plans {
+  claim if count(top.picks) == 1 and fits(if_picked, budget) and fits(if_skipped, budget) {
+    fits(result, budget)
+  }
+
   most = min(max(if_picked.size - 1 + budget.slots_per_pick, if_skipped.size - 1), budget.slots)
   var plans = List.filled_by(most + 1, slots => copy within(if_skipped, slots))
   for slots in budget.slots_per_pick..plans.size {
@@ -127,6 +139,8 @@ fn pick_or_skip(top: Plan, if_picked: Plans, if_skipped: Plans, budget: Budget) 
 
 // Returns the plans for two separate parts of the tree, by trying each way to divide the slots.
 fn share_slots(left: Plans, right: Plans, budget: Budget) -> Plans {
+  claim if fits(left, budget) and fits(right, budget) { fits(result, budget) }
+
   most = min(left.size - 1 + right.size - 1, budget.slots)
   List.filled_by(most + 1, slots => {
     var best = max(slots - (left.size - 1), 0)
@@ -143,14 +157,20 @@ fn share_slots(left: Plans, right: Plans, budget: Budget) -> Plans {
 fn within(plans: Plans, slots: Size) -> read Plan { plans[min(slots, plans.size - 1)] }
 
 fn joined(a: Plan, b: Plan) -> Plan {
+  claim count(result.picks) == count(a.picks) + count(b.picks)
+
   if a.picks.value is :nothing { return b }
   if b.picks.value is :nothing { return a }
   Plan { gain: a.gain + b.gain, picks: Frozen.of(:both(a.picks, b.picks)) }
 }
 
 fn positions(picks: Frozen<Picks>) -> List<Size> {
+  claim result.size == count(picks)
+
   var found = List<Size>(), waiting: List<Frozen<Picks>> = [picks]
   while waiting.pop() is some(next) {
+    invariant found.size + waiting.sum(each => count(each)) == count(picks)
+
     match next.value {
       :nothing => {}
       :one(position) => found.push(position)
@@ -159,4 +179,18 @@ fn positions(picks: Frozen<Picks>) -> List<Size> {
   }
 
   found
+}
+
+spec fn count(picks: Picks) -> Int {
+  match picks {
+    :nothing => 0
+    :one(_) => 1
+    :both(a, b) => count(a) + count(b)
+  }
+}
+
+// No plan has more picks than it has slots for.
+spec fn fits(plans: Plans, budget: Budget) -> Bool {
+  1 <= plans.size <= budget.slots + 1
+    and every slots, plan in plans { budget.slots_per_pick == 0 or count(plan.picks) <= slots }
 }
