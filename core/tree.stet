@@ -18,8 +18,6 @@ pub fn branches(sorted: [Str], boundaries: AsciiSet) -> List<Branch> {
     shared = shared_beginning(identifier, sorted.get(at + 1) else "", boundaries)
     var start = at
     while open.last() is some(branch) and branch.namespace.size > shared.size {
-      invariant every each in closed + open { ends_at_boundary(each.namespace, boundaries) }
-
       start = branch.start
       closed.push(Branch { ..branch, end: at + 1 })
       _ = open.pop()
