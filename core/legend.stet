@@ -98,6 +98,8 @@ pub fn Legend.namespace(self, label: Str) -> Str? { try @namespaces.get(label) }
 
 // Returns the prefixes in the order they were declared.
 pub fn Legend.prefixes(self) -> List<Prefix> {
+  claim @declares_exactly(result)
+
   @namespaces.map((label, namespace) => Prefix { label, namespace })
 }
 
