@@ -14,6 +14,26 @@ table Piece | text: Str {
 
 type Few = Int where 0 <= it <= 4
 
+// The default boundaries, and others that cut the pieces in their middles, everywhere or nowhere.
+table Boundaries | characters: Str {
+  usual          | "/#:"
+  slash          | "/"
+  punctuation    | ".<#"
+  letters        | "sn1"
+  many           | "/#:.<aeiost"
+  nowhere        | ""
+}
+
+// Generated numbers lean toward the ends of their range, so these are reduced to spread them out.
+data Settings { boundaries: Boundaries, overhead: u8, limit: u8 }
+
+fn Settings.options(self) -> Options {
+  Options {
+    boundaries: ascii_set_where(byte => @boundaries.characters.bytes.has(byte)),
+    declaration_overhead: Int(@overhead) % 41,
+  }
+}
+
 // An identifier that begins like the one before it, and how many extra times it appears.
 data Drawn { kept: Few, first: Piece, second: Piece?, repeats: Few }
 
@@ -43,9 +63,10 @@ fn agreed_of(cuts: [Cut?], identifiers: [Text]) -> List<Prefix> {
   agreed
 }
 
-// The length of the declarations, one to a line, and of the shortest form of each identifier.
-fn total_length(identifiers: [Text], declared: [Prefix]) -> Int {
-  var total = declared.sum(prefix => "{prefix.label} = {prefix.namespace}\n".size)
+// The length of the declarations, and of the shortest form of each identifier.
+fn total_length(identifiers: [Text], declared: [Prefix], options: Options) -> Int {
+  var total =
+    declared.sum(prefix => prefix.label.size + prefix.namespace.size + options.declaration_overhead)
   for identifier in identifiers {
     var shortest = identifier.size
     if identifier.starts_with("<") or identifier.contains(":") { shortest += "<>".size }
@@ -60,31 +81,89 @@ fn total_length(identifiers: [Text], declared: [Prefix]) -> Int {
   total
 }
 
-test "every rule holds" (drawn: [Drawn; 8], cuts: [Cut?; 3], limit: Few) {
-  identifiers = identifiers_of(drawn)
-  agreed = agreed_of(cuts, identifiers)
-  compaction = prefixes.compact(identifiers, limit, agreed)
+fn expect_every_rule(identifiers: [Text], limit: Size, agreed: [Prefix], options: Options) {
+  compaction = prefixes.compact(identifiers, limit, agreed, options)
   added = compaction.added
   declared = compaction.legend.prefixes()
   expect declared == agreed + added and added.size <= limit
+  expect added.map(prefix => prefix.namespace).is_sorted()
 
   // A reader has only the declarations.
   reader = prefixes.Legend.of(declared)
   expect compaction.forms.map(form => reader.expand(form)) == identifiers
 
-  total = total_length(identifiers, declared)
-  expect declared.sum(prefix => "{prefix}\n".size) + compaction.forms.sum(form => form.size)
-    == total
+  total = total_length(identifiers, declared, options)
+  expect total_length([], declared, options) + compaction.forms.sum(form => form.size) == total
   for prefix in added {
-    expect ["/", "#", ":"].any(boundary => prefix.namespace.ends_with(boundary))
-    expect total < total_length(identifiers, declared.filter(other => other != prefix))
+    expect options.boundaries.has(prefix.namespace[prefix.namespace.size - 1])
+    expect declared.count(other => other.namespace == prefix.namespace) == 1
+    expect total < total_length(identifiers, declared.filter(other => other != prefix), options)
   }
 }
 
-test "the order of the identifiers doesn't change the prefixes" (drawn: [Drawn; 8], limit: Few) {
+test "every rule holds by default" (drawn: [Drawn; 8], cuts: [Cut?; 3], limit: Few) {
   identifiers = identifiers_of(drawn)
-  expect prefixes.compact(identifiers, limit).added
-    == prefixes.compact(identifiers.reversed(), limit).added
+  agreed = agreed_of(cuts, identifiers)
+  expect_every_rule(identifiers, limit, agreed, Options {})
+
+  // The default overhead is that of declarations which are printed one to a line.
+  declared = prefixes.compact(identifiers, limit, agreed).legend.prefixes()
+  expect declared.sum(prefix => "{prefix}\n".size) == total_length([], declared, Options {})
+}
+
+test "every rule holds with any options and limit" (
+  drawn: [Drawn; 40],
+  cuts: [Cut?; 3],
+  settings: Settings,
+) {
+  identifiers = identifiers_of(drawn)
+  for limit in [Int(settings.limit) % 16, 1 << 56] {
+    expect_every_rule(identifiers, limit, agreed_of(cuts, identifiers), settings.options())
+  }
+}
+
+test "every rule holds at each limit, up to more than is needed" {
+  // Every folder is worth a prefix, and which are best changes with the limit.
+  identifiers =
+    List.filled_by(300, i => "http://example.org/area{i % 3}/shelf{i * i % 17}--------/{i}")
+  options = Options { declaration_overhead: each(0, 4, 25) }
+  var previous = total_length(identifiers, [], options) + 1
+  needed = prefixes.compact(identifiers, 1 << 56, options: options).added.size
+  expect needed > 10
+  for limit in 0..=needed + 1 {
+    expect_every_rule(identifiers, limit, [], options)
+    added = prefixes.compact(identifiers, limit, options: options).added
+    total = total_length(identifiers, added, options)
+    expect total <= previous and (limit <= needed or total == previous)
+    previous = total
+  }
+}
+
+// Each round makes schemes of the labels that the last one chose, which drives the naming through
+// its second choices and on to numbers.
+test "a new label is never an identifier's scheme" (drawn: [Drawn; 8], settings: Settings) {
+  var identifiers = identifiers_of(drawn)
+  for round in 0..6 {
+    for prefix in prefixes.compact(identifiers, 8, options: settings.options()).added {
+      expect not identifiers.any(
+        identifier => identifier.lower_ascii().starts_with("{prefix.label}:")
+      )
+      scheme = if round % 2 == 0 { prefix.label.upper_ascii() } else { prefix.label }
+      identifiers.push(scheme + ["::", ":", ":a:b"][round % 3])
+    }
+  }
+}
+
+test "the order of the identifiers doesn't change the prefixes" (
+  drawn: [Drawn; 8],
+  limit: Few,
+  settings: Settings,
+) {
+  identifiers = identifiers_of(drawn)
+  for options in [Options {}, settings.options()] {
+    expect prefixes.compact(identifiers, limit, options: options).added
+      == prefixes.compact(identifiers.reversed(), limit, options: options).added
+  }
 }
 
 test "any text at all comes back" (identifiers: List<Text>, limit: Few, boundaries: List<Ascii>) {
@@ -94,19 +173,32 @@ test "any text at all comes back" (identifiers: List<Text>, limit: Few, boundari
   expect compaction.forms.map(form => compaction.legend.expand(form)) == repeated
 }
 
+// What ends a folder's name. A first name before a colon would be a scheme, and so not a label.
+table Separator | root: Str | text: Str | boundaries: AsciiSet {
+  slash         | ""        | "/"       | ascii_set("/#:")
+  colon         | ":"       | ":"       | ascii_set("/#:")
+  dot           | ""        | "."       | ascii_set(".")
+}
+
 // The model can't know the labels of prefixes that weren't picked. So here each folder has a name
 // of its own, which is its label, and the model can try every subset of the shared folders.
 test "no other choice of shared beginnings is shorter" (
-  drawn: [Drawn; 5],
+  drawn: [Drawn; 7],
   cuts: [Cut?; 3],
-  limit: Few,
+  overhead: u8,
+  separator: Separator,
 ) {
+  options = Options { boundaries: separator.boundaries, declaration_overhead: Int(overhead) % 41 }
   var identifiers = List<Text>(), path = List<Prefix>(), folders = List<Prefix>()
   for each in drawn {
     path.truncate(each.kept)
     label = "dir{folders.size}" + "x".repeat(Int(each.first) % 4)
     padding = "-".repeat(if each.second is some(piece) { piece.text.size } else { 0 })
-    folder = Prefix { label, namespace: "{path.last()?.namespace else ""}{label}{padding}/" }
+    folder = Prefix {
+      label,
+      namespace: "{path.last()?.namespace else separator.root}{label}{padding}{separator.text}",
+    }
+
     path.push(folder)
     folders.push(folder)
     suffix = if each.first is :scheme { ":needs-brackets" } else { "" }
@@ -115,19 +207,21 @@ test "no other choice of shared beginnings is shorter" (
 
   agreed = agreed_of(cuts, identifiers)
   folders.retain(folder => agreed.all(prefix => prefix.namespace != folder.namespace))
-  found = total_length(identifiers, prefixes.compact(identifiers, limit, agreed).legend.prefixes())
 
-  var shortest = total_length(identifiers, agreed)
+  // The shortest total for each limit.
+  var shortest = [total_length(identifiers, agreed, options); 8]
   for subset in 0..1 << folders.size {
     var chosen = List<Prefix>()
     for i, folder in folders {
       if (subset >> i) & 1 == 1 { chosen.push(folder) }
     }
 
-    if chosen.size <= limit {
-      shortest = min(shortest, total_length(identifiers, agreed + chosen))
-    }
+    total = total_length(identifiers, agreed + chosen, options)
+    for limit in chosen.size..8 { shortest[limit] = min(shortest[limit], total) }
   }
 
-  expect found == shortest
+  for limit, total in shortest {
+    declared = prefixes.compact(identifiers, limit, agreed, options).legend.prefixes()
+    expect total_length(identifiers, declared, options) == total
+  }
 }
