@@ -5,7 +5,7 @@
 
 pub module
 
-import ./core/legend
+import ./core/legend { plain_form, shortest_size }
 import ./core/naming { Namer }
 import ./core/selection { Candidate }
 import ./core/tree { Branch, ends_at_boundary }
@@ -47,6 +47,16 @@ pub fn compact(
   }
 
   claim if succeeds { result.legend.declares_exactly(agreed + result.added) }
+
+  // Each form is as short as the declarations allow, and uses a prefix only if that's shorter.
+  claim if succeeds {
+    every i, form in result.forms {
+      form.size == shortest_size(identifiers[i], agreed + result.added)
+        and (form.bytes == plain_form(identifiers[i])
+          or form.size < plain_form(identifiers[i]).size)
+    }
+  }
+
   claim if succeeds { result.added.size <= limit }
   claim if succeeds {
     every prefix in result.added { ends_at_boundary(prefix.namespace, options.boundaries) }
@@ -61,6 +71,10 @@ pub fn compact(
   }
 
   forms = identifiers.map(identifier => all.shorten(identifier))
+  prove every i, form in forms { form.size == shortest_size(identifiers[i], agreed + added) } by {
+    legend.shortest_by_declarations(all, agreed + added, identifiers[i], form.size)
+  }
+
   Compaction { legend: all, added, forms }
 }
 

@@ -109,12 +109,8 @@ pub fn Legend.has_namespace(self, namespace: Str) -> Bool { @labels.has(namespac
 // Returns the shortest form of an identifier. It's left unshortened if no prefix saves anything.
 pub fn Legend.shorten(self, identifier: Str) -> Text {
   claim @reads_as(result, identifier)
-  claim result.size <= identifier.size + 2
-  claim every label, namespace in @namespaces {
-    if identifier.starts_with(namespace) {
-      result.size <= label.size + 1 + identifier.size - namespace.size
-    }
-  }
+  claim result.bytes == plain_form(identifier) or result.size < plain_form(identifier).size
+  claim @is_shortest_size(result.size, identifier)
 
   // No namespace that matches can end inside a character.
   prove every _, namespace in @namespaces {
@@ -126,6 +122,12 @@ pub fn Legend.shorten(self, identifier: Str) -> Text {
   var best = unshortened(identifier)
   for size in @sizes {
     invariant @reads_as(best, identifier)
+    invariant best.bytes == plain_form(identifier)
+      or (best.size < plain_form(identifier).size and any label, namespace in @namespaces {
+        identifier.starts_with(namespace)
+          and best.size == label.size + 1 + identifier.size - namespace.size
+      })
+
     invariant every label, namespace in @namespaces {
       if identifier.starts_with(namespace) and not _rest.has(namespace.size) {
         best.size <= label.size + 1 + identifier.size - namespace.size
@@ -158,6 +160,8 @@ pub fn Legend.expand(self, form: Str) -> Text fails ExpandError {
 }
 
 pub fn unshortened(identifier: Str) -> Text {
+  claim result.bytes == plain_form(identifier)
+
   if looks_like_markup(identifier) { "<{identifier}>" } else { identifier }
 }
 
@@ -174,6 +178,37 @@ pub spec fn Legend.reads_as(self, form: Str, identifier: Str) -> Bool {
     and identifier.bytes == namespace.bytes + form.bytes[colon + 1..]
 }
 
+// How an identifier is written with no prefix.
+pub spec fn plain_form(identifier: Str) -> [u8] {
+  needs_brackets = identifier.starts_with("<") or identifier.has(':')
+  if needs_brackets { ['<'] + identifier.bytes + ['>'] } else { identifier.bytes }
+}
+
+// The size of "label:remainder", for an identifier that begins with the prefix's namespace.
+pub spec fn short_size(identifier: Str, prefix: Prefix) -> Int {
+  prefix.label.size + 1 + identifier.size - prefix.namespace.size
+}
+
+// The size of an identifier's shortest form, with any one of these prefixes or with none.
+pub spec fn shortest_size(identifier: Str, prefixes: [Prefix]) -> Int {
+  claim 0 <= result <= plain_form(identifier).size
+  claim every prefix in prefixes {
+    if identifier.starts_with(prefix.namespace) { result <= short_size(identifier, prefix) }
+  }
+
+  claim result == plain_form(identifier).size or any prefix in prefixes {
+    identifier.starts_with(prefix.namespace) and result == short_size(identifier, prefix)
+  }
+
+  last = prefixes.last() else return plain_form(identifier).size
+  others = shortest_size(identifier, prefixes[..prefixes.size - 1])
+  if identifier.starts_with(last.namespace) {
+    min(others, short_size(identifier, last))
+  } else {
+    others
+  }
+}
+
 // Each of these labels has its meaning, and there are no other labels.
 pub spec fn Legend.declares_exactly(self, prefixes: [Prefix]) -> Bool {
   (every prefix in prefixes { @namespaces.get(prefix.label) == prefix.namespace })
@@ -188,4 +223,29 @@ pub spec fn are_declarable(prefixes: [Prefix]) -> Bool {
       and not a.label.has(':')
       and every b in prefixes { a.label != b.label or a.namespace == b.namespace }
   }
+}
+
+// Some form of the identifier has this size, and none is shorter.
+pub spec fn Legend.is_shortest_size(self, size: Int, identifier: Str) -> Bool {
+  size <= plain_form(identifier).size
+    and (every label, namespace in @namespaces {
+      if identifier.starts_with(namespace) {
+        size <= label.size + 1 + identifier.size - namespace.size
+      }
+    })
+    and (size == plain_form(identifier).size or any label, namespace in @namespaces {
+      identifier.starts_with(namespace)
+        and size == label.size + 1 + identifier.size - namespace.size
+    })
+}
+
+// So a legend's forms can be measured from its declarations alone.
+pub proof fn shortest_by_declarations(
+  legend: Legend,
+  prefixes: [Prefix],
+  identifier: Str,
+  size: Int,
+) {
+  require legend.declares_exactly(prefixes), legend.is_shortest_size(size, identifier)
+  claim size == shortest_size(identifier, prefixes)
 }

@@ -16,6 +16,13 @@ test "a longer namespace loses if its label is longer still" {
 
 test "a prefix that saves nothing isn't used" {
   expect legend_of([("usr", "/usr")]).shorten("/usr/bin") == "/usr/bin"
+  expect legend_of([("usr", "/us")]).shorten("/usr/bin") == "/usr/bin"
+  expect legend_of([("usr", "/u")]).shorten("/usr/bin") == "/usr/bin"
+}
+
+test "brackets count toward what a prefix saves" {
+  expect legend_of([("isbn", "urn:")]).shorten("urn:1") == "isbn:1"
+  expect legend_of([("isbns", "urn:")]).shorten("urn:1") == "<urn:1>"
 }
 
 test "an identifier that looks like a form is bracketed" {
