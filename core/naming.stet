@@ -16,14 +16,23 @@ pub type Namer {
   // The last number that was tried after each name, so that many namesakes don't each count from 2.
   last_numbers: Map<Text, Int>,
 }
+  claim every name, last in @last_numbers { are_numbered_up_to(@taken, name, last) }
 
 pub fn Namer.new(boundaries: AsciiSet, take reserved: Set<Text>) -> Namer {
+  claim every label: Text { result.has_taken(label) == reserved.has(label) }
+
   Namer { boundaries, taken: reserved, last_numbers: Map() }
 }
 
 // Returns the namespace's name if that's free, as in "users". Otherwise it adds another of its
 // words, as in "users_v2", or as a last resort a number.
 pub fn Namer.label(edit self, namespace: Str) -> Text {
+  claim terminates
+  claim is_plain_label(result) and not (old self).has_taken(result)
+  claim every label: Text {
+    @has_taken(label) == (label == result or (old self).has_taken(label))
+  }
+
   words = words_nearest_first(namespace, @boundaries)
   name = words.first_where(starts_like_a_name)
     else words.first_where(word => word[0].is_letter())
@@ -36,6 +45,10 @@ pub fn Namer.label(edit self, namespace: Str) -> Text {
 
   edit number = @last_numbers.get_or_insert(name, 1)
   loop {
+    invariant are_numbered_up_to(@taken, name, number) and identical(@taken, old @taken)
+    invariant number <= @taken.size + 1
+    decreases @taken.size + 1 - number
+
     number += 1
     if @taken.add("{name}_{number}") { return "{name}_{number}" }
   }
@@ -44,6 +57,8 @@ pub fn Namer.label(edit self, namespace: Str) -> Text {
 // Returns the words of the last segment, then those of the one before, and so on. They're in lower
 // case, and abbreviated.
 fn words_nearest_first(namespace: Str, boundaries: AsciiSet) -> List<Text> {
+  claim every word in result { word.size > 0 and has_plain_bytes(word) }
+
   var words = List<Text>()
   for segment in reverse namespace.split_in(boundaries) {
     var at = 0
@@ -68,4 +83,45 @@ fn abbreviated(word: Str) -> Str {
 // This passes over versions, language codes, numbers and most hashes.
 fn starts_like_a_name(word: Str) -> Bool {
   word.size >= 3 and word.bytes[..3].all(byte => byte.is_letter())
+}
+
+pub spec fn Namer.has_taken(self, label: Str) -> Bool { @taken.has(label) }
+
+// A lower-case letter, and then any of those, digits and underscores.
+pub spec fn is_plain_label(label: [u8]) -> Bool {
+  label.size > 0 and label[0] is 'a'..='z' and has_plain_bytes(label)
+}
+
+pub spec fn has_plain_bytes(text: [u8]) -> Bool {
+  every byte in text { byte is 'a'..='z' | '0'..='9' | '_' }
+}
+
+spec fn numbered(name: [u8], number: Int) -> [u8] { name + ['_'] + signed_decimal(number) }
+
+spec fn are_numbered_up_to(taken: Set<Text>, name: Str, last: Int) -> Bool {
+  last >= 1 and every number in 2..=last {
+    any label in taken { label.bytes == numbered(name, number) }
+  }
+}
+
+// The search for a free number ends, since each one that it passes is a different taken label.
+proof fn numbers_run_out(taken: Set<Text>, name: Str, last: Int) {
+  about are_numbered_up_to(taken, name, last)
+
+  require are_numbered_up_to(taken, name, last)
+
+  claim last <= taken.size + 1
+
+  prove every a in 2..=last {
+    every b in 2..a { numbered(name, a) != numbered(name, b) }
+  } by {
+    prove numbered(name, a)[name.size + 1..] == signed_decimal(a)
+    prove numbered(name, b)[name.size + 1..] == signed_decimal(b)
+  }
+
+  pigeonhole(
+    range_list(2, last + 1),
+    number => numbered(name, number),
+    taken.keys().map(label => label.bytes),
+  )
 }
