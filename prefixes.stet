@@ -103,6 +103,7 @@ fn new_prefixes(
 // Names each shared beginning that might pay for itself, and returns them in the tree's order.
 // They're all named before any is picked, so that the selection works with their true lengths.
 fn offers_for(sorted: [Str], saved: [Int], agreed: Legend, options: Options) -> List<Offer> {
+  proved require tree.is_ascending(sorted)
   claim every offer in result { ends_at_boundary(offer.prefix.namespace, options.boundaries) }
 
   var branches = tree.branches(sorted, options.boundaries)

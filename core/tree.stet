@@ -1,5 +1,7 @@
 // Finds the tree of beginnings that identifiers share.
 
+part proofs/tree
+
 // A longest beginning that several identifiers share and that ends at a boundary. The identifiers
 // that have it are those in start..end of the sorted list.
 pub data Branch { namespace: Str, start: Size, end: Size }
@@ -7,25 +9,59 @@ pub data Branch { namespace: Str, start: Size, end: Size }
 // Returns every branch, each one straight after those that are nested in it. The tree needs no
 // links, since one branch is under another exactly if its range is inside the other's.
 pub fn branches(sorted: [Str], boundaries: AsciiSet) -> List<Branch> {
-  claim every branch in result { ends_at_boundary(branch.namespace, boundaries) }
+  proved require is_ascending(sorted)
+  claim every branch in result {
+    ends_at_boundary(branch.namespace, boundaries) and branch.is_range_in(sorted)
+  }
+
+  claim are_in_tree_order(result)
+
+  spec depths = depths_of(sorted, boundaries)
 
   // The open branches are those that the latest identifier is in, from the shortest to the longest.
   var closed = List<Branch>(), open = List<Branch>()
   for at, identifier in sorted {
-    invariant every branch in closed + open { ends_at_boundary(branch.namespace, boundaries) }
+    invariant every branch in closed {
+      is_closed(branch, sorted, boundaries, depths) and branch.end <= at
+    }
+
+    invariant every branch in open { is_named(branch, sorted, boundaries) }
+    invariant are_open(open, depths, at, at) and top_size(open) == depths[at]
+    invariant are_in_tree_order(closed) and are_before(closed, open)
 
     // The last identifier shares nothing with what follows, which closes every branch.
     shared = shared_beginning(identifier, sorted.get(at + 1) else "", boundaries)
+    prove shared.size == depths[at + 1]
     var start = at
     while open.last() is some(branch) and branch.namespace.size > shared.size {
+      invariant every each in closed {
+        is_closed(each, sorted, boundaries, depths) and each.end <= at + 1
+      }
+
+      invariant every each in open { is_named(each, sorted, boundaries) }
+      invariant 0 <= start <= at
+        and are_open(open, depths, start, at)
+        and top_size(open) == depths[start]
+      invariant every i in start + 1..=at { depths[i] > shared.size }
+      invariant are_in_tree_order(closed) and are_before(closed, open)
+      invariant every each in closed {
+        each.end <= start
+          or (start <= each.start and each.namespace.size > max(shared.size, top_size(open)))
+      }
+
       start = branch.start
       closed.push(Branch { ..branch, end: at + 1 })
       _ = open.pop()
     }
 
     if shared.size > (open.last()?.namespace.size else 0) {
+      proof run_agrees(sorted, boundaries, shared, start, at)
       open.push(Branch { namespace: shared, start, end: sorted.size })
     }
+  }
+
+  prove every branch in closed { branch.is_range_in(sorted) } by {
+    closed_is_range(branch, sorted, boundaries)
   }
 
   closed
@@ -33,10 +69,37 @@ pub fn branches(sorted: [Str], boundaries: AsciiSet) -> List<Branch> {
 
 // Returns the longest beginning of both that ends at a boundary, or "" if there isn't one.
 fn shared_beginning(a: Str, b: Str, boundaries: AsciiSet) -> Str {
+  claim a.starts_with(result) and result.size == shared_size(a, b, boundaries)
+  claim result.is_empty() or ends_at_boundary(result, boundaries)
+
   last = a.bytes.common_prefix(b).find_last_where(byte => boundaries.has(byte)) else return ""
   a[..last + 1]
 }
 
 pub spec fn ends_at_boundary(namespace: Str, boundaries: AsciiSet) -> Bool {
   namespace.size > 0 and boundaries.has(namespace[namespace.size - 1])
+}
+
+pub spec fn is_ascending(identifiers: [Str]) -> Bool {
+  every j in 0..identifiers.size {
+    every i in 0..j { identifiers[i] <= identifiers[j] }
+  }
+}
+
+// The identifiers in the branch's range begin with its namespace, and no others do.
+pub spec fn Branch.is_range_in(self, sorted: [Str]) -> Bool {
+  @start < @end <= sorted.size
+    and every i, identifier in sorted { identifier.starts_with(@namespace) == (@start <= i < @end) }
+}
+
+pub spec fn are_in_tree_order(branches: [Branch]) -> Bool {
+  every j in 0..branches.size {
+    every i in 0..j { precedes(branches[i], branches[j]) }
+  }
+}
+
+// The first is wholly before the second, or is inside it and has a longer namespace.
+pub spec fn precedes(a: Branch, b: Branch) -> Bool {
+  a.end <= b.start
+    or (b.start <= a.start and a.end <= b.end and a.namespace.size > b.namespace.size)
 }

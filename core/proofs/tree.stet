@@ -1,0 +1,135 @@
+// Why each branch's range has exactly the identifiers that begin with its namespace.
+//
+// The loop only compares neighbors. So its invariants are about depths, which say how much each
+// identifier shares with the one before it. A closed branch is a longest run that's at least as
+// deep as its namespace, and in a sorted list no other identifier can have that beginning.
+
+part of tree
+
+// The size of the longest beginning of both that ends at a boundary.
+spec fn shared_size(a: [u8], b: [u8], boundaries: AsciiSet) -> Int {
+  opaque
+
+  claim 0 <= result <= min(a.size, b.size) and a[..result] == b[..result]
+  claim result == 0 or boundaries.has(a[result - 1])
+  claim every size in result + 1..=min(a.size, b.size) {
+    not boundaries.has(a[size - 1]) or a[..size] != b[..size]
+  }
+
+  common = a.common_prefix(b)
+  (common.find_last_where(byte => boundaries.has(byte)) else -1) + 1
+}
+
+spec fn depths_of(sorted: [Str], boundaries: AsciiSet) -> [Int] {
+  opaque
+
+  claim result.size == sorted.size + 1 and result[0] == 0 and result[sorted.size] == 0
+  claim every i in 1..sorted.size {
+    result[i] == shared_size(sorted[i - 1], sorted[i], boundaries)
+  }
+
+  range_list(0, sorted.size + 1).map(i => if 0 < i < sorted.size {
+    shared_size(sorted[i - 1], sorted[i], boundaries)
+  } else {
+    0
+  })
+}
+
+// The namespace ends at a boundary, and the branch's first identifier begins with it.
+spec fn is_named(branch: Branch, sorted: [Str], boundaries: AsciiSet) -> Bool {
+  ends_at_boundary(branch.namespace, boundaries)
+    and branch.start < sorted.size
+    and sorted[branch.start].starts_with(branch.namespace)
+}
+
+spec fn is_closed(branch: Branch, sorted: [Str], boundaries: AsciiSet, depths: [Int]) -> Bool {
+  size = branch.namespace.size
+  is_named(branch, sorted, boundaries)
+    and branch.start < branch.end <= sorted.size
+    and branch.end < depths.size
+    and depths[branch.start] < size
+    and depths[branch.end] < size
+    and every i in branch.start + 1..branch.end { depths[i] >= size }
+}
+
+spec fn top_size(open: [Branch]) -> Int {
+  if open.is_empty() { 0 } else { open[open.size - 1].namespace.size }
+}
+
+// Each starts before `before` and runs through `at`, and is inside those below it on the stack.
+spec fn are_open(open: [Branch], depths: [Int], before: Int, at: Int) -> Bool {
+  before <= at < depths.size
+    and (every k, branch in open {
+      branch.start < before
+        and depths[branch.start] == (if k == 0 { 0 } else { open[k - 1].namespace.size })
+        and every i in branch.start + 1..=at { depths[i] >= branch.namespace.size }
+    })
+    and every k in 0..open.size {
+      every j in 0..k {
+        open[j].start < open[k].start and open[j].namespace.size < open[k].namespace.size
+      }
+    }
+}
+
+// However far the open branches turn out to run, the closed ones will precede them.
+spec fn are_before(closed: [Branch], open: [Branch]) -> Bool {
+  every a in closed {
+    every b in open {
+      a.end <= b.start or (b.start <= a.start and a.namespace.size > b.namespace.size)
+    }
+  }
+}
+
+// Neighbors agree on whether they begin with a namespace, if they share at least its size.
+proof fn neighbors_agree(a: [u8], b: [u8], namespace: Str, boundaries: AsciiSet) {
+  require ends_at_boundary(namespace, boundaries)
+  require a.starts_with(namespace) or b.starts_with(namespace)
+  claim (a.starts_with(namespace) and b.starts_with(namespace))
+    == (shared_size(a, b, boundaries) >= namespace.size)
+}
+
+proof fn run_agrees(sorted: [Str], boundaries: AsciiSet, namespace: Str, start: Int, last: Int) {
+  require 0 <= start <= last < sorted.size, ends_at_boundary(namespace, boundaries)
+  require every i in start + 1..=last { depths_of(sorted, boundaries)[i] >= namespace.size }
+  claim sorted[start].starts_with(namespace) == sorted[last].starts_with(namespace)
+  decreases last - start
+
+  if start < last {
+    run_agrees(sorted, boundaries, namespace, start, last - 1)
+    if sorted[last - 1].starts_with(namespace) or sorted[last].starts_with(namespace) {
+      neighbors_agree(sorted[last - 1], sorted[last], namespace, boundaries)
+    }
+  }
+}
+
+// What sorts between two texts has any beginning that they share.
+proof fn between_agrees(a: [u8], b: [u8], c: [u8], namespace: [u8]) {
+  require not b.less(a), not c.less(b), a.starts_with(namespace), c.starts_with(namespace)
+  claim b.starts_with(namespace)
+  decreases namespace.size
+
+  if namespace.size > 0 {
+    prove b.size > 0 and b[0] == namespace[0]
+    between_agrees(a[1..], b[1..], c[1..], namespace[1..])
+  }
+}
+
+proof fn closed_is_range(branch: Branch, sorted: [Str], boundaries: AsciiSet) {
+  require is_ascending(sorted), is_closed(branch, sorted, boundaries, depths_of(sorted, boundaries))
+  claim branch.is_range_in(sorted)
+
+  Branch { namespace, start, end } = branch
+  prove every i in start..end { sorted[i].starts_with(namespace) } by {
+    run_agrees(sorted, boundaries, namespace, start, i)
+  }
+
+  prove every i in 0..start { not sorted[i].starts_with(namespace) } by {
+    between_agrees(sorted[i], sorted[start - 1], sorted[start], namespace)
+    neighbors_agree(sorted[start - 1], sorted[start], namespace, boundaries)
+  }
+
+  prove every i in end..sorted.size { not sorted[i].starts_with(namespace) } by {
+    between_agrees(sorted[end - 1], sorted[end], sorted[i], namespace)
+    neighbors_agree(sorted[end - 1], sorted[end], namespace, boundaries)
+  }
+}
