@@ -5,6 +5,8 @@
 // picks it may have, and which is the nearest pick above it. So each subtree is solved for every
 // pair of those, from the leaves up.
 
+part proofs/plans
+
 // A prefix that could be declared. It applies to the identifiers in start..end, each of which it
 // makes `saving` bytes shorter than its plain text, and its declaration takes `cost` bytes.
 pub data Candidate { start: Size, end: Size, saving: Int, cost: Int }
@@ -33,7 +35,8 @@ data Budget { slots: Size, slots_per_pick: Int } where 0 <= slots_per_pick <= 1
 // A set of candidates' positions. Its parts are shared, so joining two sets copies neither.
 type Picks = nothing | one(Size) | both(Frozen<Picks>, Frozen<Picks>)
 
-data Plan { gain: Int, picks: Frozen<Picks> }
+type Plan { gain: Int, picks: Frozen<Picks> }
+  claim @picks.value is not :nothing or @gain == 0
 
 // The best plan for part of the tree with at most 0 slots, at most 1, and so on. The last plan also
 // stands for any larger number.
@@ -118,19 +121,33 @@ fn gains_under_ancestors(
 // Returns the plans for a subtree, given those for its children if its top is picked and if it's
 // skipped. A tie goes to skipping, so that every pick makes the total shorter.
 fn pick_or_skip(top: Plan, if_picked: Plans, if_skipped: Plans, budget: Budget) -> Plans {
-  claim if count(top.picks) == 1 and fits(if_picked, budget) and fits(if_skipped, budget) {
-    fits(result, budget)
-  }
+  proved require budget.allows(if_picked) and budget.allows(if_skipped)
+  claim budget.allows(result) and is_pick_or_skip(result, top, if_picked, if_skipped, budget)
 
   most = min(max(if_picked.size - 1 + budget.slots_per_pick, if_skipped.size - 1), budget.slots)
   var plans = List.filled_by(most + 1, slots => copy within(if_skipped, slots))
   for slots in budget.slots_per_pick..plans.size {
+    invariant plans.size == most + 1
+    invariant every done in 0..min(slots, plans.size) {
+      is_better_of(plans[done], top, if_picked, if_skipped, done, budget)
+    }
+
+    invariant every later in slots..plans.size {
+      identical(plans[later], plan_within(if_skipped, later))
+    }
+
     rest = within(if_picked, slots - budget.slots_per_pick)
     if top.gain + rest.gain > plans[slots].gain { plans[slots] = joined(top, rest) }
   }
 
   // Slots that gain nothing would only slow down share_slots.
+  spec untrimmed = plans
   while plans.size > 1 and plans[plans.size - 1].gain == plans[plans.size - 2].gain {
+    invariant 1 <= plans.size <= untrimmed.size and identical(plans, untrimmed[..plans.size])
+    invariant every slots in plans.size..untrimmed.size {
+      untrimmed[slots].gain == plans[plans.size - 1].gain
+    }
+
     _ = plans.pop()
   }
 
@@ -139,25 +156,36 @@ fn pick_or_skip(top: Plan, if_picked: Plans, if_skipped: Plans, budget: Budget) 
 
 // Returns the plans for two separate parts of the tree, by trying each way to divide the slots.
 fn share_slots(left: Plans, right: Plans, budget: Budget) -> Plans {
-  claim if fits(left, budget) and fits(right, budget) { fits(result, budget) }
+  proved require budget.allows(left) and budget.allows(right)
+  claim budget.allows(result) and is_best_sharing(result, left, right, budget)
 
   most = min(left.size - 1 + right.size - 1, budget.slots)
-  List.filled_by(most + 1, slots => {
-    var best = max(slots - (left.size - 1), 0)
-    for share in best + 1..min(slots + 1, right.size) {
-      if left[slots - share].gain + right[share].gain > left[slots - best].gain + right[best].gain {
-        best = share
-      }
+  List.filled_by(most + 1, slots => best_share(left, right, slots))
+}
+
+fn best_share(left: Plans, right: Plans, slots: Size) -> Plan {
+  proved require left.size > 0 and right.size > 0 and slots <= left.size - 1 + right.size - 1
+  claim is_best_share(result, left, right, slots)
+
+  var best = max(slots - (left.size - 1), 0)
+  for share in best + 1..min(slots + 1, right.size) {
+    invariant 0 <= best < right.size and 0 <= slots - best < left.size
+    invariant every other in max(slots - (left.size - 1), 0)..share {
+      left[slots - other].gain + right[other].gain <= left[slots - best].gain + right[best].gain
     }
 
-    joined(left[slots - best], right[best])
-  })
+    if left[slots - share].gain + right[share].gain > left[slots - best].gain + right[best].gain {
+      best = share
+    }
+  }
+
+  joined(left[slots - best], right[best])
 }
 
 fn within(plans: Plans, slots: Size) -> read Plan { plans[min(slots, plans.size - 1)] }
 
 fn joined(a: Plan, b: Plan) -> Plan {
-  claim count(result.picks) == count(a.picks) + count(b.picks)
+  claim is_join(result, a, b)
 
   if a.picks.value is :nothing { return b }
   if b.picks.value is :nothing { return a }
@@ -165,32 +193,26 @@ fn joined(a: Plan, b: Plan) -> Plan {
 }
 
 fn positions(picks: Frozen<Picks>) -> List<Size> {
-  claim result.size == count(picks)
+  claim terminates
+  claim result == listed(picks)
 
   var found = List<Size>(), waiting: List<Frozen<Picks>> = [picks]
   while waiting.pop() is some(next) {
-    invariant found.size + waiting.sum(each => count(each)) == count(picks)
+    invariant found + listed_from_top(waiting) == listed(picks)
+    decreases waiting.sum(each => node_count(each))
 
     match next.value {
       :nothing => {}
       :one(position) => found.push(position)
-      :both(a, b) => waiting.extend([a, b])
+      :both(a, b) => waiting.extend([b, a])
     }
   }
 
   found
 }
 
-spec fn count(picks: Picks) -> Int {
-  match picks {
-    :nothing => 0
-    :one(_) => 1
-    :both(a, b) => count(a) + count(b)
-  }
-}
-
 // No plan has more picks than it has slots for.
 spec fn fits(plans: Plans, budget: Budget) -> Bool {
-  1 <= plans.size <= budget.slots + 1
-    and every slots, plan in plans { budget.slots_per_pick == 0 or count(plan.picks) <= slots }
+  budget.allows(plans)
+    and every slots, plan in plans { budget.slots_for(listed(plan.picks).size) <= slots }
 }
