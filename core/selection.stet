@@ -5,7 +5,7 @@
 // picks it may have, and which is the nearest pick above it. So each subtree is solved for every
 // pair of those, from the leaves up.
 
-part proofs/plans
+part proofs/forest, proofs/plans
 
 // A prefix that could be declared. It applies to the identifiers in start..end, each of which it
 // makes `saving` bytes shorter than its plain text, and its declaration takes `cost` bytes.
@@ -50,7 +50,7 @@ fn search(candidates: [Candidate], saved: [Int], budget: Budget) -> List<Size> {
 
   // For each parent, the plans for its children so far. There's one list of plans for each possible
   // nearest pick: the parent itself, then each of its ancestors in turn, and lastly none.
-  var finished = Map<Size?, List<Plans>>()
+  var finished = Map<Size, List<Plans>>()
   for index, _ in candidates {
     invariant every _, lists in finished {
       every plans in lists { fits(plans, budget) }
@@ -69,19 +69,27 @@ fn search(candidates: [Candidate], saved: [Int], budget: Budget) -> List<Size> {
     }
   }
 
-  [plans] = finished.get(none) else return []
+  [plans] = finished.get(candidates.size) else return []
   positions(plans[plans.size - 1].picks)
 }
 
-fn parents_of(candidates: [Candidate]) -> List<Size?> {
-  var parents = List<Size?>(), orphans = List<Size>()
+// Returns the position of each candidate's parent. Those that have none get the root, which is the
+// position after the last.
+fn parents_of(candidates: [Candidate]) -> List<Size> {
+  claim are_parents(result, candidates)
+
+  var parents = List<Size>(), orphans = List<Size>()
   for index, candidate in candidates {
+    invariant parents.size == index and are_orphans(orphans, parents, candidates, index)
+
     while orphans.last() is some(child) and candidates[child].start >= candidate.start {
+      invariant parents.size == index and are_orphans(orphans, parents, candidates, index)
+
       parents[child] = index
       _ = orphans.pop()
     }
 
-    parents.push(none)
+    parents.push(candidates.size)
     orphans.push(index)
   }
 
@@ -95,23 +103,28 @@ fn parents_of(candidates: [Candidate]) -> List<Size?> {
 // loss that's never chosen, and counting it in full keeps the gains under it from being overstated.
 fn gains_under_ancestors(
   candidates: [Candidate],
-  parents: [Size?],
+  parents: [Size],
   index: Size,
   saved: [Int],
 ) -> List<Int> {
+  proved require index < candidates.size and are_parents(parents, candidates)
+  claim terminates
+
   candidate = candidates[index]
   var counts = Map<Int, Int>()
   for already in saved[candidate.start..candidate.end] { counts.increment(already) }
 
-  var gains = List<Int>(), above = parents[index]
-  while above is some(ancestor) {
+  var gains = List<Int>(), ancestor = parents[index]
+  while ancestor < candidates.size {
+    decreases candidates.size - ancestor
+
     var gain = -candidate.cost
     for already, count in counts {
       gain += count * (max(candidate.saving, already) - max(candidates[ancestor].saving, already))
     }
 
     gains.push(gain)
-    above = parents[ancestor]
+    ancestor = parents[ancestor]
   }
 
   gains.push(candidate.gain_alone(saved))
@@ -215,4 +228,19 @@ fn positions(picks: Frozen<Picks>) -> List<Size> {
 spec fn fits(plans: Plans, budget: Budget) -> Bool {
   budget.allows(plans)
     and every slots, plan in plans { budget.slots_for(listed(plan.picks).size) <= slots }
+}
+
+// Each candidate applies to some of the identifiers. It comes after those that are inside it, and
+// after those that are wholly before it.
+pub spec fn is_forest(candidates: [Candidate], identifier_count: Int) -> Bool {
+  (every candidate in candidates { candidate.start < candidate.end <= identifier_count })
+    and every j in 0..candidates.size {
+      every i in 0..j {
+        candidates[i].end <= candidates[j].start or candidates[i].is_inside(candidates[j])
+      }
+    }
+}
+
+pub spec fn Candidate.is_inside(self, outer: Candidate) -> Bool {
+  outer.start <= @start and @end <= outer.end
 }
