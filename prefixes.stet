@@ -7,7 +7,7 @@ pub module
 
 import ./core/legend { plain_form, shortest_size }
 import ./core/naming { Namer }
-import ./core/selection { Candidate }
+import ./core/selection { Candidate, Length }
 import ./core/tree { Branch, ends_at_boundary }
 
 pub type Prefix = legend.Prefix
@@ -94,7 +94,7 @@ fn new_prefixes(
   sorted.sort()
 
   // This is negative for an identifier that would need brackets.
-  saved = sorted.map(identifier => identifier.size - agreed.shorten(identifier).size)
+  saved: List<Length> = sorted.map(identifier => identifier.size - agreed.shorten(identifier).size)
   offers = offers_for(sorted, saved, agreed, options)
   picks = selection.select(offers.map(offer => offer.candidate), saved, limit)
   picks.map(pick => copy offers[pick].prefix).sorted_by(prefix => prefix.namespace[..])
@@ -102,17 +102,20 @@ fn new_prefixes(
 
 // Names each shared beginning that might pay for itself, and returns them in the tree's order.
 // They're all named before any is picked, so that the selection works with their true lengths.
-fn offers_for(sorted: [Str], saved: [Int], agreed: Legend, options: Options) -> List<Offer> {
-  proved require tree.is_ascending(sorted)
-  claim every offer in result { ends_at_boundary(offer.prefix.namespace, options.boundaries) }
+fn offers_for(sorted: [Str], saved: [Length], agreed: Legend, options: Options) -> List<Offer> {
+  proved require tree.is_ascending(sorted) and saved.size == sorted.size
+  claim every offer in result { offer.is_fair(sorted, agreed, options) }
+  claim are_in_order(result)
 
   var branches = tree.branches(sorted, options.boundaries)
   branches.retain(branch => not agreed.has_namespace(branch.namespace))
 
+  prove tree.are_in_tree_order(branches)
+
   // Those that could gain the most, given a one-letter label, get the plainest names.
   potential = branches.map(branch => priced(branch, 1, options).gain_alone(saved))
   var ranking = List.filled_by(branches.size, at => at).filter(at => potential[at] > 0)
-  ranking.sort_by_int(at => -potential[at])
+  ranking.sort_by(at => -potential[at])
 
   var namer = Namer.new(options.boundaries, reserved_labels(sorted, agreed))
   var labels = List<Text?>.filled(branches.size, none)
@@ -120,6 +123,12 @@ fn offers_for(sorted: [Str], saved: [Int], agreed: Legend, options: Options) -> 
 
   var offers = List<Offer>()
   for at, branch in branches {
+    invariant every offer in offers { offer.is_fair(sorted, agreed, options) }
+    invariant are_in_order(offers)
+    invariant every offer in offers {
+      every later in at..branches.size { tree.precedes(offer.branch(), branches[later]) }
+    }
+
     label = labels[at] else continue
     candidate = priced(branch, label.size, options)
     if candidate.gain_alone(saved) > 0 {
@@ -148,4 +157,24 @@ fn reserved_labels(identifiers: [Str], agreed: Legend) -> Set<Text> {
   }
 
   reserved
+}
+
+spec fn Offer.branch(self) -> Branch {
+  Branch { namespace: @prefix.namespace, start: @candidate.start, end: @candidate.end }
+}
+
+// The prefix may be added, and the candidate says truly what it applies to, saves and costs.
+spec fn Offer.is_fair(self, sorted: [Str], agreed: Legend, options: Options) -> Bool {
+  Prefix { label, namespace } = @prefix
+  ends_at_boundary(namespace, options.boundaries)
+    and not agreed.has_namespace(namespace)
+    and @branch().is_range_in(sorted)
+    and @candidate.saving == namespace.size - label.size - 1
+    and @candidate.cost == label.size + namespace.size + options.declaration_overhead
+}
+
+spec fn are_in_order(offers: [Offer]) -> Bool {
+  every j in 0..offers.size {
+    every i in 0..j { tree.precedes(offers[i].branch(), offers[j].branch()) }
+  }
 }

@@ -5,22 +5,31 @@
 // picks it may have, and which is the nearest pick above it. So each subtree is solved for every
 // pair of those, from the leaves up.
 
-part proofs/forest, proofs/plans
+part proofs/forest, proofs/gains, proofs/plans
+
+// A difference between the sizes of two texts, or a sum of a few. Totals of these are i128s.
+pub type Length = Int where -max_length <= it <= max_length
+
+const max_length = 1 << 58
 
 // A prefix that could be declared. It applies to the identifiers in start..end, each of which it
 // makes `saving` bytes shorter than its plain text, and its declaration takes `cost` bytes.
-pub data Candidate { start: Size, end: Size, saving: Int, cost: Int }
+pub data Candidate { start: Size, end: Size, saving: Length, cost: Length }
 
 // How much shorter the total is if this is the only pick. saved is as in select.
-pub fn Candidate.gain_alone(self, saved: [Int]) -> Int {
-  saved[@start..@end].sum(already => max(@saving - already, 0)) - @cost
+pub fn Candidate.gain_alone(self, saved: [Length]) -> i128 {
+  proved require @start <= @end <= saved.size
+  claim result == @gain_over(saved, no_saving)
+
+  saved[@start..@end].sum(already => i128(max(@saving - already, 0))) - @cost
 }
 
 // Returns the positions of at most `limit` candidates that together save the most. None of them
 // could be dropped without a loss. saved has what each identifier saves with no picks.
 //
 // Any two candidates' ranges are nested or apart, and each comes straight after those inside it.
-pub fn select(candidates: [Candidate], saved: [Int], limit: Size) -> List<Size> {
+pub fn select(candidates: [Candidate], saved: [Length], limit: Size) -> List<Size> {
+  proved require is_forest(candidates, saved.size)
   claim result.size <= limit
 
   // The search with no limit is much quicker, so a generous limit shouldn't have to pay for more.
@@ -35,14 +44,15 @@ data Budget { slots: Size, slots_per_pick: Int } where 0 <= slots_per_pick <= 1
 // A set of candidates' positions. Its parts are shared, so joining two sets copies neither.
 type Picks = nothing | one(Size) | both(Frozen<Picks>, Frozen<Picks>)
 
-type Plan { gain: Int, picks: Frozen<Picks> }
+type Plan { gain: i128, picks: Frozen<Picks> }
   claim @picks.value is not :nothing or @gain == 0
 
 // The best plan for part of the tree with at most 0 slots, at most 1, and so on. The last plan also
 // stands for any larger number.
 type Plans = List<Plan>
 
-fn search(candidates: [Candidate], saved: [Int], budget: Budget) -> List<Size> {
+fn search(candidates: [Candidate], saved: [Length], budget: Budget) -> List<Size> {
+  proved require is_forest(candidates, saved.size)
   claim if budget.slots_per_pick == 1 { result.size <= budget.slots }
 
   parents = parents_of(candidates)
@@ -105,24 +115,50 @@ fn gains_under_ancestors(
   candidates: [Candidate],
   parents: [Size],
   index: Size,
-  saved: [Int],
-) -> List<Int> {
+  saved: [Length],
+) -> List<i128> {
   proved require index < candidates.size and are_parents(parents, candidates)
+  proved require is_forest(candidates, saved.size)
+  spec floors = floors_at(candidates, parent_of(candidates, index))
+
   claim terminates
+  claim result.size == floors.size
+  claim every nearest, gain in result {
+    gain == candidates[index].gain_over(saved, floors[nearest])
+  }
 
   candidate = candidates[index]
-  var counts = Map<Int, Int>()
-  for already in saved[candidate.start..candidate.end] { counts.increment(already) }
-
-  var gains = List<Int>(), ancestor = parents[index]
-  while ancestor < candidates.size {
-    decreases candidates.size - ancestor
-
-    var gain = -candidate.cost
-    for already, count in counts {
-      gain += count * (max(candidate.saving, already) - max(candidates[ancestor].saving, already))
+  var counts = Map<Length, Int>()
+  covered = saved[candidate.start..candidate.end]
+  for at, already in covered {
+    invariant every _, count in counts { 0 <= count <= at }
+    invariant every floor: Length {
+      counts.entry_list().sum(entry => entry.value * candidate.step_over(entry.key, floor))
+        == covered[..at].sum(each => candidate.step_over(each, floor))
     }
 
+    counts.increment(already)
+  }
+
+  var gains = List<i128>(), ancestor = parents[index]
+  while ancestor < candidates.size {
+    invariant ancestor <= candidates.size and gains.size <= floors.size
+    invariant floors[gains.size..] == floors_at(candidates, ancestor)
+    invariant every nearest, gain in gains { gain == candidate.gain_over(saved, floors[nearest]) }
+    decreases candidates.size - ancestor
+
+    var gain = -i128(candidate.cost)
+    spec floor = candidates[ancestor].saving
+    for already, count in counts {
+      invariant gain
+          + _rest.entry_list().sum(entry => entry.value * candidate.step_over(entry.key, floor))
+        == candidate.gain_over(saved, floor)
+
+      gain += i128(count)
+        * (max(candidate.saving, already) - max(candidates[ancestor].saving, already))
+    }
+
+    prove floors[gains.size] == floor
     gains.push(gain)
     ancestor = parents[ancestor]
   }
@@ -233,7 +269,9 @@ spec fn fits(plans: Plans, budget: Budget) -> Bool {
 // Each candidate applies to some of the identifiers. It comes after those that are inside it, and
 // after those that are wholly before it.
 pub spec fn is_forest(candidates: [Candidate], identifier_count: Int) -> Bool {
-  (every candidate in candidates { candidate.start < candidate.end <= identifier_count })
+  (every candidate in candidates {
+    candidate.start < candidate.end <= identifier_count and candidate.cost >= 0
+  })
     and every j in 0..candidates.size {
       every i in 0..j {
         candidates[i].end <= candidates[j].start or candidates[i].is_inside(candidates[j])
@@ -243,4 +281,43 @@ pub spec fn is_forest(candidates: [Candidate], identifier_count: Int) -> Bool {
 
 pub spec fn Candidate.is_inside(self, outer: Candidate) -> Bool {
   outer.start <= @start and @end <= outer.end
+}
+
+// This is no more than anything saves, so it stands for having no pick above.
+pub const no_saving = -max_length
+
+// The most that identifier `at` saves: by one of the picks, or else `least`.
+pub spec fn saving_with(candidates: [Candidate], picks: [Int], at: Int, least: Int) -> Int {
+  opaque
+
+  claim result >= least
+  claim every pick in picks {
+    if applies(candidates, pick, at) { result >= candidates[pick].saving }
+  }
+
+  claim result == least or any pick in picks {
+    applies(candidates, pick, at) and result == candidates[pick].saving
+  }
+
+  last = picks.last() else return least
+  others = saving_with(candidates, picks[..picks.size - 1], at, least)
+  if applies(candidates, last, at) { max(others, candidates[last].saving) } else { others }
+}
+
+pub spec fn applies(candidates: [Candidate], pick: Int, at: Int) -> Bool {
+  0 <= pick < candidates.size and candidates[pick].start <= at < candidates[pick].end
+}
+
+// What the picks add to the savings, if a pick above them already saves `floor` on each identifier.
+pub spec fn benefit_of(candidates: [Candidate], saved: [Length], picks: [Int], floor: Int) -> Int {
+  range_list(0, saved.size)
+    .sum(at => saving_with(candidates, picks, at, max(saved[at], floor)) - max(saved[at], floor))
+}
+
+pub spec fn cost_of(candidates: [Candidate], picks: [Int]) -> Int {
+  picks.sum(pick => if 0 <= pick < candidates.size { candidates[pick].cost } else { 0 })
+}
+
+pub spec fn gain_of(candidates: [Candidate], saved: [Length], picks: [Int], floor: Int) -> Int {
+  benefit_of(candidates, saved, picks, floor) - cost_of(candidates, picks)
 }

@@ -25,7 +25,7 @@ type Small = Int where 0 <= it <= 12
 // Adds an identifier, and then a candidate that covers it and some of the subtrees before it.
 data Step { saved: Small, subtrees: Small, saving: Small, cost: Small }
 
-fn gain_of(picks: [Candidate], saved: [Int]) -> Int {
+fn model_gain(picks: [Candidate], saved: [Int]) -> Int {
   var gain = -picks.sum(pick => pick.cost)
   for i, already in saved {
     savings = picks.filter(pick => pick.start <= i < pick.end).map(pick => pick.saving)
@@ -36,7 +36,7 @@ fn gain_of(picks: [Candidate], saved: [Int]) -> Int {
 }
 
 test "no subset gains more, in a tree of any shape" (steps: [Step; 7]) {
-  var candidates = List<Candidate>(), saved = List<Int>(), starts = List<Size>()
+  var candidates = List<Candidate>(), saved = List<Length>(), starts = List<Size>()
   for at, step in steps {
     var start = at
     for _ in 0..step.subtrees % 4 { start = starts.pop() else start }
@@ -52,13 +52,13 @@ test "no subset gains more, in a tree of any shape" (steps: [Step; 7]) {
       if (subset >> i) & 1 == 1 { picks.push(each) }
     }
 
-    gain = gain_of(picks, saved)
+    gain = model_gain(picks, saved)
     for limit in picks.size..8 { best[limit] = max(best[limit], gain) }
   }
 
   for limit, gain in best {
     picks = select(candidates, saved, limit).map(i => candidates[i])
-    expect picks.size <= limit and gain_of(picks, saved) == gain
-    for i, _ in picks { expect gain_of(picks[..i] + picks[i + 1..], saved) < gain }
+    expect picks.size <= limit and model_gain(picks, saved) == gain
+    for i, _ in picks { expect model_gain(picks[..i] + picks[i + 1..], saved) < gain }
   }
 }
