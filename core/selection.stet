@@ -5,7 +5,7 @@
 // picks it may have, and which is the nearest pick above it. So each subtree is solved for every
 // pair of those, from the leaves up.
 
-part proofs/forest, proofs/gains, proofs/plans
+part proofs/forest, proofs/gains, proofs/plans, proofs/search
 
 // A difference between the sizes of two texts, or a sum of a few. Totals of these are i128s.
 pub type Length = Int where -max_length <= it <= max_length
@@ -31,6 +31,14 @@ pub fn Candidate.gain_alone(self, saved: [Length]) -> i128 {
 pub fn select(candidates: [Candidate], saved: [Length], limit: Size) -> List<Size> {
   proved require is_forest(candidates, saved.size)
   claim result.size <= limit
+  claim every pick in result { pick < candidates.size }
+  claim all_pay(candidates, saved, result, no_saving)
+  claim every rival: Choice {
+    if rival.is_among(candidates.size) and rival.picks.size <= limit {
+      gain_of(candidates, saved, rival.picks, no_saving)
+        <= gain_of(candidates, saved, result, no_saving)
+    }
+  }
 
   // The search with no limit is much quicker, so a generous limit shouldn't have to pay for more.
   unlimited = search(candidates, saved, Budget { slots: 0, slots_per_pick: 0 })
@@ -53,7 +61,17 @@ type Plans = List<Plan>
 
 fn search(candidates: [Candidate], saved: [Length], budget: Budget) -> List<Size> {
   proved require is_forest(candidates, saved.size)
-  claim if budget.slots_per_pick == 1 { result.size <= budget.slots }
+  claim budget.slots_for(result.size) <= budget.slots
+  claim every pick in result { pick < candidates.size }
+  claim all_pay(candidates, saved, result, no_saving)
+  claim every rival: Choice {
+    if rival.is_among(candidates.size) and budget.slots_for(rival.picks.size) <= budget.slots {
+      gain_of(candidates, saved, rival.picks, no_saving)
+        <= gain_of(candidates, saved, result, no_saving)
+    }
+  }
+
+  spec problem = Problem { candidates, saved, budget }
 
   parents = parents_of(candidates)
   no_plans: Plans = [Plan { gain: 0, picks: Frozen.of(:nothing) }]
@@ -62,24 +80,67 @@ fn search(candidates: [Candidate], saved: [Length], budget: Budget) -> List<Size
   // nearest pick: the parent itself, then each of its ancestors in turn, and lastly none.
   var finished = Map<Size, List<Plans>>()
   for index, _ in candidates {
-    invariant every _, lists in finished {
-      every plans in lists { fits(plans, budget) }
+    invariant every node in index..=candidates.size {
+      if finished.get(node) is some(lists) {
+        problem.are_solved(lists, node, index)
+      } else {
+        under(candidates, node, index).is_empty()
+      }
     }
 
+    spec parent = parent_of(candidates, index)
+    spec floors = floors_at(candidates, parent)
     gains = gains_under_ancestors(candidates, parents, index, saved)
     children = finished.swap_remove(index) else List.filled(gains.size + 1, no_plans)
+    prove problem.are_solved(children, index, index)
     edit siblings =
       finished.get_or_insert_by(parents[index], () => List.filled(gains.size, no_plans))
+    prove problem.are_solved(siblings, parent, index)
     picks = Frozen.of(Picks.one(index))
     for nearest, gain in gains {
-      invariant every plans in siblings { fits(plans, budget) }
+      invariant siblings.size == gains.size
+      invariant every done in 0..nearest {
+        problem.is_solved(siblings[done], under(candidates, parent, index + 1), floors[done])
+      }
 
-      subtree = pick_or_skip(Plan { gain, picks }, children[0], children[nearest + 1], budget)
+      invariant every later in nearest..gains.size {
+        problem.is_solved(siblings[later], under(candidates, parent, index), floors[later])
+      }
+
+      top = Plan { gain, picks }
+      subtree = pick_or_skip(top, children[0], children[nearest + 1], budget)
+      proof subtree_is_solved(
+        problem,
+        index,
+        floors[nearest],
+        subtree,
+        top,
+        children[0],
+        children[nearest + 1],
+      )
+      spec earlier = siblings[nearest]
       siblings[nearest] = share_slots(siblings[nearest], subtree, budget)
+      proof siblings_are_solved(
+        problem,
+        index,
+        floors[nearest],
+        siblings[nearest],
+        earlier,
+        subtree,
+      )
     }
+
+    prove problem.are_solved(siblings, parent, index + 1)
+  }
+
+  prove every position in 0..candidates.size {
+    under(candidates, candidates.size, candidates.size).has(position)
+  } by {
+    root_has_subtree(candidates, position, position)
   }
 
   [plans] = finished.get(candidates.size) else return []
+  proof last_is_best(problem, plans)
   positions(plans[plans.size - 1].picks)
 }
 
@@ -260,12 +321,6 @@ fn positions(picks: Frozen<Picks>) -> List<Size> {
   found
 }
 
-// No plan has more picks than it has slots for.
-spec fn fits(plans: Plans, budget: Budget) -> Bool {
-  budget.allows(plans)
-    and every slots, plan in plans { budget.slots_for(listed(plan.picks).size) <= slots }
-}
-
 // Each candidate applies to some of the identifiers. It comes after those that are inside it, and
 // after those that are wholly before it.
 pub spec fn is_forest(candidates: [Candidate], identifier_count: Int) -> Bool {
@@ -320,4 +375,18 @@ pub spec fn cost_of(candidates: [Candidate], picks: [Int]) -> Int {
 
 pub spec fn gain_of(candidates: [Candidate], saved: [Length], picks: [Int], floor: Int) -> Int {
   benefit_of(candidates, saved, picks, floor) - cost_of(candidates, picks)
+}
+
+// Without any one of the picks, the gain would be less.
+pub spec fn all_pay(candidates: [Candidate], saved: [Length], picks: [Int], floor: Int) -> Bool {
+  every at in 0..picks.size {
+    gain_of(candidates, saved, picks.without(at), floor) < gain_of(candidates, saved, picks, floor)
+  }
+}
+
+// Any list of positions, of any size.
+pub spec data Choice { picks: List<Int> }
+
+pub spec fn Choice.is_among(self, count: Int) -> Bool {
+  every pick in @picks { 0 <= pick < count }
 }
