@@ -5,8 +5,10 @@
 
 pub module
 
+part proofs/offers
+
 import ./core/legend { plain_form, shortest_size }
-import ./core/naming { Namer }
+import ./core/naming { Namer, is_plain_label }
 import ./core/selection { Candidate, Length }
 import ./core/tree { Branch, ends_at_boundary }
 
@@ -62,12 +64,27 @@ pub fn compact(
     every prefix in result.added { ends_at_boundary(prefix.namespace, options.boundaries) }
   }
 
+  // A new prefix shares neither its label nor its namespace with any other.
+  claim if succeeds { are_distinct(result.added) }
+  claim if succeeds {
+    every prefix in result.added {
+      every other in agreed { are_unlike(prefix, other) }
+    }
+  }
+
+  claim if succeeds {
+    every prefix in result.added {
+      is_plain_label(prefix.label)
+        and every identifier in identifiers { not is_scheme(prefix.label, identifier) }
+    }
+  }
+
   var all = Legend.of(agreed)
   added = new_prefixes(identifiers, limit, all, options)
   for at, prefix in added {
     invariant all.declares_exactly(agreed + added[..at])
 
-    all.declare(prefix) catch _ { panic("a new label is always valid and unused") }
+    all.declare(prefix) catch _ { never }
   }
 
   forms = identifiers.map(identifier => all.shorten(identifier))
@@ -88,7 +105,14 @@ fn new_prefixes(
   options: Options,
 ) -> List<Prefix> {
   claim result.size <= limit
-  claim every prefix in result { ends_at_boundary(prefix.namespace, options.boundaries) }
+  claim are_distinct(result)
+  claim every prefix in result {
+    ends_at_boundary(prefix.namespace, options.boundaries)
+      and not agreed.has_namespace(prefix.namespace)
+      and is_plain_label(prefix.label)
+      and agreed.namespace(prefix.label) is none
+      and every identifier in identifiers { not is_scheme(prefix.label, identifier) }
+  }
 
   var sorted = identifiers.map(identifier => identifier[..])
   sorted.sort()
@@ -97,6 +121,7 @@ fn new_prefixes(
   saved: List<Length> = sorted.map(identifier => identifier.size - agreed.shorten(identifier).size)
   offers = offers_for(sorted, saved, agreed, options)
   picks = selection.select(offers.map(offer => offer.candidate), saved, limit)
+  proof selection.paying_picks_differ(offers.map(offer => offer.candidate), saved, picks)
   picks.map(pick => copy offers[pick].prefix).sorted_by(prefix => prefix.namespace[..])
 }
 
@@ -106,6 +131,7 @@ fn offers_for(sorted: [Str], saved: [Length], agreed: Legend, options: Options) 
   proved require tree.is_ascending(sorted) and saved.size == sorted.size
   claim every offer in result { offer.is_fair(sorted, agreed, options) }
   claim are_in_order(result)
+  claim are_distinct(prefixes_of(result))
 
   var branches = tree.branches(sorted, options.boundaries)
   branches.retain(branch => not agreed.has_namespace(branch.namespace))
@@ -117,16 +143,21 @@ fn offers_for(sorted: [Str], saved: [Length], agreed: Legend, options: Options) 
   var ranking = List.filled_by(branches.size, at => at).filter(at => potential[at] > 0)
   ranking.sort_by(at => -potential[at])
 
-  var namer = Namer.new(options.boundaries, reserved_labels(sorted, agreed))
-  var labels = List<Text?>.filled(branches.size, none)
-  for at in ranking { labels[at] = namer.label(branches[at].namespace) }
+  labels =
+    labels_for(branches, ranking, Namer.new(options.boundaries, reserved_labels(sorted, agreed)))
 
   var offers = List<Offer>()
   for at, branch in branches {
     invariant every offer in offers { offer.is_fair(sorted, agreed, options) }
     invariant are_in_order(offers)
     invariant every offer in offers {
-      every later in at..branches.size { tree.precedes(offer.branch(), branches[later]) }
+      every later in at..branches.size {
+        tree.precedes(offer.branch(), branches[later]) and labels[later] != offer.prefix.label
+      }
+    }
+
+    invariant every j in 0..offers.size {
+      every i in 0..j { offers[i].prefix.label != offers[j].prefix.label }
     }
 
     label = labels[at] else continue
@@ -136,7 +167,41 @@ fn offers_for(sorted: [Str], saved: [Length], agreed: Legend, options: Options) 
     }
   }
 
+  prove every j in 0..offers.size {
+    every i in 0..j { offers[i].prefix.namespace != offers[j].prefix.namespace }
+  } by {
+    prove sorted[offers[i].candidate.start].starts_with(offers[i].prefix.namespace)
+  }
+
   offers
+}
+
+// Names the branches at these positions, in this order, and leaves the others with no label.
+fn labels_for(branches: [Branch], ranking: [Int], take namer: Namer) -> List<Text?> {
+  proved require every at in ranking { 0 <= at < branches.size }
+  claim result.size == branches.size
+  claim every each in result {
+    if each is some(label) { is_plain_label(label) and not (old namer).has_taken(label) }
+  }
+
+  claim every j in 0..result.size {
+    every i in 0..j { result[i] is none or result[i] != result[j] }
+  }
+
+  var labels = List<Text?>.filled(branches.size, none)
+  for at in ranking {
+    invariant every each in labels {
+      if each is some(label) { namer.has_taken(label) }
+    }
+
+    invariant every label: Text {
+      if (old namer).has_taken(label) { namer.has_taken(label) }
+    }
+
+    labels[at] = namer.label(branches[at].namespace)
+  }
+
+  labels
 }
 
 fn priced(branch: Branch, label_size: Size, options: Options) -> Candidate {
@@ -151,6 +216,10 @@ fn priced(branch: Branch, label_size: Size, options: Options) -> Candidate {
 // Besides the agreed labels, this has the identifiers' schemes, since a person would take a short
 // form such as "doi:182" for an identifier such as "doi:10.1000/182".
 fn reserved_labels(identifiers: [Str], agreed: Legend) -> Set<Text> {
+  claim every label: Text {
+    if is_plain_label(label) and not result.has(label) { is_free(label, identifiers, agreed) }
+  }
+
   var reserved = Set.of(agreed.prefixes().map(prefix => prefix.label))
   for identifier in identifiers {
     if identifier.cut(':') is (scheme, some(_)) { reserved.add(scheme.lower_ascii()) }
@@ -159,22 +228,21 @@ fn reserved_labels(identifiers: [Str], agreed: Legend) -> Set<Text> {
   reserved
 }
 
-spec fn Offer.branch(self) -> Branch {
-  Branch { namespace: @prefix.namespace, start: @candidate.start, end: @candidate.end }
+// The claims on compact are written in terms of these definitions, and of those in core/.
+
+// The identifier begins with the label and a colon, in upper or lower case.
+spec fn is_scheme(label: Str, identifier: Str) -> Bool {
+  label.size < identifier.size
+    and identifier[label.size] == ':'
+    and every i in 0..label.size { identifier[i].lower_ascii() == label[i].lower_ascii() }
 }
 
-// The prefix may be added, and the candidate says truly what it applies to, saves and costs.
-spec fn Offer.is_fair(self, sorted: [Str], agreed: Legend, options: Options) -> Bool {
-  Prefix { label, namespace } = @prefix
-  ends_at_boundary(namespace, options.boundaries)
-    and not agreed.has_namespace(namespace)
-    and @branch().is_range_in(sorted)
-    and @candidate.saving == namespace.size - label.size - 1
-    and @candidate.cost == label.size + namespace.size + options.declaration_overhead
+spec fn are_unlike(a: Prefix, b: Prefix) -> Bool {
+  a.label != b.label and a.namespace != b.namespace
 }
 
-spec fn are_in_order(offers: [Offer]) -> Bool {
-  every j in 0..offers.size {
-    every i in 0..j { tree.precedes(offers[i].branch(), offers[j].branch()) }
+spec fn are_distinct(prefixes: [Prefix]) -> Bool {
+  every j in 0..prefixes.size {
+    every i in 0..j { are_unlike(prefixes[i], prefixes[j]) }
   }
 }

@@ -98,7 +98,7 @@ pub fn Legend.namespace(self, label: Str) -> Str? { try @namespaces.get(label) }
 
 // Returns the prefixes in the order they were declared.
 pub fn Legend.prefixes(self) -> List<Prefix> {
-  claim @declares_exactly(result)
+  claim @declares_exactly(result) and result.all_distinct(prefix => prefix.label)
 
   @namespaces.map((label, namespace) => Prefix { label, namespace })
 }

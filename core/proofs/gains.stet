@@ -150,3 +150,25 @@ proof fn benefit_with_useless_top(
         - max(already, candidate.saving)
   }
 }
+
+// A pick that was repeated wouldn't pay.
+pub proof fn paying_picks_differ(candidates: [Candidate], saved: [Length], picks: [Int]) {
+  require is_forest(candidates, saved.size), all_pay(candidates, saved, picks, no_saving)
+  claim every j in 0..picks.size {
+    every i in 0..j { picks[i] != picks[j] }
+  } by {
+    if picks[i] == picks[j] { repeat_is_useless(candidates, saved, picks, i, j) }
+  }
+}
+
+proof fn repeat_is_useless(candidates: [Candidate], saved: [Length], picks: [Int], i: Int, j: Int) {
+  require is_forest(candidates, saved.size), 0 <= i < j < picks.size, picks[i] == picks[j]
+  claim gain_of(candidates, saved, picks.without(j), no_saving)
+    >= gain_of(candidates, saved, picks, no_saving)
+
+  prove picks.without(j)[i] == picks[j]
+  prove is_union(picks, picks.without(j), [])
+
+  benefit_of_nothing(candidates, saved, no_saving)
+  benefit_of_parts(candidates, saved, no_saving, picks, picks.without(j), [])
+}
