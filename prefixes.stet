@@ -9,7 +9,7 @@ part proofs/offers
 
 import ./core/legend { plain_form, shortest_size }
 import ./core/naming { Namer, is_plain_label }
-import ./core/selection { Candidate, Length }
+import ./core/selection { Candidate, Choice, Length }
 import ./core/tree { Branch, ends_at_boundary }
 
 pub type Prefix = legend.Prefix
@@ -64,6 +64,13 @@ pub fn compact(
     every prefix in result.added { ends_at_boundary(prefix.namespace, options.boundaries) }
   }
 
+  // Without any one of the new prefixes the total would be longer, and with none it's no shorter.
+  claim if succeeds { all_shorten(identifiers, agreed, result.added, options) }
+  claim if succeeds {
+    total_length(identifiers, agreed + result.added, options)
+      <= total_length(identifiers, agreed, options)
+  }
+
   // A new prefix shares neither its label nor its namespace with any other.
   claim if succeeds { are_distinct(result.added) }
   claim if succeeds {
@@ -80,7 +87,7 @@ pub fn compact(
   }
 
   var all = Legend.of(agreed)
-  added = new_prefixes(identifiers, limit, all, options)
+  added = new_prefixes(identifiers, limit, all, options, proof_only(agreed))
   for at, prefix in added {
     invariant all.declares_exactly(agreed + added[..at])
 
@@ -103,7 +110,12 @@ fn new_prefixes(
   limit: Size,
   agreed: Legend,
   options: Options,
+  declared: ProofOnly<List<Prefix>>,
 ) -> List<Prefix> {
+  proved require agreed.declares_exactly(declared)
+  claim all_shorten(identifiers, declared, result, options)
+  claim total_length(identifiers, declared + result, options)
+    <= total_length(identifiers, declared, options)
   claim result.size <= limit
   claim are_distinct(result)
   claim every prefix in result {
@@ -119,10 +131,53 @@ fn new_prefixes(
 
   // This is negative for an identifier that would need brackets.
   saved: List<Length> = sorted.map(identifier => identifier.size - agreed.shorten(identifier).size)
+  prove are_savings(saved, sorted, declared) by {
+    prove every i, identifier in sorted {
+      saved[i] == identifier.size - shortest_size(identifier, declared)
+    } by {
+      legend.shortest_by_declarations(agreed, declared, identifier, identifier.size - saved[i])
+    }
+  }
+
   offers = offers_for(sorted, saved, agreed, options)
-  picks = selection.select(offers.map(offer => offer.candidate), saved, limit)
-  proof selection.paying_picks_differ(offers.map(offer => offer.candidate), saved, picks)
-  picks.map(pick => copy offers[pick].prefix).sorted_by(prefix => prefix.namespace[..])
+  added = best_of(offers, saved, limit, proof_only(Setting { sorted, declared, options }))
+  proof order_is_ignored(identifiers, sorted, declared, options, added)
+  added
+}
+
+// Returns the prefixes of the offers that make the total shortest, in order of their namespaces.
+fn best_of(
+  offers: [Offer],
+  saved: [Length],
+  limit: Size,
+  setting: ProofOnly<Setting>,
+) -> List<Prefix> {
+  proved require setting.is_priced(offers, saved)
+    and are_in_order(offers)
+    and are_distinct(prefixes_of(offers))
+  claim result.size <= limit and are_distinct(result)
+  claim every prefix in result {
+    any offer in offers { offer.prefix == prefix }
+  }
+
+  claim all_shorten(setting.sorted, setting.declared, result, setting.options)
+
+  // No other choice of offers within the limit makes the total shorter.
+  claim every rival: Choice {
+    if rival.is_among(offers.size) and rival.picks.size <= limit {
+      setting.total_with(result) <= setting.total_with(prefixes_at(offers, rival.picks))
+    }
+  }
+
+  claim setting.total_with(result) <= setting.total_with([])
+
+  candidates = offers.map(offer => offer.candidate)
+  picks = selection.select(candidates, saved, limit)
+  proof selection.paying_picks_differ(candidates, saved, picks)
+  picked = picks.map(pick => copy offers[pick].prefix)
+  added = picked.sorted_by(prefix => prefix.namespace[..])
+  proof picks_carry_over(setting, offers, saved, picks, limit, added)
+  added
 }
 
 // Names each shared beginning that might pay for itself, and returns them in the tree's order.
@@ -229,6 +284,25 @@ fn reserved_labels(identifiers: [Str], agreed: Legend) -> Set<Text> {
 }
 
 // The claims on compact are written in terms of these definitions, and of those in core/.
+
+// The bytes of the declarations, and of each identifier's shortest form.
+spec fn total_length(identifiers: [Text], declared: [Prefix], options: Options) -> Int {
+  declared.sum(prefix => prefix.label.size + prefix.namespace.size + options.declaration_overhead)
+    + identifiers.sum(identifier => shortest_size(identifier, declared))
+}
+
+// Each added prefix reduces the total length, given all the others.
+spec fn all_shorten(
+  identifiers: [Text],
+  agreed: [Prefix],
+  added: [Prefix],
+  options: Options,
+) -> Bool {
+  every at in 0..added.size {
+    total_length(identifiers, agreed + added, options)
+      < total_length(identifiers, agreed + added.without(at), options)
+  }
+}
 
 // The identifier begins with the label and a colon, in upper or lower case.
 spec fn is_scheme(label: Str, identifier: Str) -> Bool {

@@ -8,14 +8,19 @@ spec fn Offer.branch(self) -> Branch {
   Branch { namespace: @prefix.namespace, start: @candidate.start, end: @candidate.end }
 }
 
-// The prefix may be added, and the candidate says truly what it applies to, saves and costs.
 spec fn Offer.is_fair(self, sorted: [Str], agreed: Legend, options: Options) -> Bool {
   Prefix { label, namespace } = @prefix
   ends_at_boundary(namespace, options.boundaries)
     and not agreed.has_namespace(namespace)
     and is_plain_label(label)
     and is_free(label, sorted, agreed)
-    and @branch().is_range_in(sorted)
+    and @is_priced(sorted, options)
+}
+
+// The candidate says truly what the prefix applies to, saves and costs.
+spec fn Offer.is_priced(self, sorted: [Str], options: Options) -> Bool {
+  Prefix { label, namespace } = @prefix
+  @branch().is_range_in(sorted)
     and @candidate.saving == namespace.size - label.size - 1
     and @candidate.cost == label.size + namespace.size + options.declaration_overhead
 }
@@ -29,4 +34,159 @@ spec fn are_in_order(offers: [Offer]) -> Bool {
 spec fn is_free(label: Str, identifiers: [Str], agreed: Legend) -> Bool {
   agreed.namespace(label) is none
     and every identifier in identifiers { not is_scheme(label, identifier) }
+}
+
+spec fn candidates_of(offers: [Offer]) -> [Candidate] { offers.map(offer => offer.candidate) }
+
+spec fn prefixes_at(offers: [Offer], picks: [Int]) -> [Prefix] {
+  require every pick in picks { 0 <= pick < offers.size }
+
+  picks.map(pick => offers[pick].prefix)
+}
+
+spec fn are_savings(saved: [Length], sorted: [Str], declared: [Prefix]) -> Bool {
+  saved.size == sorted.size and every i, identifier in sorted {
+    saved[i] == identifier.size - shortest_size(identifier, declared)
+  }
+}
+
+// What the total length depends on, besides the new prefixes.
+spec data Setting { sorted: List<Text>, declared: List<Prefix>, options: Options }
+
+spec fn Setting.total_with(self, added: [Prefix]) -> Int {
+  total_length(@sorted, @declared + added, @options)
+}
+
+spec fn Setting.is_priced(self, offers: [Offer], saved: [Length]) -> Bool {
+  are_savings(saved, @sorted, @declared)
+    and every offer in offers { offer.is_priced(@sorted, @options) }
+}
+
+proof fn saving_is_true(setting: Setting, offers: [Offer], saved: [Length], picks: [Int], at: Int) {
+  require setting.is_priced(offers, saved), 0 <= at < saved.size
+  require every pick in picks { 0 <= pick < offers.size }
+  claim shortest_size(setting.sorted[at], setting.declared + prefixes_at(offers, picks))
+    == setting.sorted[at].size - selection.saving_with(candidates_of(offers), picks, at, saved[at])
+  decreases picks.size
+
+  if picks.last() is some(last) {
+    others = picks[..picks.size - 1]
+    saving_is_true(setting, offers, saved, others, at)
+    all = setting.declared + prefixes_at(offers, picks)
+    prove all[..all.size - 1] == setting.declared + prefixes_at(offers, others)
+    prove all.last() == offers[last].prefix
+    unfold selection.saving_with(candidates_of(offers), picks, at, saved[at])
+  }
+}
+
+// What the selection calls a gain is how much shorter the total really is.
+proof fn gain_is_true(setting: Setting, offers: [Offer], saved: [Length], picks: [Int]) {
+  require setting.is_priced(offers, saved), every pick in picks { 0 <= pick < offers.size }
+  claim setting.total_with(prefixes_at(offers, picks))
+    == setting.total_with([])
+      - selection.gain_of(candidates_of(offers), saved, picks, selection.no_saving)
+
+  Setting { sorted, declared, options } = setting
+  added = prefixes_at(offers, picks)
+  candidates = candidates_of(offers)
+  prove every at in 0..saved.size {
+    shortest_size(sorted[at], declared) - shortest_size(sorted[at], declared + added)
+      == selection.saving_with(candidates, picks, at, max(saved[at], selection.no_saving))
+        - max(saved[at], selection.no_saving)
+  } by {
+    saving_is_true(setting, offers, saved, picks, at)
+  }
+
+  prove sorted.sum(identifier => shortest_size(identifier, declared))
+      - sorted.sum(identifier => shortest_size(identifier, declared + added))
+    == selection.benefit_of(candidates, saved, picks, selection.no_saving)
+  prove added.sum(
+    prefix => prefix.label.size + prefix.namespace.size + options.declaration_overhead
+  ) == selection.cost_of(candidates, picks)
+}
+
+proof fn prefix_order_is_ignored(setting: Setting, a: [Prefix], b: [Prefix]) {
+  require is_permutation(a, b)
+  claim setting.total_with(a) == setting.total_with(b)
+
+  prove every identifier in setting.sorted {
+    shortest_size(identifier, setting.declared + a)
+      == shortest_size(identifier, setting.declared + b)
+  }
+}
+
+proof fn order_is_ignored(
+  identifiers: [Text],
+  sorted: [Text],
+  declared: [Prefix],
+  options: Options,
+  added: [Prefix],
+) {
+  require is_permutation(sorted, identifiers)
+  claim all_shorten(identifiers, declared, added, options)
+    == all_shorten(sorted, declared, added, options)
+  claim total_length(identifiers, declared + added, options)
+    == total_length(sorted, declared + added, options)
+  claim total_length(identifiers, declared, options) == total_length(sorted, declared, options)
+
+  prove every at in 0..added.size {
+    total_length(identifiers, declared + added.without(at), options)
+      == total_length(sorted, declared + added.without(at), options)
+  }
+}
+
+proof fn picks_carry_over(
+  setting: Setting,
+  offers: [Offer],
+  saved: [Length],
+  picks: [Int],
+  limit: Int,
+  added: [Prefix],
+) {
+  require setting.is_priced(offers, saved),
+    limit >= 0,
+    every pick in picks { 0 <= pick < offers.size }
+  require is_permutation(added, prefixes_at(offers, picks))
+  require selection.all_pay(candidates_of(offers), saved, picks, selection.no_saving)
+  require every rival: Choice {
+    if rival.is_among(offers.size) and rival.picks.size <= limit {
+      selection.gain_of(candidates_of(offers), saved, rival.picks, selection.no_saving)
+        <= selection.gain_of(candidates_of(offers), saved, picks, selection.no_saving)
+    }
+  }
+
+  claim all_shorten(setting.sorted, setting.declared, added, setting.options)
+  claim every rival: Choice {
+    if rival.is_among(offers.size) and rival.picks.size <= limit {
+      setting.total_with(added) <= setting.total_with(prefixes_at(offers, rival.picks))
+    }
+  }
+
+  claim setting.total_with(added) <= setting.total_with([])
+
+  picked = prefixes_at(offers, picks)
+  prefix_order_is_ignored(setting, added, picked)
+  gain_is_true(setting, offers, saved, picks)
+  prove every at in 0..added.size {
+    setting.total_with(added) < setting.total_with(added.without(at))
+  } by {
+    prove picked.has(added[at])
+    if picked.find(added[at]) is some(same) {
+      prove is_permutation(added.without(at), picked.without(same))
+      prove picked.without(same) == prefixes_at(offers, picks.without(same))
+      prefix_order_is_ignored(setting, added.without(at), picked.without(same))
+      gain_is_true(setting, offers, saved, picks.without(same))
+    }
+  }
+
+  prove every rival: Choice {
+    if rival.is_among(offers.size) and rival.picks.size <= limit {
+      setting.total_with(added) <= setting.total_with(prefixes_at(offers, rival.picks))
+    }
+  } by {
+    gain_is_true(setting, offers, saved, rival.picks)
+  }
+
+  nothing = Choice { picks: [] }
+  prove setting.total_with(added) <= setting.total_with(prefixes_at(offers, nothing.picks))
 }
