@@ -5,6 +5,9 @@
 
 pub module
 
+must not panic
+must terminate
+
 part proofs/offers
 
 import ./core/legend { plain_form, shortest_size }
@@ -190,20 +193,79 @@ fn offers_for(sorted: [Str], saved: [Length], agreed: Legend, options: Options) 
 
   var branches = tree.branches(sorted, options.boundaries)
   branches.retain(branch => not agreed.has_namespace(branch.namespace))
-
   prove tree.are_in_tree_order(branches)
 
-  // Those that could gain the most, given a one-letter label, get the plainest names.
-  potential = branches.map(branch => priced(branch, 1, options).gain_alone(saved))
-  var ranking = List.filled_by(branches.size, at => at).filter(at => potential[at] > 0)
-  ranking.sort_by(at => -potential[at])
+  namer = Namer.new(options.boundaries, reserved_labels(sorted, agreed))
+  offers = paying_offers(branches, labels_for(branches, saved, namer, options), saved, options)
+  prove every j in 0..offers.size {
+    every i in 0..j { offers[i].prefix.namespace != offers[j].prefix.namespace }
+  } by {
+    prove sorted[offers[i].candidate.start].starts_with(offers[i].prefix.namespace)
+  }
 
-  labels =
-    labels_for(branches, ranking, Namer.new(options.boundaries, reserved_labels(sorted, agreed)))
+  offers
+}
+
+// Returns a label for each branch, unless it couldn't pay even with a one-letter label.
+fn labels_for(
+  branches: [Branch],
+  saved: [Length],
+  take namer: Namer,
+  options: Options,
+) -> List<Text?> {
+  proved require every branch in branches { branch.start <= branch.end <= saved.size }
+  claim result.size == branches.size and are_all_different(result)
+  claim every each in result {
+    if each is some(label) { is_plain_label(label) and not (old namer).has_taken(label) }
+  }
+
+  // Those that could gain the most get the plainest names.
+  var ranking = List<(i128, Size)>()
+  for at, branch in branches {
+    invariant every entry in ranking { entry.1 < at }
+
+    potential = priced(branch, 1, options).gain_alone(saved)
+    if potential > 0 { ranking.push((-potential, at)) }
+  }
+
+  ranking.sort()
+
+  var labels = List<Text?>.filled(branches.size, none)
+  for (_, at) in ranking {
+    invariant labels.size == branches.size and are_all_different(labels)
+    invariant every each in labels {
+      if each is some(label) {
+        is_plain_label(label) and namer.has_taken(label) and not (old namer).has_taken(label)
+      }
+    }
+
+    invariant every label: Text {
+      if (old namer).has_taken(label) { namer.has_taken(label) }
+    }
+
+    labels[at] = namer.label(branches[at].namespace)
+  }
+
+  labels
+}
+
+// Returns an offer for each branch that would pay for itself with its label.
+fn paying_offers(
+  branches: [Branch],
+  labels: [Text?],
+  saved: [Length],
+  options: Options,
+) -> List<Offer> {
+  proved require every branch in branches { branch.start <= branch.end <= saved.size }
+  proved require tree.are_in_tree_order(branches)
+    and labels.size == branches.size
+    and are_all_different(labels)
+  claim every offer in result { offer.is_from(branches, labels, options) }
+  claim are_in_order(result) and prefixes_of(result).all_distinct(prefix => prefix.label)
 
   var offers = List<Offer>()
   for at, branch in branches {
-    invariant every offer in offers { offer.is_fair(sorted, agreed, options) }
+    invariant every offer in offers { offer.is_from(branches, labels, options) }
     invariant are_in_order(offers)
     invariant every offer in offers {
       every later in at..branches.size {
@@ -222,41 +284,7 @@ fn offers_for(sorted: [Str], saved: [Length], agreed: Legend, options: Options) 
     }
   }
 
-  prove every j in 0..offers.size {
-    every i in 0..j { offers[i].prefix.namespace != offers[j].prefix.namespace }
-  } by {
-    prove sorted[offers[i].candidate.start].starts_with(offers[i].prefix.namespace)
-  }
-
   offers
-}
-
-// Names the branches at these positions, in this order, and leaves the others with no label.
-fn labels_for(branches: [Branch], ranking: [Int], take namer: Namer) -> List<Text?> {
-  proved require every at in ranking { 0 <= at < branches.size }
-  claim result.size == branches.size
-  claim every each in result {
-    if each is some(label) { is_plain_label(label) and not (old namer).has_taken(label) }
-  }
-
-  claim every j in 0..result.size {
-    every i in 0..j { result[i] is none or result[i] != result[j] }
-  }
-
-  var labels = List<Text?>.filled(branches.size, none)
-  for at in ranking {
-    invariant every each in labels {
-      if each is some(label) { namer.has_taken(label) }
-    }
-
-    invariant every label: Text {
-      if (old namer).has_taken(label) { namer.has_taken(label) }
-    }
-
-    labels[at] = namer.label(branches[at].namespace)
-  }
-
-  labels
 }
 
 fn priced(branch: Branch, label_size: Size, options: Options) -> Candidate {

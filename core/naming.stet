@@ -43,15 +43,18 @@ pub fn Namer.label(edit self, namespace: Str) -> Text {
     if word != name and @taken.add("{name}_{word}") { return "{name}_{word}" }
   }
 
-  edit number = @last_numbers.get_or_insert(name, 1)
-  loop {
-    invariant are_numbered_up_to(@taken, name, number) and identical(@taken, old @taken)
-    invariant number <= @taken.size + 1
-    decreases @taken.size + 1 - number
+  // There are more numbers in 2..=last_needed than taken labels, so one of them is free.
+  last_needed = @taken.size + 2
+  for number in (@last_numbers.get(name) else 1) + 1..last_needed + 1 {
+    invariant are_numbered_up_to(@taken, name, number - 1) and identical(self, old self)
 
-    number += 1
-    if @taken.add("{name}_{number}") { return "{name}_{number}" }
+    if @taken.add("{name}_{number}") {
+      @last_numbers[name] = number
+      return "{name}_{number}"
+    }
   }
+
+  never
 }
 
 // Returns the words of the last segment, then those of the one before, and so on. They're in lower
@@ -104,7 +107,7 @@ spec fn are_numbered_up_to(taken: Set<Text>, name: Str, last: Int) -> Bool {
   }
 }
 
-// The search for a free number ends, since each one that it passes is a different taken label.
+// The search for a free number succeeds, since each one that it passes is a different taken label.
 proof fn numbers_run_out(taken: Set<Text>, name: Str, last: Int) {
   about are_numbered_up_to(taken, name, last)
 

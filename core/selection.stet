@@ -19,8 +19,14 @@ pub data Candidate { start: Size, end: Size, saving: Length, cost: Length }
 // How much shorter the total is if this is the only pick. saved is as in select.
 pub fn Candidate.gain_alone(self, saved: [Length]) -> i128 {
   proved require @start <= @end <= saved.size
-  claim result == @gain_over(saved, no_saving)
+  claim result == @gain_over(saved, no_saving) and is_bounded(result)
 
+  proof sum_bounds(
+    saved[@start..@end],
+    already => @step_over(already, no_saving),
+    0,
+    2 * max_length,
+  )
   saved[@start..@end].sum(already => i128(max(@saving - already, 0))) - @cost
 }
 
@@ -80,16 +86,9 @@ fn search(candidates: [Candidate], saved: [Length], budget: Budget) -> List<Size
   // nearest pick: the parent itself, then each of its ancestors in turn, and lastly none.
   var finished = Map<Size, List<Plans>>()
   for index, _ in candidates {
-    invariant every node in index..=candidates.size {
-      if finished.get(node) is some(lists) {
-        problem.are_solved(lists, node, index)
-      } else {
-        under(candidates, node, index).is_empty()
-      }
-    }
+    invariant problem.are_finished(finished, index)
 
     spec parent = parent_of(candidates, index)
-    spec floors = floors_at(candidates, parent)
     gains = gains_under_ancestors(candidates, parents, index, saved)
     children = finished.swap_remove(index) else List.filled(gains.size + 1, no_plans)
     prove problem.are_solved(children, index, index)
@@ -98,36 +97,22 @@ fn search(candidates: [Candidate], saved: [Length], budget: Budget) -> List<Size
     prove problem.are_solved(siblings, parent, index)
     picks = Frozen.of(Picks.one(index))
     for nearest, gain in gains {
-      invariant siblings.size == gains.size
-      invariant every done in 0..nearest {
-        problem.is_solved(siblings[done], under(candidates, parent, index + 1), floors[done])
-      }
+      invariant problem.are_partly_solved(siblings, index, nearest)
 
-      invariant every later in nearest..gains.size {
-        problem.is_solved(siblings[later], under(candidates, parent, index), floors[later])
-      }
-
+      spec floor = floors_at(candidates, parent)[nearest]
+      spec earlier = siblings[nearest]
       top = Plan { gain, picks }
       subtree = pick_or_skip(top, children[0], children[nearest + 1], budget)
-      proof subtree_is_solved(
-        problem,
-        index,
-        floors[nearest],
-        subtree,
-        top,
-        children[0],
-        children[nearest + 1],
-      )
-      spec earlier = siblings[nearest]
+      spec fork = Fork {
+        top: index,
+        alone: top,
+        if_picked: children[0],
+        if_skipped: children[nearest + 1],
+      }
+
+      proof subtree_is_solved(problem, fork, floor, subtree)
       siblings[nearest] = share_slots(siblings[nearest], subtree, budget)
-      proof siblings_are_solved(
-        problem,
-        index,
-        floors[nearest],
-        siblings[nearest],
-        earlier,
-        subtree,
-      )
+      proof siblings_are_solved(problem, index, floor, siblings[nearest], earlier, subtree)
     }
 
     prove problem.are_solved(siblings, parent, index + 1)
@@ -183,44 +168,28 @@ fn gains_under_ancestors(
   spec floors = floors_at(candidates, parent_of(candidates, index))
 
   claim terminates
-  claim result.size == floors.size
+  claim result.size == floors.size and every gain in result { is_bounded(gain) }
   claim every nearest, gain in result {
     gain == candidates[index].gain_over(saved, floors[nearest])
   }
 
   candidate = candidates[index]
-  var counts = Map<Length, Int>()
   covered = saved[candidate.start..candidate.end]
-  for at, already in covered {
-    invariant every _, count in counts { 0 <= count <= at }
-    invariant every floor: Length {
-      counts.entry_list().sum(entry => entry.value * candidate.step_over(entry.key, floor))
-        == covered[..at].sum(each => candidate.step_over(each, floor))
-    }
-
-    counts.increment(already)
-  }
+  counts = counts_of(covered, proof_only(candidate))
 
   var gains = List<i128>(), ancestor = parents[index]
   while ancestor < candidates.size {
     invariant ancestor <= candidates.size and gains.size <= floors.size
     invariant floors[gains.size..] == floors_at(candidates, ancestor)
-    invariant every nearest, gain in gains { gain == candidate.gain_over(saved, floors[nearest]) }
-    decreases candidates.size - ancestor
-
-    var gain = -i128(candidate.cost)
-    spec floor = candidates[ancestor].saving
-    for already, count in counts {
-      invariant gain
-          + _rest.entry_list().sum(entry => entry.value * candidate.step_over(entry.key, floor))
-        == candidate.gain_over(saved, floor)
-
-      gain += i128(count)
-        * (max(candidate.saving, already) - max(candidates[ancestor].saving, already))
+    invariant every nearest, gain in gains {
+      gain == candidate.gain_over(saved, floors[nearest]) and is_bounded(gain)
     }
 
+    decreases candidates.size - ancestor
+
+    floor = candidates[ancestor].saving
     prove floors[gains.size] == floor
-    gains.push(gain)
+    gains.push(candidate.gain_by_counts(counts, floor))
     ancestor = parents[ancestor]
   }
 
@@ -228,10 +197,56 @@ fn gains_under_ancestors(
   gains
 }
 
+// Returns how many identifiers save each amount. There are few amounts, so each ancestor is quick.
+fn counts_of(saved: [Length], candidate: ProofOnly<Candidate>) -> Map<Length, Int> {
+  claim total_count(result.entry_list()) == saved.size and every _, count in result { count >= 0 }
+  claim every floor: Length {
+    candidate.steps_over(result.entry_list(), floor)
+      == saved.sum(already => candidate.step_over(already, floor))
+  }
+
+  var counts = Map<Length, Int>()
+  for at, already in saved {
+    invariant total_count(counts.entry_list()) == at
+      and every _, count in counts { 0 <= count <= at }
+    invariant every floor: Length {
+      candidate.steps_over(counts.entry_list(), floor)
+        == saved[..at].sum(each => candidate.step_over(each, floor))
+    }
+
+    counts.increment(already)
+  }
+
+  counts
+}
+
+fn Candidate.gain_by_counts(self, counts: Map<Length, Int>, floor: Length) -> i128 {
+  spec total = total_count(counts.entry_list())
+
+  proved require total <= 1 << 56 and every _, count in counts { count >= 0 }
+  claim result == @steps_over(counts.entry_list(), floor) - @cost and is_bounded(result)
+
+  var gain = -i128(@cost)
+  for already, count in counts {
+    spec done = total - total_count(_rest.entry_list())
+
+    invariant gain + @steps_over(_rest.entry_list(), floor)
+      == @steps_over(counts.entry_list(), floor) - @cost
+    invariant -2 * max_length * done <= gain + @cost <= 2 * max_length * done
+
+    step = max(@saving, already) - max(floor, already)
+    prove -2 * max_length * count <= count * step <= 2 * max_length * count
+    gain += i128(count) * step
+  }
+
+  gain
+}
+
 // Returns the plans for a subtree, given those for its children if its top is picked and if it's
 // skipped. A tie goes to skipping, so that every pick makes the total shorter.
 fn pick_or_skip(top: Plan, if_picked: Plans, if_skipped: Plans, budget: Budget) -> Plans {
   proved require budget.allows(if_picked) and budget.allows(if_skipped)
+  proved require is_bounded(top.gain) and are_bounded(if_picked)
   claim budget.allows(result) and is_pick_or_skip(result, top, if_picked, if_skipped, budget)
 
   most = min(max(if_picked.size - 1 + budget.slots_per_pick, if_skipped.size - 1), budget.slots)
@@ -267,6 +282,7 @@ fn pick_or_skip(top: Plan, if_picked: Plans, if_skipped: Plans, budget: Budget) 
 // Returns the plans for two separate parts of the tree, by trying each way to divide the slots.
 fn share_slots(left: Plans, right: Plans, budget: Budget) -> Plans {
   proved require budget.allows(left) and budget.allows(right)
+  proved require are_bounded(left) and are_bounded(right)
   claim budget.allows(result) and is_best_sharing(result, left, right, budget)
 
   most = min(left.size - 1 + right.size - 1, budget.slots)
@@ -275,6 +291,7 @@ fn share_slots(left: Plans, right: Plans, budget: Budget) -> Plans {
 
 fn best_share(left: Plans, right: Plans, slots: Size) -> Plan {
   proved require left.size > 0 and right.size > 0 and slots <= left.size - 1 + right.size - 1
+  proved require are_bounded(left) and are_bounded(right)
   claim is_best_share(result, left, right, slots)
 
   var best = max(slots - (left.size - 1), 0)
@@ -292,9 +309,14 @@ fn best_share(left: Plans, right: Plans, slots: Size) -> Plan {
   joined(left[slots - best], right[best])
 }
 
-fn within(plans: Plans, slots: Size) -> read Plan { plans[min(slots, plans.size - 1)] }
+fn within(plans: Plans, slots: Size) -> read Plan {
+  proved require plans.size > 0
+
+  plans[min(slots, plans.size - 1)]
+}
 
 fn joined(a: Plan, b: Plan) -> Plan {
+  proved require is_bounded(a.gain) and is_bounded(b.gain)
   claim is_join(result, a, b)
 
   if a.picks.value is :nothing { return b }

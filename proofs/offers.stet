@@ -19,10 +19,23 @@ spec fn Offer.is_fair(self, sorted: [Str], agreed: Legend, options: Options) -> 
 
 // The candidate says truly what the prefix applies to, saves and costs.
 spec fn Offer.is_priced(self, sorted: [Str], options: Options) -> Bool {
+  @branch().is_range_in(sorted) and @has_true_sizes(options)
+}
+
+spec fn Offer.has_true_sizes(self, options: Options) -> Bool {
   Prefix { label, namespace } = @prefix
-  @branch().is_range_in(sorted)
-    and @candidate.saving == namespace.size - label.size - 1
+  @candidate.saving == namespace.size - label.size - 1
     and @candidate.cost == label.size + namespace.size + options.declaration_overhead
+}
+
+spec fn Offer.is_from(self, branches: [Branch], labels: [Text?], options: Options) -> Bool {
+  @has_true_sizes(options) and branches.has(@branch()) and labels.has(@prefix.label)
+}
+
+spec fn are_all_different(labels: [Text?]) -> Bool {
+  every j in 0..labels.size {
+    every i in 0..j { labels[i] is none or labels[i] != labels[j] }
+  }
 }
 
 spec fn are_in_order(offers: [Offer]) -> Bool {

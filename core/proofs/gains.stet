@@ -24,6 +24,12 @@ spec fn Candidate.gain_over(self, saved: [Length], floor: Int) -> Int {
   saved[@start..@end].sum(already => @step_over(already, floor)) - @cost
 }
 
+spec fn total_count(counts: [MapEntry<Length, Int>]) -> Int { counts.sum(entry => entry.value) }
+
+spec fn Candidate.steps_over(self, counts: [MapEntry<Length, Int>], floor: Int) -> Int {
+  counts.sum(entry => entry.value * @step_over(entry.key, floor))
+}
+
 spec fn are_apart(candidates: [Candidate], left: [Int], right: [Int]) -> Bool {
   every a in left {
     every b in right {
@@ -48,6 +54,17 @@ spec fn is_union(whole: [Int], left: [Int], right: [Int]) -> Bool {
 
 proof fn benefit_of_nothing(candidates: [Candidate], saved: [Length], floor: Int) {
   claim benefit_of(candidates, saved, [], floor) == 0
+}
+
+proof fn benefit_is_bounded(candidates: [Candidate], saved: [Length], picks: [Int], floor: Int) {
+  claim benefit_of(candidates, saved, picks, floor) <= saved.size * 2 * max_length
+
+  sum_bounds(
+    range_list(0, saved.size),
+    at => saving_with(candidates, picks, at, max(saved[at], floor)) - max(saved[at], floor),
+    0,
+    2 * max_length,
+  )
 }
 
 proof fn benefit_of_parts(

@@ -21,6 +21,15 @@ spec fn node_count(picks: Picks) -> Int {
   if picks is :both(a, b) { 1 + node_count(a) + node_count(b) } else { 1 }
 }
 
+// This is more than the longest list of identifiers could save, and two of it fit in an i128.
+const max_gain: i128 = 1 << 120
+
+spec fn is_bounded(gain: Int) -> Bool { -max_gain <= gain <= max_gain }
+
+spec fn are_bounded(plans: [Plan]) -> Bool {
+  every plan in plans { is_bounded(plan.gain) }
+}
+
 spec fn Budget.allows(self, plans: [Plan]) -> Bool { 1 <= plans.size <= @slots + 1 }
 
 spec fn Budget.slots_for(self, picks: Int) -> Int {

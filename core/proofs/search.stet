@@ -7,7 +7,9 @@ part of selection
 
 spec data Problem { candidates: List<Candidate>, saved: List<Length>, budget: Budget }
 
-spec fn Problem.is_valid(self) -> Bool { is_forest(@candidates, @saved.size) }
+spec fn Problem.is_valid(self) -> Bool {
+  is_forest(@candidates, @saved.size) and @saved.size <= 1 << 56
+}
 
 spec fn Problem.gain(self, picks: [Int], floor: Int) -> Int {
   gain_of(@candidates, @saved, picks, floor)
@@ -36,9 +38,10 @@ spec fn Problem.is_unbeaten(self, gain: Int, pool: [Int], floor: Int, slots: Int
 spec fn Problem.is_solved(self, plans: [Plan], pool: [Int], floor: Int) -> Bool {
   opaque
 
-  claim if result { @budget.allows(plans) }
+  claim if result { @budget.allows(plans) and are_bounded(plans) }
 
   @budget.allows(plans)
+    and are_bounded(plans)
     and (every slots, plan in plans { @is_sound(plan, pool, floor, slots) })
     and every slots in 0..=@budget.slots {
       @is_unbeaten(plan_within(plans, slots).gain, pool, floor, slots)
@@ -52,6 +55,34 @@ spec fn Problem.are_solved(self, lists: [Plans], node: Int, until: Int) -> Bool 
   floors = floors_at(@candidates, node)
   lists.size == floors.size and every nearest, plans in lists {
     @is_solved(plans, under(@candidates, node, until), floors[nearest])
+  }
+}
+
+// The first `done` lists for the top's parent take in the top's subtree, and the others don't yet.
+spec fn Problem.are_partly_solved(self, lists: [Plans], top: Int, done: Int) -> Bool {
+  require 0 <= top < @candidates.size
+
+  parent = parent_of(@candidates, top)
+  floors = floors_at(@candidates, parent)
+  lists.size == floors.size and every nearest, plans in lists {
+    @is_solved(
+      plans,
+      under(@candidates, parent, if nearest < done { top + 1 } else { top }),
+      floors[nearest],
+    )
+  }
+}
+
+// Each node from `until` on has solved plans, unless none of its children comes before that.
+spec fn Problem.are_finished(self, finished: Map<Size, List<Plans>>, until: Int) -> Bool {
+  require 0 <= until and @candidates.size <= 1 << 56
+
+  every node in until..=@candidates.size {
+    if finished.get(node) is some(lists) {
+      @are_solved(lists, node, until)
+    } else {
+      under(@candidates, node, until).is_empty()
+    }
   }
 }
 
@@ -93,6 +124,26 @@ proof fn nothing_is_solved(problem: Problem, plans: [Plan], pool: [Int], floor: 
   }
 
   benefit_of_nothing(problem.candidates, problem.saved, floor)
+}
+
+// Such plans are bounded too, since each gains no less than picking nothing, and no more than the
+// greatest saving on every identifier.
+proof fn best_are_solved(problem: Problem, plans: [Plan], pool: [Int], floor: Int) {
+  require problem.is_valid(), problem.budget.allows(plans)
+  require every slots, plan in plans { problem.is_sound(plan, pool, floor, slots) }
+  require every slots in 0..=problem.budget.slots {
+    problem.is_unbeaten(plan_within(plans, slots).gain, pool, floor, slots)
+  }
+
+  claim problem.is_solved(plans, pool, floor)
+
+  Problem { candidates, saved, .. } = problem
+  benefit_of_nothing(candidates, saved, floor)
+  prove every slots, plan in plans { 0 <= plan.gain <= max_gain } by {
+    use_unbeaten(problem, plan_within(plans, slots).gain, pool, floor, slots, Choice { picks: [] })
+    benefit_is_bounded(candidates, saved, listed(plan.picks), floor)
+    prove cost_of(candidates, listed(plan.picks)) >= 0
+  }
 }
 
 // Two parts of the tree.
@@ -231,6 +282,8 @@ proof fn siblings_are_solved(
       share_is_unbeaten(problem, parts, floor, plan_within(plans, slots), slots, rival.picks)
     }
   }
+
+  best_are_solved(problem, plans, pool, floor)
 }
 
 // A candidate and those under it.
@@ -336,23 +389,12 @@ proof fn choice_is_unbeaten(problem: Problem, fork: Fork, floor: Int, slots: Int
   }
 }
 
-proof fn subtree_is_solved(
-  problem: Problem,
-  top: Int,
-  floor: Int,
-  plans: [Plan],
-  alone: Plan,
-  if_picked: [Plan],
-  if_skipped: [Plan],
-) {
-  spec fork = Fork { top, alone, if_picked, if_skipped }
-
+proof fn subtree_is_solved(problem: Problem, fork: Fork, floor: Int, plans: [Plan]) {
   require problem.is_fork(fork, floor), problem.budget.allows(plans)
-  require is_pick_or_skip(plans, alone, if_picked, if_skipped, problem.budget)
+  require is_pick_or_skip(plans, fork.alone, fork.if_picked, fork.if_skipped, problem.budget)
+  claim problem.is_solved(plans, subtree_of(problem.candidates, fork.top), floor)
 
-  claim problem.is_solved(plans, subtree_of(problem.candidates, top), floor)
-
-  pool = subtree_of(problem.candidates, top)
+  pool = subtree_of(problem.candidates, fork.top)
   prove every slots, plan in plans { problem.is_sound(plan, pool, floor, slots) } by {
     choice_is_sound(problem, fork, floor, plan, slots)
   }
@@ -368,6 +410,8 @@ proof fn subtree_is_solved(
       choice_is_unbeaten(problem, fork, floor, slots, rival.picks)
     }
   }
+
+  best_are_solved(problem, plans, pool, floor)
 }
 
 // The whole tree.

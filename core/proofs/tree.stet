@@ -16,8 +16,11 @@ spec fn shared_size(a: [u8], b: [u8], boundaries: AsciiSet) -> Int {
     not boundaries.has(a[size - 1]) or a[..size] != b[..size]
   }
 
-  common = a.common_prefix(b)
-  (common.find_last_where(byte => boundaries.has(byte)) else -1) + 1
+  for size in reverse 1..min(a.size, b.size) + 1 {
+    if boundaries.has(a[size - 1]) and a[..size] == b[..size] { return size }
+  }
+
+  0
 }
 
 spec fn depths_of(sorted: [Str], boundaries: AsciiSet) -> [Int] {
