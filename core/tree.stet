@@ -15,6 +15,11 @@ pub fn branches(sorted: [Str], boundaries: AsciiSet) -> List<Branch> {
   }
 
   claim are_in_tree_order(result)
+  claim every namespace: Text {
+    if is_shared_beginning(namespace, sorted, boundaries) {
+      any branch in result { branch.namespace == namespace }
+    }
+  }
 
   spec depths = depths_of(sorted, boundaries)
 
@@ -28,6 +33,7 @@ pub fn branches(sorted: [Str], boundaries: AsciiSet) -> List<Branch> {
     invariant every branch in open { is_named(branch, sorted, boundaries) }
     invariant are_open(open, depths, at, at) and top_size(open) == depths[at]
     invariant are_in_tree_order(closed) and are_before(closed, open)
+    invariant are_all_found(closed, open, depths, at)
 
     // The last identifier shares nothing with what follows, which closes every branch.
     shared = shared_beginning(identifier, sorted.get(at + 1) else "", boundaries)
@@ -42,6 +48,7 @@ pub fn branches(sorted: [Str], boundaries: AsciiSet) -> List<Branch> {
       invariant 0 <= start <= at
         and are_open(open, depths, start, at)
         and top_size(open) == depths[start]
+      invariant are_all_found(closed, open, depths, at)
       invariant every i in start + 1..=at { depths[i] > shared.size }
       invariant are_in_tree_order(closed) and are_before(closed, open)
       invariant every each in closed {
@@ -64,6 +71,14 @@ pub fn branches(sorted: [Str], boundaries: AsciiSet) -> List<Branch> {
     closed_is_range(branch, sorted, boundaries)
   }
 
+  prove every namespace: Text {
+    if is_shared_beginning(namespace, sorted, boundaries) {
+      any branch in closed { branch.namespace == namespace }
+    }
+  } by {
+    shared_is_found(namespace, closed, sorted, boundaries)
+  }
+
   closed
 }
 
@@ -78,6 +93,32 @@ fn shared_beginning(a: Str, b: Str, boundaries: AsciiSet) -> Str {
 
 pub spec fn ends_at_boundary(namespace: Str, boundaries: AsciiSet) -> Bool {
   namespace.size > 0 and boundaries.has(namespace[namespace.size - 1])
+}
+
+// It's the longest beginning that some two different identifiers share and that ends at a boundary.
+pub spec fn is_shared_beginning(namespace: Str, identifiers: [Str], boundaries: AsciiSet) -> Bool {
+  namespace.size > 0 and any a in identifiers {
+    any b in identifiers {
+      a != b and a.starts_with(namespace) and namespace.size == shared_size(a, b, boundaries)
+    }
+  }
+}
+
+// The size of the longest beginning of both that ends at a boundary.
+spec fn shared_size(a: [u8], b: [u8], boundaries: AsciiSet) -> Int {
+  opaque
+
+  claim 0 <= result <= min(a.size, b.size) and a[..result] == b[..result]
+  claim result == 0 or boundaries.has(a[result - 1])
+  claim every size in result + 1..=min(a.size, b.size) {
+    not boundaries.has(a[size - 1]) or a[..size] != b[..size]
+  }
+
+  for size in reverse 1..min(a.size, b.size) + 1 {
+    if boundaries.has(a[size - 1]) and a[..size] == b[..size] { return size }
+  }
+
+  0
 }
 
 pub spec fn is_ascending(identifiers: [Str]) -> Bool {

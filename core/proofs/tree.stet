@@ -6,23 +6,6 @@
 
 part of tree
 
-// The size of the longest beginning of both that ends at a boundary.
-spec fn shared_size(a: [u8], b: [u8], boundaries: AsciiSet) -> Int {
-  opaque
-
-  claim 0 <= result <= min(a.size, b.size) and a[..result] == b[..result]
-  claim result == 0 or boundaries.has(a[result - 1])
-  claim every size in result + 1..=min(a.size, b.size) {
-    not boundaries.has(a[size - 1]) or a[..size] != b[..size]
-  }
-
-  for size in reverse 1..min(a.size, b.size) + 1 {
-    if boundaries.has(a[size - 1]) and a[..size] == b[..size] { return size }
-  }
-
-  0
-}
-
 spec fn depths_of(sorted: [Str], boundaries: AsciiSet) -> [Int] {
   opaque
 
@@ -83,6 +66,17 @@ spec fn are_before(closed: [Branch], open: [Branch]) -> Bool {
   }
 }
 
+// Whatever two neighbors up to `at` share is a branch.
+spec fn are_all_found(closed: [Branch], open: [Branch], depths: [Int], at: Int) -> Bool {
+  at < depths.size and every i in 1..=at {
+    depths[i] == 0
+      or (any branch in closed {
+        branch.start < i < branch.end and branch.namespace.size == depths[i]
+      })
+      or any branch in open { branch.start < i and branch.namespace.size == depths[i] }
+  }
+}
+
 // Neighbors agree on whether they begin with a namespace, if they share at least its size.
 proof fn neighbors_agree(a: [u8], b: [u8], namespace: Str, boundaries: AsciiSet) {
   require ends_at_boundary(namespace, boundaries)
@@ -134,5 +128,61 @@ proof fn closed_is_range(branch: Branch, sorted: [Str], boundaries: AsciiSet) {
   prove every i in end..sorted.size { not sorted[i].starts_with(namespace) } by {
     between_agrees(sorted[end - 1], sorted[end], sorted[i], namespace)
     neighbors_agree(sorted[end - 1], sorted[end], namespace, boundaries)
+  }
+}
+
+// Two identifiers share no more than some two neighbors between them.
+proof fn neighbors_share_it(
+  namespace: Str,
+  sorted: [Str],
+  boundaries: AsciiSet,
+  first: Int,
+  last: Int,
+) {
+  require is_ascending(sorted),
+    0 <= first < last < sorted.size,
+    ends_at_boundary(namespace, boundaries)
+  require sorted[first].starts_with(namespace),
+    shared_size(sorted[first], sorted[last], boundaries) == namespace.size
+  claim any i in first + 1..=last {
+    sorted[i].starts_with(namespace) and depths_of(sorted, boundaries)[i] == namespace.size
+  }
+
+  decreases last - first
+
+  (a, b, c) = (sorted[first], sorted[last - 1], sorted[last])
+  prove c.starts_with(namespace)
+  between_agrees(a, b, c, namespace)
+  neighbors_agree(b, c, namespace, boundaries)
+  neighbors_agree(a, b, namespace, boundaries)
+  prove depths_of(sorted, boundaries)[last] == shared_size(b, c, boundaries)
+  if shared_size(b, c, boundaries) > namespace.size {
+    size = min(shared_size(a, b, boundaries), shared_size(b, c, boundaries))
+    prove a[..size] == c[..size] and boundaries.has(a[size - 1])
+    prove shared_size(a, b, boundaries) == namespace.size
+    neighbors_share_it(namespace, sorted, boundaries, first, last - 1)
+  }
+}
+
+proof fn shared_is_found(namespace: Str, closed: [Branch], sorted: [Str], boundaries: AsciiSet) {
+  spec depths = depths_of(sorted, boundaries)
+
+  require is_ascending(sorted), is_shared_beginning(namespace, sorted, boundaries)
+  require are_all_found(closed, [], depths, sorted.size),
+    every branch in closed { branch.is_range_in(sorted) }
+
+  claim any branch in closed { branch.namespace == namespace }
+
+  prove every i, a in sorted {
+    every j, b in sorted {
+      if i != j and a.starts_with(namespace) and namespace.size == shared_size(a, b, boundaries) {
+        any k in 1..sorted.size {
+          sorted[k].starts_with(namespace) and depths[k] == namespace.size
+        }
+      }
+    }
+  } by {
+    prove b.starts_with(namespace) and shared_size(b, a, boundaries) == namespace.size
+    neighbors_share_it(namespace, sorted, boundaries, min(i, j), max(i, j))
   }
 }
