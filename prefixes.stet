@@ -8,10 +8,10 @@ pub module
 must not panic
 must terminate
 
-part proofs/offers
+part proofs/offers, proofs/rivals
 
 import ./core/legend { plain_form, shortest_size }
-import ./core/naming { Namer, is_plain_label }
+import ./core/naming { Namer, is_plain_label, max_label_size }
 import ./core/selection { Candidate, Choice, Length }
 import ./core/tree { Branch, ends_at_boundary }
 
@@ -74,6 +74,9 @@ pub fn compact(
       <= total_length(identifiers, agreed, options)
   }
 
+  // It can't just add nothing. The claims on best_of compare it with sets of several prefixes.
+  claim if succeeds and limit > 0 { beats_any_one(identifiers, agreed, result.added, options) }
+
   // A new prefix shares neither its label nor its namespace with any other.
   claim if succeeds { are_distinct(result.added) }
   claim if succeeds {
@@ -119,6 +122,7 @@ fn new_prefixes(
   claim all_shorten(identifiers, declared, result, options)
   claim total_length(identifiers, declared + result, options)
     <= total_length(identifiers, declared, options)
+  claim if limit > 0 { beats_any_one(identifiers, declared, result, options) }
   claim result.size <= limit
   claim are_distinct(result)
   claim every prefix in result {
@@ -145,6 +149,18 @@ fn new_prefixes(
   offers = offers_for(sorted, saved, agreed, options)
   added = best_of(offers, saved, limit, proof_only(Setting { sorted, declared, options }))
   proof order_is_ignored(identifiers, sorted, declared, options, added)
+  proof if limit > 0 {
+    rivals_are_beaten(
+      Setting { sorted, declared, options },
+      identifiers,
+      agreed,
+      offers,
+      saved,
+      limit,
+      added,
+    )
+  }
+
   added
 }
 
@@ -190,13 +206,22 @@ fn offers_for(sorted: [Str], saved: [Length], agreed: Legend, options: Options) 
   claim every offer in result { offer.is_fair(sorted, agreed, options) }
   claim are_in_order(result)
   claim are_distinct(prefixes_of(result))
+  claim leave_none_out(result, sorted, saved, agreed, options)
 
   var branches = tree.branches(sorted, options.boundaries)
   branches.retain(branch => not agreed.has_namespace(branch.namespace))
   prove tree.are_in_tree_order(branches)
 
   namer = Namer.new(options.boundaries, reserved_labels(sorted, agreed))
-  offers = paying_offers(branches, labels_for(branches, saved, namer, options), saved, options)
+  labels = labels_for(branches, saved, namer, options)
+  offers = paying_offers(branches, labels, saved, options)
+  prove every at, branch in branches {
+    gain_for(branch, max_label_size, saved, options) <= 0
+      or any offer in offers { offer.branch() == branch }
+  } by {
+    shorter_label_gains_more(branch, labels[at]?.size else 1, max_label_size, saved, options)
+  }
+
   prove every j in 0..offers.size {
     every i in 0..j { offers[i].prefix.namespace != offers[j].prefix.namespace }
   } by {
@@ -215,6 +240,10 @@ fn labels_for(
 ) -> List<Text?> {
   proved require every branch in branches { branch.start <= branch.end <= saved.size }
   claim result.size == branches.size and are_all_different(result)
+  claim every at, branch in branches {
+    result[at] is not none or gain_for(branch, 1, saved, options) <= 0
+  }
+
   claim every each in result {
     if each is some(label) { is_plain_label(label) and not (old namer).has_taken(label) }
   }
@@ -223,6 +252,9 @@ fn labels_for(
   var ranking = List<(i128, Size)>()
   for at, branch in branches {
     invariant every entry in ranking { entry.1 < at }
+    invariant every done in 0..at {
+      gain_for(branches[done], 1, saved, options) <= 0 or any entry in ranking { entry.1 == done }
+    }
 
     potential = priced(branch, 1, options).gain_alone(saved)
     if potential > 0 { ranking.push((-potential, at)) }
@@ -231,7 +263,8 @@ fn labels_for(
   ranking.sort()
 
   var labels = List<Text?>.filled(branches.size, none)
-  for (_, at) in ranking {
+  for rank, (_, at) in ranking {
+    invariant every done in 0..rank { labels.get(ranking[done].1) is some(some(_)) }
     invariant labels.size == branches.size and are_all_different(labels)
     invariant every each in labels {
       if each is some(label) {
@@ -261,12 +294,13 @@ fn paying_offers(
     and labels.size == branches.size
     and are_all_different(labels)
   claim every offer in result { offer.is_from(branches, labels, options) }
+  claim are_offered(result, branches, labels, branches.size, saved, options)
   claim are_in_order(result) and prefixes_of(result).all_distinct(prefix => prefix.label)
 
   var offers = List<Offer>()
   for at, branch in branches {
     invariant every offer in offers { offer.is_from(branches, labels, options) }
-    invariant are_in_order(offers)
+    invariant are_in_order(offers) and are_offered(offers, branches, labels, at, saved, options)
     invariant every offer in offers {
       every later in at..branches.size {
         tree.precedes(offer.branch(), branches[later]) and labels[later] != offer.prefix.label
@@ -330,6 +364,28 @@ spec fn all_shorten(
     total_length(identifiers, agreed + added, options)
       < total_length(identifiers, agreed + added.without(at), options)
   }
+}
+
+// The total is no longer than with any one shared beginning in place of the added prefixes, if
+// that's given a label as long as the longest that the naming can give.
+spec fn beats_any_one(
+  identifiers: [Text],
+  agreed: [Prefix],
+  added: [Prefix],
+  options: Options,
+) -> Bool {
+  every rival: Prefix {
+    if is_rival(rival, identifiers, agreed, options) {
+      total_length(identifiers, agreed + added, options)
+        <= total_length(identifiers, agreed + [rival], options)
+    }
+  }
+}
+
+spec fn is_rival(rival: Prefix, identifiers: [Text], agreed: [Prefix], options: Options) -> Bool {
+  rival.label.size == max_label_size
+    and tree.is_shared_beginning(rival.namespace, identifiers, options.boundaries)
+    and every prefix in agreed { prefix.namespace != rival.namespace }
 }
 
 // The identifier begins with the label and a colon, in upper or lower case.

@@ -249,3 +249,10 @@ pub proof fn shortest_by_declarations(
   require legend.declares_exactly(prefixes), legend.is_shortest_size(size, identifier)
   claim size == shortest_size(identifier, prefixes)
 }
+
+pub proof fn namespace_is_declared(legend: Legend, prefixes: [Prefix], namespace: Str) {
+  require legend.declares_exactly(prefixes)
+  claim legend.has_namespace(namespace) == any prefix in prefixes { prefix.namespace == namespace }
+
+  if legend.labels.get(namespace) is some(label) { prove legend.namespaces.get(label) == namespace }
+}

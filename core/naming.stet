@@ -4,6 +4,9 @@
 const longest_whole_word = 8
 const abbreviation_size = 4
 
+// A word, an underscore and a number of up to ten digits.
+pub const max_label_size = 19
+
 const word_characters = ascii_set_where(c => c.is_letter() or c.is_digit())
 
 // These are in so many addresses that they say nothing about one.
@@ -49,6 +52,7 @@ pub fn Namer.label(edit self, namespace: Str) -> Text {
     invariant are_numbered_up_to(@taken, name, number - 1) and identical(self, old self)
 
     if @taken.add("{name}_{number}") {
+      proof few_digits(number, 10)
       @last_numbers[name] = number
       return "{name}_{number}"
     }
@@ -60,7 +64,9 @@ pub fn Namer.label(edit self, namespace: Str) -> Text {
 // Returns the words of the last segment, then those of the one before, and so on. They're in lower
 // case, and abbreviated.
 fn words_nearest_first(namespace: Str, boundaries: AsciiSet) -> List<Text> {
-  claim every word in result { word.size > 0 and has_plain_bytes(word) }
+  claim every word in result {
+    0 < word.size <= longest_whole_word and has_plain_bytes(word)
+  }
 
   var words = List<Text>()
   for segment in reverse namespace.split_in(boundaries) {
@@ -92,7 +98,7 @@ pub spec fn Namer.has_taken(self, label: Str) -> Bool { @taken.has(label) }
 
 // A lower-case letter, and then any of those, digits and underscores.
 pub spec fn is_plain_label(label: [u8]) -> Bool {
-  label.size > 0 and label[0] is 'a'..='z' and has_plain_bytes(label)
+  0 < label.size <= max_label_size and label[0] is 'a'..='z' and has_plain_bytes(label)
 }
 
 pub spec fn has_plain_bytes(text: [u8]) -> Bool {
@@ -127,4 +133,12 @@ proof fn numbers_run_out(taken: Set<Text>, name: Str, last: Int) {
     number => numbered(name, number),
     taken.keys().map(label => label.bytes),
   )
+}
+
+proof fn few_digits(number: Int, digits: Int) {
+  require digits >= 1, 0 <= number < pow10(digits)
+  claim decimal(number).size <= digits
+  decreases digits
+
+  if number >= 10 { few_digits(number / 10, digits - 1) }
 }

@@ -1,0 +1,156 @@
+// Why no shared beginning that's worth having is overlooked.
+
+part of prefixes
+
+// What a branch gains by itself, with a label of this size.
+spec fn gain_for(branch: Branch, label_size: Int, saved: [Length], options: Options) -> Int {
+  require branch.start <= branch.end <= saved.size
+
+  size = branch.namespace.size
+  saved[branch.start..branch.end].sum(already => max(size - label_size - 1 - already, 0))
+    - (label_size + size + options.declaration_overhead)
+}
+
+proof fn shorter_label_gains_more(
+  branch: Branch,
+  shorter: Int,
+  longer: Int,
+  saved: [Length],
+  options: Options,
+) {
+  require branch.start <= branch.end <= saved.size, shorter <= longer
+  claim gain_for(branch, shorter, saved, options) >= gain_for(branch, longer, saved, options)
+}
+
+// Each branch before `until` is offered, if it has a label and pays with it.
+spec fn are_offered(
+  offers: [Offer],
+  branches: [Branch],
+  labels: [Text?],
+  until: Int,
+  saved: [Length],
+  options: Options,
+) -> Bool {
+  require until <= branches.size == labels.size,
+    every branch in branches { branch.start <= branch.end <= saved.size }
+
+  every at in 0..until {
+    if labels[at] is some(label) and gain_for(branches[at], label.size, saved, options) > 0 {
+      any offer in offers { offer.branch() == branches[at] }
+    }
+  }
+}
+
+// Each shared beginning is agreed or offered, or wouldn't pay with the longest label.
+spec fn leave_none_out(
+  offers: [Offer],
+  sorted: [Str],
+  saved: [Length],
+  agreed: Legend,
+  options: Options,
+) -> Bool {
+  require sorted.size == saved.size
+
+  every namespace: Text {
+    if tree.is_shared_beginning(namespace, sorted, options.boundaries)
+        and not agreed.has_namespace(namespace) {
+      any branch: Branch {
+        branch.namespace == namespace
+          and branch.is_range_in(sorted)
+          and (gain_for(branch, max_label_size, saved, options) <= 0
+            or any offer in offers { offer.branch() == branch })
+      }
+    }
+  }
+}
+
+proof fn gain_for_is_true(setting: Setting, saved: [Length], branch: Branch, prefix: Prefix) {
+  require are_savings(saved, setting.sorted, setting.declared)
+  require branch.is_range_in(setting.sorted), prefix.namespace == branch.namespace
+  claim setting.total_with([prefix])
+    == setting.total_with([]) - gain_for(branch, prefix.label.size, saved, setting.options)
+
+  sizes_fall(setting, saved, branch, prefix, saved.size)
+}
+
+proof fn sizes_fall(setting: Setting, saved: [Length], branch: Branch, prefix: Prefix, until: Int) {
+  require are_savings(saved, setting.sorted, setting.declared), 0 <= until <= saved.size
+  require branch.is_range_in(setting.sorted), prefix.namespace == branch.namespace
+  claim setting.sorted[..until].sum(identifier => shortest_size(identifier, setting.declared))
+      - setting.sorted[..until].sum(
+        identifier => shortest_size(identifier, setting.declared + [prefix])
+      )
+    == saved[min(branch.start, until)..min(branch.end, until)].sum(
+      already => max(branch.namespace.size - prefix.label.size - 1 - already, 0)
+    )
+  decreases until
+
+  if until > 0 {
+    sizes_fall(setting, saved, branch, prefix, until - 1)
+    unfold shortest_size(setting.sorted[until - 1], setting.declared + [prefix])
+  }
+}
+
+// The best offers are no worse than the rival's own branch, whose label is no longer than its.
+proof fn rivals_are_beaten(
+  setting: Setting,
+  identifiers: [Text],
+  agreed: Legend,
+  offers: [Offer],
+  saved: [Length],
+  limit: Int,
+  added: [Prefix],
+) {
+  require is_permutation(setting.sorted, identifiers),
+    agreed.declares_exactly(setting.declared),
+    limit > 0
+  require setting.is_priced(offers, saved),
+    every offer in offers { is_plain_label(offer.prefix.label) }
+  require leave_none_out(offers, setting.sorted, saved, agreed, setting.options)
+  require setting.total_with(added) <= setting.total_with([])
+  require every rival: Choice {
+    if rival.is_among(offers.size) and rival.picks.size <= limit {
+      setting.total_with(added) <= setting.total_with(prefixes_at(offers, rival.picks))
+    }
+  }
+
+  claim beats_any_one(identifiers, setting.declared, added, setting.options)
+
+  Setting { sorted, declared, options } = setting
+  prove every at, offer in offers {
+    setting.total_with(added)
+      <= setting.total_with([]) - gain_for(offer.branch(), max_label_size, saved, options)
+  } by {
+    alone = Choice { picks: [at] }
+    prove prefixes_at(offers, alone.picks) == [offer.prefix]
+    prove setting.total_with(added) <= setting.total_with(prefixes_at(offers, alone.picks))
+    gain_for_is_true(setting, saved, offer.branch(), offer.prefix)
+    shorter_label_gains_more(
+      offer.branch(),
+      offer.prefix.label.size,
+      max_label_size,
+      saved,
+      options,
+    )
+  }
+
+  order_is_ignored(identifiers, sorted, declared, options, added)
+  prove every rival: Prefix {
+    if is_rival(rival, identifiers, declared, options) {
+      setting.total_with(added) <= total_length(identifiers, declared + [rival], options)
+    }
+  } by {
+    prove tree.is_shared_beginning(rival.namespace, sorted, options.boundaries)
+    legend.namespace_is_declared(agreed, declared, rival.namespace)
+    prove every branch: Branch {
+      if branch.namespace == rival.namespace and branch.is_range_in(sorted) {
+        setting.total_with([rival])
+          == setting.total_with([]) - gain_for(branch, max_label_size, saved, options)
+      }
+    } by {
+      gain_for_is_true(setting, saved, branch, rival)
+    }
+
+    order_is_ignored(identifiers, sorted, declared, options, [rival])
+  }
+}
