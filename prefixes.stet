@@ -147,18 +147,11 @@ fn new_prefixes(
   }
 
   offers = offers_for(sorted, saved, agreed, options)
-  added = best_of(offers, saved, limit, proof_only(Setting { sorted, declared, options }))
+  spec setting = Setting { sorted, declared, options }
+  added = best_of(offers, saved, limit, proof_only(setting))
   proof order_is_ignored(identifiers, sorted, declared, options, added)
   proof if limit > 0 {
-    rivals_are_beaten(
-      Setting { sorted, declared, options },
-      identifiers,
-      agreed,
-      offers,
-      saved,
-      limit,
-      added,
-    )
+    rivals_are_beaten(setting, identifiers, agreed, offers, saved, limit, added)
   }
 
   added
@@ -210,7 +203,6 @@ fn offers_for(sorted: [Str], saved: [Length], agreed: Legend, options: Options) 
 
   var branches = tree.branches(sorted, options.boundaries)
   branches.retain(branch => not agreed.has_namespace(branch.namespace))
-  prove tree.are_in_tree_order(branches)
 
   namer = Namer.new(options.boundaries, reserved_labels(sorted, agreed))
   labels = labels_for(branches, saved, namer, options)
@@ -251,7 +243,6 @@ fn labels_for(
   // Those that could gain the most get the plainest names.
   var ranking = List<(i128, Size)>()
   for at, branch in branches {
-    invariant every entry in ranking { entry.1 < at }
     invariant every done in 0..at {
       gain_for(branches[done], 1, saved, options) <= 0 or any entry in ranking { entry.1 == done }
     }
@@ -263,9 +254,7 @@ fn labels_for(
   ranking.sort()
 
   var labels = List<Text?>.filled(branches.size, none)
-  for rank, (_, at) in ranking {
-    invariant every done in 0..rank { labels.get(ranking[done].1) is some(some(_)) }
-    invariant labels.size == branches.size and are_all_different(labels)
+  for (_, at) in ranking {
     invariant every each in labels {
       if each is some(label) {
         is_plain_label(label) and namer.has_taken(label) and not (old namer).has_taken(label)
@@ -299,16 +288,10 @@ fn paying_offers(
 
   var offers = List<Offer>()
   for at, branch in branches {
-    invariant every offer in offers { offer.is_from(branches, labels, options) }
-    invariant are_in_order(offers) and are_offered(offers, branches, labels, at, saved, options)
     invariant every offer in offers {
       every later in at..branches.size {
         tree.precedes(offer.branch(), branches[later]) and labels[later] != offer.prefix.label
       }
-    }
-
-    invariant every j in 0..offers.size {
-      every i in 0..j { offers[i].prefix.label != offers[j].prefix.label }
     }
 
     label = labels[at] else continue

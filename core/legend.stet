@@ -253,6 +253,4 @@ pub proof fn shortest_by_declarations(
 pub proof fn namespace_is_declared(legend: Legend, prefixes: [Prefix], namespace: Str) {
   require legend.declares_exactly(prefixes)
   claim legend.has_namespace(namespace) == any prefix in prefixes { prefix.namespace == namespace }
-
-  if legend.labels.get(namespace) is some(label) { prove legend.namespaces.get(label) == namespace }
 }

@@ -121,13 +121,6 @@ proof fn numbers_run_out(taken: Set<Text>, name: Str, last: Int) {
 
   claim last <= taken.size + 1
 
-  prove every a in 2..=last {
-    every b in 2..a { numbered(name, a) != numbered(name, b) }
-  } by {
-    prove numbered(name, a)[name.size + 1..] == signed_decimal(a)
-    prove numbered(name, b)[name.size + 1..] == signed_decimal(b)
-  }
-
   pigeonhole(
     range_list(2, last + 1),
     number => numbered(name, number),

@@ -179,16 +179,11 @@ fn gains_under_ancestors(
 
   var gains = List<i128>(), ancestor = parents[index]
   while ancestor < candidates.size {
-    invariant ancestor <= candidates.size and gains.size <= floors.size
     invariant floors[gains.size..] == floors_at(candidates, ancestor)
-    invariant every nearest, gain in gains {
-      gain == candidate.gain_over(saved, floors[nearest]) and is_bounded(gain)
-    }
 
     decreases candidates.size - ancestor
 
     floor = candidates[ancestor].saving
-    prove floors[gains.size] == floor
     gains.push(candidate.gain_by_counts(counts, floor))
     ancestor = parents[ancestor]
   }
@@ -252,7 +247,6 @@ fn pick_or_skip(top: Plan, if_picked: Plans, if_skipped: Plans, budget: Budget) 
   most = min(max(if_picked.size - 1 + budget.slots_per_pick, if_skipped.size - 1), budget.slots)
   var plans = List.filled_by(most + 1, slots => copy within(if_skipped, slots))
   for slots in budget.slots_per_pick..plans.size {
-    invariant plans.size == most + 1
     invariant every done in 0..min(slots, plans.size) {
       is_better_of(plans[done], top, if_picked, if_skipped, done, budget)
     }
@@ -266,13 +260,7 @@ fn pick_or_skip(top: Plan, if_picked: Plans, if_skipped: Plans, budget: Budget) 
   }
 
   // Slots that gain nothing would only slow down share_slots.
-  spec untrimmed = plans
   while plans.size > 1 and plans[plans.size - 1].gain == plans[plans.size - 2].gain {
-    invariant 1 <= plans.size <= untrimmed.size and identical(plans, untrimmed[..plans.size])
-    invariant every slots in plans.size..untrimmed.size {
-      untrimmed[slots].gain == plans[plans.size - 1].gain
-    }
-
     _ = plans.pop()
   }
 
@@ -296,7 +284,6 @@ fn best_share(left: Plans, right: Plans, slots: Size) -> Plan {
 
   var best = max(slots - (left.size - 1), 0)
   for share in best + 1..min(slots + 1, right.size) {
-    invariant 0 <= best < right.size and 0 <= slots - best < left.size
     invariant every other in max(slots - (left.size - 1), 0)..share {
       left[slots - other].gain + right[other].gain <= left[slots - best].gain + right[best].gain
     }

@@ -26,13 +26,13 @@ pub fn branches(sorted: [Str], boundaries: AsciiSet) -> List<Branch> {
   // The open branches are those that the latest identifier is in, from the shortest to the longest.
   var closed = List<Branch>(), open = List<Branch>()
   for at, identifier in sorted {
+    // The closed branches are final, and the open ones lack only their ends.
     invariant every branch in closed {
       is_closed(branch, sorted, boundaries, depths) and branch.end <= at
     }
 
-    invariant every branch in open { is_named(branch, sorted, boundaries) }
     invariant are_open(open, depths, at, at) and top_size(open) == depths[at]
-    invariant are_in_tree_order(closed) and are_before(closed, open)
+    invariant every branch in open { is_named(branch, sorted, boundaries) }
     invariant are_all_found(closed, open, depths, at)
 
     // The last identifier shares nothing with what follows, which closes every branch.
@@ -44,17 +44,11 @@ pub fn branches(sorted: [Str], boundaries: AsciiSet) -> List<Branch> {
         is_closed(each, sorted, boundaries, depths) and each.end <= at + 1
       }
 
-      invariant every each in open { is_named(each, sorted, boundaries) }
       invariant 0 <= start <= at
         and are_open(open, depths, start, at)
         and top_size(open) == depths[start]
       invariant are_all_found(closed, open, depths, at)
-      invariant every i in start + 1..=at { depths[i] > shared.size }
       invariant are_in_tree_order(closed) and are_before(closed, open)
-      invariant every each in closed {
-        each.end <= start
-          or (start <= each.start and each.namespace.size > max(shared.size, top_size(open)))
-      }
 
       start = branch.start
       closed.push(Branch { ..branch, end: at + 1 })

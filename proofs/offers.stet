@@ -75,23 +75,6 @@ spec fn Setting.is_priced(self, offers: [Offer], saved: [Length]) -> Bool {
     and every offer in offers { offer.is_priced(@sorted, @options) }
 }
 
-proof fn saving_is_true(setting: Setting, offers: [Offer], saved: [Length], picks: [Int], at: Int) {
-  require setting.is_priced(offers, saved), 0 <= at < saved.size
-  require every pick in picks { 0 <= pick < offers.size }
-  claim shortest_size(setting.sorted[at], setting.declared + prefixes_at(offers, picks))
-    == setting.sorted[at].size - selection.saving_with(candidates_of(offers), picks, at, saved[at])
-  decreases picks.size
-
-  if picks.last() is some(last) {
-    others = picks[..picks.size - 1]
-    saving_is_true(setting, offers, saved, others, at)
-    all = setting.declared + prefixes_at(offers, picks)
-    prove all[..all.size - 1] == setting.declared + prefixes_at(offers, others)
-    prove all.last() == offers[last].prefix
-    unfold selection.saving_with(candidates_of(offers), picks, at, saved[at])
-  }
-}
-
 // What the selection calls a gain is how much shorter the total really is.
 proof fn gain_is_true(setting: Setting, offers: [Offer], saved: [Length], picks: [Int]) {
   require setting.is_priced(offers, saved), every pick in picks { 0 <= pick < offers.size }
@@ -106,13 +89,8 @@ proof fn gain_is_true(setting: Setting, offers: [Offer], saved: [Length], picks:
     shortest_size(sorted[at], declared) - shortest_size(sorted[at], declared + added)
       == selection.saving_with(candidates, picks, at, max(saved[at], selection.no_saving))
         - max(saved[at], selection.no_saving)
-  } by {
-    saving_is_true(setting, offers, saved, picks, at)
   }
 
-  prove sorted.sum(identifier => shortest_size(identifier, declared))
-      - sorted.sum(identifier => shortest_size(identifier, declared + added))
-    == selection.benefit_of(candidates, saved, picks, selection.no_saving)
   prove added.sum(
     prefix => prefix.label.size + prefix.namespace.size + options.declaration_overhead
   ) == selection.cost_of(candidates, picks)
@@ -183,11 +161,9 @@ proof fn picks_carry_over(
   prove every at in 0..added.size {
     setting.total_with(added) < setting.total_with(added.without(at))
   } by {
-    prove picked.has(added[at])
     if picked.find(added[at]) is some(same) {
       prove is_permutation(added.without(at), picked.without(same))
       prove picked.without(same) == prefixes_at(offers, picks.without(same))
-      prefix_order_is_ignored(setting, added.without(at), picked.without(same))
       gain_is_true(setting, offers, saved, picks.without(same))
     }
   }
@@ -199,7 +175,4 @@ proof fn picks_carry_over(
   } by {
     gain_is_true(setting, offers, saved, rival.picks)
   }
-
-  nothing = Choice { picks: [] }
-  prove setting.total_with(added) <= setting.total_with(prefixes_at(offers, nothing.picks))
 }

@@ -85,10 +85,7 @@ proof fn sizes_fall(setting: Setting, saved: [Length], branch: Branch, prefix: P
     )
   decreases until
 
-  if until > 0 {
-    sizes_fall(setting, saved, branch, prefix, until - 1)
-    unfold shortest_size(setting.sorted[until - 1], setting.declared + [prefix])
-  }
+  if until > 0 { sizes_fall(setting, saved, branch, prefix, until - 1) }
 }
 
 // The best offers are no worse than the rival's own branch, whose label is no longer than its.
@@ -123,15 +120,7 @@ proof fn rivals_are_beaten(
   } by {
     alone = Choice { picks: [at] }
     prove prefixes_at(offers, alone.picks) == [offer.prefix]
-    prove setting.total_with(added) <= setting.total_with(prefixes_at(offers, alone.picks))
     gain_for_is_true(setting, saved, offer.branch(), offer.prefix)
-    shorter_label_gains_more(
-      offer.branch(),
-      offer.prefix.label.size,
-      max_label_size,
-      saved,
-      options,
-    )
   }
 
   order_is_ignored(identifiers, sorted, declared, options, added)
@@ -147,8 +136,6 @@ proof fn rivals_are_beaten(
         setting.total_with([rival])
           == setting.total_with([]) - gain_for(branch, max_label_size, saved, options)
       }
-    } by {
-      gain_for_is_true(setting, saved, branch, rival)
     }
 
     order_is_ignored(identifiers, sorted, declared, options, [rival])

@@ -83,7 +83,6 @@ proof fn earlier_siblings_are_before(candidates: [Candidate], count: Int, top: I
 
   if until > 0 {
     earlier_siblings_are_before(candidates, count, top, until - 1)
-    under_is_inside(candidates, count, until - 1, until - 1)
   }
 }
 

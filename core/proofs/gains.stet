@@ -182,10 +182,4 @@ proof fn repeat_is_useless(candidates: [Candidate], saved: [Length], picks: [Int
   require is_forest(candidates, saved.size), 0 <= i < j < picks.size, picks[i] == picks[j]
   claim gain_of(candidates, saved, picks.without(j), no_saving)
     >= gain_of(candidates, saved, picks, no_saving)
-
-  prove picks.without(j)[i] == picks[j]
-  prove is_union(picks, picks.without(j), [])
-
-  benefit_of_nothing(candidates, saved, no_saving)
-  benefit_of_parts(candidates, saved, no_saving, picks, picks.without(j), [])
 }

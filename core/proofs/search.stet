@@ -100,9 +100,6 @@ proof fn use_solved(
   claim if problem.allows(picks, pool, slots) {
     problem.gain(picks, floor) <= plan_within(plans, slots).gain
   }
-
-  unfold problem.is_solved(plans, pool, floor)
-  use_unbeaten(problem, plan_within(plans, slots).gain, pool, floor, slots, Choice { picks })
 }
 
 proof fn use_unbeaten(
@@ -142,7 +139,6 @@ proof fn best_are_solved(problem: Problem, plans: [Plan], pool: [Int], floor: In
   prove every slots, plan in plans { 0 <= plan.gain <= max_gain } by {
     use_unbeaten(problem, plan_within(plans, slots).gain, pool, floor, slots, Choice { picks: [] })
     benefit_is_bounded(candidates, saved, listed(plan.picks), floor)
-    prove cost_of(candidates, listed(plan.picks)) >= 0
   }
 }
 
@@ -161,15 +157,12 @@ proof fn parts_all_pay(problem: Problem, floor: Int, left: [Int], right: [Int]) 
     all_pay(problem.candidates, problem.saved, right, floor)
   claim all_pay(problem.candidates, problem.saved, left + right, floor)
 
-  gain_of_parts(problem, floor, left, right)
   prove every at in 0..left.size + right.size {
     problem.gain((left + right).without(at), floor) < problem.gain(left + right, floor)
   } by {
     if at < left.size {
-      prove (left + right).without(at) == left.without(at) + right
       gain_of_parts(problem, floor, left.without(at), right)
     } else {
-      prove (left + right).without(at) == left + right.without(at - left.size)
       gain_of_parts(problem, floor, left, right.without(at - left.size))
     }
   }
@@ -231,8 +224,6 @@ proof fn share_is_unbeaten(
   share = max(min(right_needs, right.size - 1), most - (left.size - 1))
   use_solved(problem, left, left_pool, floor, max(most - share, left_needs), on_left)
   use_solved(problem, right, right_pool, floor, max(share, right_needs), on_right)
-  prove problem.gain(on_left, floor) <= left[most - share].gain
-  prove problem.gain(on_right, floor) <= right[share].gain
 }
 
 proof fn siblings_are_solved(
@@ -261,7 +252,6 @@ proof fn siblings_are_solved(
   }
 
   pool = parts.left_pool + parts.right_pool
-  prove pool == under(problem.candidates, parent, top + 1)
   prove problem.are_parts(parts, floor) by {
     earlier_siblings_are_before(problem.candidates, problem.saved.size, top, top)
     under_is_inside(problem.candidates, problem.saved.size, top, top)
@@ -339,20 +329,15 @@ proof fn choice_is_sound(problem: Problem, fork: Fork, floor: Int, plan: Plan, s
       under_is_inside(problem.candidates, problem.saved.size, top, top)
     }
 
+    // A top that saved less than the floor would have lost to the rest by themselves.
     gain_with_top(problem, floor, top, rest)
     prove floor <= saving and problem.gain(rest, floor) < plan.gain
+
     picks = [top] + rest
     prove listed(plan.picks) == picks and plan.gain == problem.gain(picks, floor)
     prove every at in 0..picks.size { problem.gain(picks.without(at), floor) < plan.gain } by {
-      if at == 0 {
-        prove picks.without(at) == rest
-      } else {
-        prove picks.without(at) == [top] + rest.without(at - 1)
-        gain_with_top(problem, floor, top, rest.without(at - 1))
-      }
+      if at > 0 { gain_with_top(problem, floor, top, rest.without(at - 1)) }
     }
-  } else {
-    use_solved(problem, if_skipped, pool, floor, slots, [])
   }
 }
 
@@ -432,6 +417,4 @@ proof fn last_is_best(problem: Problem, plans: [Plan]) {
   } by {
     use_solved(problem, plans, pool, no_saving, problem.budget.slots, rival.picks)
   }
-
-  use_solved(problem, plans, pool, no_saving, problem.budget.slots, [])
 }

@@ -77,26 +77,13 @@ spec fn are_all_found(closed: [Branch], open: [Branch], depths: [Int], at: Int) 
   }
 }
 
-// Neighbors agree on whether they begin with a namespace, if they share at least its size.
-proof fn neighbors_agree(a: [u8], b: [u8], namespace: Str, boundaries: AsciiSet) {
-  require ends_at_boundary(namespace, boundaries)
-  require a.starts_with(namespace) or b.starts_with(namespace)
-  claim (a.starts_with(namespace) and b.starts_with(namespace))
-    == (shared_size(a, b, boundaries) >= namespace.size)
-}
-
 proof fn run_agrees(sorted: [Str], boundaries: AsciiSet, namespace: Str, start: Int, last: Int) {
   require 0 <= start <= last < sorted.size, ends_at_boundary(namespace, boundaries)
   require every i in start + 1..=last { depths_of(sorted, boundaries)[i] >= namespace.size }
   claim sorted[start].starts_with(namespace) == sorted[last].starts_with(namespace)
   decreases last - start
 
-  if start < last {
-    run_agrees(sorted, boundaries, namespace, start, last - 1)
-    if sorted[last - 1].starts_with(namespace) or sorted[last].starts_with(namespace) {
-      neighbors_agree(sorted[last - 1], sorted[last], namespace, boundaries)
-    }
-  }
+  if start < last { run_agrees(sorted, boundaries, namespace, start, last - 1) }
 }
 
 // What sorts between two texts has any beginning that they share.
@@ -105,10 +92,7 @@ proof fn between_agrees(a: [u8], b: [u8], c: [u8], namespace: [u8]) {
   claim b.starts_with(namespace)
   decreases namespace.size
 
-  if namespace.size > 0 {
-    prove b.size > 0 and b[0] == namespace[0]
-    between_agrees(a[1..], b[1..], c[1..], namespace[1..])
-  }
+  if namespace.size > 0 { between_agrees(a[1..], b[1..], c[1..], namespace[1..]) }
 }
 
 proof fn closed_is_range(branch: Branch, sorted: [Str], boundaries: AsciiSet) {
@@ -116,18 +100,18 @@ proof fn closed_is_range(branch: Branch, sorted: [Str], boundaries: AsciiSet) {
   claim branch.is_range_in(sorted)
 
   Branch { namespace, start, end } = branch
+
+  // The run has the namespace, and nothing on either side of it does.
   prove every i in start..end { sorted[i].starts_with(namespace) } by {
     run_agrees(sorted, boundaries, namespace, start, i)
   }
 
   prove every i in 0..start { not sorted[i].starts_with(namespace) } by {
     between_agrees(sorted[i], sorted[start - 1], sorted[start], namespace)
-    neighbors_agree(sorted[start - 1], sorted[start], namespace, boundaries)
   }
 
   prove every i in end..sorted.size { not sorted[i].starts_with(namespace) } by {
     between_agrees(sorted[end - 1], sorted[end], sorted[i], namespace)
-    neighbors_agree(sorted[end - 1], sorted[end], namespace, boundaries)
   }
 }
 
@@ -151,15 +135,9 @@ proof fn neighbors_share_it(
   decreases last - first
 
   (a, b, c) = (sorted[first], sorted[last - 1], sorted[last])
-  prove c.starts_with(namespace)
-  between_agrees(a, b, c, namespace)
-  neighbors_agree(b, c, namespace, boundaries)
-  neighbors_agree(a, b, namespace, boundaries)
-  prove depths_of(sorted, boundaries)[last] == shared_size(b, c, boundaries)
   if shared_size(b, c, boundaries) > namespace.size {
     size = min(shared_size(a, b, boundaries), shared_size(b, c, boundaries))
     prove a[..size] == c[..size] and boundaries.has(a[size - 1])
-    prove shared_size(a, b, boundaries) == namespace.size
     neighbors_share_it(namespace, sorted, boundaries, first, last - 1)
   }
 }
@@ -182,7 +160,6 @@ proof fn shared_is_found(namespace: Str, closed: [Branch], sorted: [Str], bounda
       }
     }
   } by {
-    prove b.starts_with(namespace) and shared_size(b, a, boundaries) == namespace.size
     neighbors_share_it(namespace, sorted, boundaries, min(i, j), max(i, j))
   }
 }
