@@ -57,6 +57,15 @@ test "a prefix that only breaks even isn't declared" {
   }).added == []
 }
 
+test "by default a new prefix ends at a slash, a hash or a colon, and nowhere else" {
+  for code in 0..128 {
+    character = Char(u8(code))
+    identifiers = numbered("a-long-beginning{character}", 9)
+    expect compact(identifiers, 1).added.map(prefix => prefix.namespace)
+      == if character is '/' | '#' | ':' { ["a-long-beginning{character}"] } else { [] }
+  }
+}
+
 test "a new prefix ends at one of the caller's boundaries" {
   identifiers = numbered("com.example.billing.Invoice", 9)
   expect compact(identifiers, 5).added == []
@@ -102,4 +111,10 @@ test "the plain name goes to the prefix that saves more" {
   identifiers =
     numbered("https://example.org/v1/users/", 5) + numbered("https://example.org/v2/users/", 9)
   expect compact(identifiers, 2).added.map(prefix => prefix.label) == ["users_v1", "users"]
+}
+
+test "the plain name goes to the one that could save more, even if it isn't picked" {
+  // "users/" would save more with a one-letter label, but it doesn't pay with its own.
+  identifiers = numbered("users/", 99) + numbered("https://example.org/v2/users/", 5)
+  expect compact(identifiers, 1).added.map(prefix => prefix.label) == ["users_v2"]
 }

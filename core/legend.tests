@@ -62,3 +62,10 @@ test "a damaged form is refused, and not guessed at" {
   expect legend.expand("foaf:name") fails :unknown_label("foaf")
   expect legend.expand(each("<", "<ex:ann")) fails :unclosed_bracket
 }
+
+test "a refusal says what's wrong" {
+  expect "{PrefixError.invalid_label("a:b")}" == `the label "a:b" has a colon or begins with <`
+  expect "{PrefixError.conflicting_label("a")}" == `the label "a" is given two meanings`
+  expect "{ExpandError.unknown_label("a")}" == `the label "a" isn't declared`
+  expect "{ExpandError.unclosed_bracket}" == "a form that begins with < has to end with >"
+}

@@ -14,6 +14,15 @@ test "a label is the last word that reads like a name" {
   ]) == ["foaf", "schema", "rdf", "github", "isbn", "nginx"]
 }
 
+test "a filler is skipped, in any case" {
+  filler = each("http", "https", "www", "api", "com", "org", "net", "edu", "gov", "WWW")
+  expect labels_for(["/atlas/{filler}/"]) == ["atlas"]
+}
+
+test "a name begins with three letters" {
+  expect labels_for(["/docs/ab1/", "/docs/abc1/", "/x/ab1/"]) == ["docs", "abc1", "ab1"]
+}
+
 test "a long word is abbreviated" {
   expect labels_for(["https://en.wikipedia.org/", "/resource/"]) == ["wiki", "resource"]
 }
@@ -21,6 +30,7 @@ test "a long word is abbreviated" {
 test "a namespace with no good word still gets a label" {
   expect labels_for(["http://www.w3.org/", "https://", "/2027/01/", "/日本語/"])
     == ["w3", "web", "ns", "ns_2"]
+  expect labels_for(["http://10.0.0.1/"]) == ["web"]
 }
 
 test "namesakes are told apart by a word of their own" {
@@ -30,6 +40,11 @@ test "namesakes are told apart by a word of their own" {
 
 test "a reserved label is passed over" {
   expect labels_for(["/docs/", "/ann/docs/"], ["docs", "docs_2"]) == ["docs_3", "docs_ann"]
+}
+
+test "numbers carry on past those that are taken" {
+  expect labels_for(["/-/", "/+/", "/=/", "/~/"], ["ns_3", "ns_4"])
+    == ["ns", "ns_2", "ns_5", "ns_6"]
 }
 
 test "words follow the caller's boundaries" {

@@ -37,6 +37,13 @@ fn main() -> u8 {
   // Every folder is worth a prefix, and they all want the same label.
   wide = List.filled_by(400_000, i => "/{i / 4}{"-".repeat(40)}/files/{i % 4}")
 
+  // Every folder is worth a prefix, and has no word to tell it from the others, so each is
+  // numbered.
+  nameless = List.filled_by(
+    400_000,
+    i => "/" + (i / 4).to_radix(2, 24).replace("0", "-").replace("1", "+") + "/{i % 4}",
+  )
+
   // Every folder is inside the one before.
   deep = List.filled_by(2_000, i => "/a".repeat(i) + "/file")
   long = List.filled_by(3, i => "folder/".repeat(1_000_000) + "{i}")
@@ -46,6 +53,7 @@ fn main() -> u8 {
     and run("web, many agreed", web, 20, agreed) == 20
     and run("wide", wide, 100) == 100
     and run("wide, no limit", wide, wide.size) == 100_000
+    and run("nameless", nameless, nameless.size) == 100_000
     and run("deep", deep, 10) == 10
     and run("long", long, 10) == 1
 
