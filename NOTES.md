@@ -15,6 +15,7 @@ SPEC.md leaves these open. Each has the answer that the package gives today.
 4. A new prefix ends at an allowed boundary, and I get no more of them than my limit.
 5. Every new prefix pays for its declaration: without it, the total would be longer.
 6. No other choice of shared beginnings within my limit would save more text.
+7. No input makes a call panic or run forever.
 
 ## Other rules
 - A namespace that has an agreed label never gets a new one, even if that would be shorter.
@@ -22,5 +23,6 @@ SPEC.md leaves these open. Each has the answer that the package gives today.
 - A prefix is only used where it makes the form strictly shorter. A remainder may be empty, as in `people:`.
 - A new label is the first word that begins with three letters in the last segment that has one, or else the nearest word that begins with a letter, or else `web` or `ns`. Words are runs of ASCII letters and digits, in lower case. One of more than 8 is cut to 4, and fillers such as `www`, `api` and `com` are skipped.
 - If candidates want the same label, the one that could save the most gets it, even if it isn't then picked. The others add another of their words, or as a last resort a number.
+- A new label has at most 19 bytes: a lower-case letter, and then letters, digits and underscores.
 - A new label is never the scheme of one of the identifiers, in any case.
 - The order of the identifiers doesn't affect which prefixes are chosen. New prefixes are listed in order of their namespaces.
