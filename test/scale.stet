@@ -1,6 +1,7 @@
 // Runs large and awkwardly shaped collections through the package, and prints how long each takes.
 import prefixes { Prefix }
 import random
+import tasks
 
 fn run(name: Str, identifiers: [Text], limit: Size, agreed: [Prefix] = []) -> Size {
   start = Clock.monotonic()
@@ -25,6 +26,17 @@ fn addresses(count: Size) -> List<Text> {
     project = rng.below(1 + rng.below(2_000))
     "https://site{site}.example.org/projects/p{project}/{kinds[rng.below(4)]}/{rng.below(100_000)}"
   })
+}
+
+// Each customer has a folder with a few files.
+fn invoices(customers: Size) -> List<Text> {
+  var rng = random.new(1), identifiers = List<Text>()
+  for _ in 0..customers {
+    folder = "https://files.example.org/customers/{rng.below(1 << 60).hex(32)}/invoices/"
+    for file in 0..3 + rng.below(9) { identifiers.push("{folder}{file}.pdf") }
+  }
+
+  identifiers
 }
 
 fn main() -> u8 {
@@ -56,6 +68,12 @@ fn main() -> u8 {
     and run("nameless", nameless, nameless.size) == 100_000
     and run("deep", deep, 10) == 10
     and run("long", long, 10) == 1
+
+  // The limit is large, and yet too small for every prefix that's worth having.
+  _ = tasks.isolated(
+    limits: tasks.Limits { cpu: :total(20s) },
+    () => run("invoices", invoices(50_000), 20_000),
+  )
 
   if is_right { 0 } else { 1 }
 }
