@@ -1,11 +1,18 @@
 // Runs large and awkwardly shaped collections through the package, and prints how long each takes.
+// It fails if one takes far longer than it should.
 import prefixes { Prefix }
 import random
 import tasks
 
+// This is some ten times what the slowest call takes.
+const cpu_limit = 30s
+
 fn run(name: Str, identifiers: [Text], limit: Size, agreed: [Prefix] = []) -> Size {
   start = Clock.monotonic()
-  compaction = prefixes.compact(identifiers, limit, agreed)
+  compaction = tasks.isolated(
+    limits: tasks.Limits { cpu: :total(cpu_limit) },
+    () => prefixes.compact(identifiers, limit, agreed),
+  )
   elapsed = Clock.monotonic() - start
 
   for i, form in compaction.forms {
@@ -16,6 +23,15 @@ fn run(name: Str, identifiers: [Text], limit: Size, agreed: [Prefix] = []) -> Si
   after = compaction.forms.sum(form => form.size)
   Console.print("{name}: {before} bytes to {after}, {compaction.added.size} added, in {elapsed}")
   compaction.added.size
+}
+
+// The search is at its slowest when the limit is large, and yet too small for every prefix that's
+// worth having. So this tries limits all the way up to that number.
+fn sweep(name: Str, identifiers: [Text]) -> Bool {
+  needed = run("{name}, no limit", identifiers, identifiers.size)
+  [needed / 100, needed / 10, needed / 2, needed - 1].all(
+    limit => 0 < run("{name}, limit {limit}", identifiers, limit) <= limit
+  )
 }
 
 fn addresses(count: Size) -> List<Text> {
@@ -60,7 +76,10 @@ fn main() -> u8 {
   deep = List.filled_by(2_000, i => "/a".repeat(i) + "/file")
   long = List.filled_by(3, i => "folder/".repeat(1_000_000) + "{i}")
 
-  is_right = run("web", web, 20) == 20
+  is_right = sweep("some wide", wide[..120_000])
+    and sweep("some invoices", invoices(30_000))
+    and sweep("some web", web[..300_000])
+    and run("web", web, 20) == 20
     and run("web, many prefixes", web, 500) == 500
     and run("web, many agreed", web, 20, agreed) == 20
     and run("wide", wide, 100) == 100
@@ -68,12 +87,7 @@ fn main() -> u8 {
     and run("nameless", nameless, nameless.size) == 100_000
     and run("deep", deep, 10) == 10
     and run("long", long, 10) == 1
-
-  // The limit is large, and yet too small for every prefix that's worth having.
-  _ = tasks.isolated(
-    limits: tasks.Limits { cpu: :total(20s) },
-    () => run("invoices", invoices(50_000), 20_000),
-  )
+    and run("invoices", invoices(50_000), 20_000) == 20_000
 
   if is_right { 0 } else { 1 }
 }
