@@ -65,6 +65,14 @@ type Plan { gain: i128, picks: Frozen<Picks> }
 // stands for any larger number.
 type Plans = List<Plan>
 
+// The plans for some neighboring subtrees. The pool is the candidates in them.
+type Group { plans: Plans, pool: ProofOnly<List<Int>> }
+
+// Siblings' plans, from left to right, that haven't all been merged yet. A merge makes a new plan
+// for every number of slots, so it would be slow to merge each sibling into all those before it,
+// and their picks would fill the memory. A pile waits until two groups are of about the same size.
+type Pile = List<Group>
+
 fn search(candidates: [Candidate], saved: [Length], budget: Budget) -> List<Size> {
   proved require is_forest(candidates, saved.size)
   claim budget.slots_for(result.size) <= budget.slots
@@ -80,29 +88,26 @@ fn search(candidates: [Candidate], saved: [Length], budget: Budget) -> List<Size
   spec problem = Problem { candidates, saved, budget }
 
   parents = parents_of(candidates)
-  no_plans: Plans = [Plan { gain: 0, picks: Frozen.of(:nothing) }]
 
-  // For each parent, the plans for its children so far. There's one list of plans for each possible
-  // nearest pick: the parent itself, then each of its ancestors in turn, and lastly none.
-  var finished = Map<Size, List<Plans>>()
+  // For each parent, the plans for its children so far. There's one pile for each possible nearest
+  // pick: the parent itself, then each of its ancestors in turn, and lastly none.
+  var finished = Map<Size, List<Pile>>()
   for index, _ in candidates {
     invariant problem.are_finished(finished, index)
 
     spec parent = parent_of(candidates, index)
     gains = gains_under_ancestors(candidates, parents, index, saved)
-    children = finished.swap_remove(index) else List.filled(gains.size + 1, no_plans)
-    prove problem.are_solved(children, index, index)
-    edit siblings =
-      finished.get_or_insert_by(parents[index], () => List.filled(gains.size, no_plans))
-    prove problem.are_solved(siblings, parent, index)
+    piles = finished.swap_remove(index) else List.filled(gains.size + 1, Pile())
+    children = plans_for_children(piles, budget, proof_only(problem), proof_only(index))
+    edit siblings = finished.get_or_insert_by(parents[index], () => List.filled(gains.size, Pile()))
+    prove problem.are_piled(siblings, parent, index)
     picks = Frozen.of(Picks.one(index))
     for nearest, gain in gains {
-      invariant problem.are_partly_solved(siblings, index, nearest)
+      invariant problem.are_partly_piled(siblings, index, nearest)
 
       spec floor = floors_at(candidates, parent)[nearest]
-      spec earlier = siblings[nearest]
       top = Plan { gain, picks }
-      subtree = pick_or_skip(top, children[0], children[nearest + 1], budget)
+      plans = pick_or_skip(top, children[0], children[nearest + 1], budget)
       spec fork = Fork {
         top: index,
         alone: top,
@@ -110,12 +115,13 @@ fn search(candidates: [Candidate], saved: [Length], budget: Budget) -> List<Size
         if_skipped: children[nearest + 1],
       }
 
-      proof subtree_is_solved(problem, fork, floor, subtree)
-      siblings[nearest] = share_slots(siblings[nearest], subtree, budget)
-      proof siblings_are_solved(problem, index, floor, siblings[nearest], earlier, subtree)
+      proof subtree_is_solved(problem, fork, floor, plans)
+      proof subtree_is_apart(problem, index)
+      subtree = Group { plans, pool: proof_only(subtree_of(candidates, index)) }
+      add_to_pile(edit siblings[nearest], subtree, budget, proof_only(problem), proof_only(floor))
     }
 
-    prove problem.are_solved(siblings, parent, index + 1)
+    prove problem.are_piled(siblings, parent, index + 1)
   }
 
   prove every position in 0..candidates.size {
@@ -124,7 +130,8 @@ fn search(candidates: [Candidate], saved: [Length], budget: Budget) -> List<Size
     root_has_subtree(candidates, position, position)
   }
 
-  [plans] = finished.get(candidates.size) else return []
+  piles = finished.swap_remove(candidates.size) else return []
+  plans = plans_for_children(piles, budget, proof_only(problem), proof_only(candidates.size))[0]
   proof last_is_best(problem, plans)
   positions(plans[plans.size - 1].picks)
 }
@@ -265,6 +272,98 @@ fn pick_or_skip(top: Plan, if_picked: Plans, if_skipped: Plans, budget: Budget) 
   }
 
   plans
+}
+
+// Adds the next sibling. Each group in the pile stays at least twice as large as the one after it.
+fn add_to_pile(
+  edit pile: Pile,
+  take group: Group,
+  budget: Budget,
+  problem: ProofOnly<Problem>,
+  floor: ProofOnly<Int>,
+) {
+  proved require problem.has_budget(budget)
+  proved require problem.is_pile(pile, floor) and problem.fits_on(pile, group, floor)
+  claim problem.is_pile(pile, floor) and pool_of(pile) == pool_of(old pile) + (old group).pool
+
+  var last = group
+  while pile.last() is some(below) and below.plans.size < 2 * last.plans.size {
+    invariant problem.is_pile(pile, floor) and problem.fits_on(pile, last, floor)
+    invariant pool_of(pile) + last.pool == pool_of(old pile) + (old group).pool
+
+    last = merged(below, last, budget, problem, floor)
+    _ = pile.pop()
+  }
+
+  pile.push(last)
+}
+
+// Returns the plans for all of a node's children, under each possible nearest pick.
+fn plans_for_children(
+  take piles: List<Pile>,
+  budget: Budget,
+  problem: ProofOnly<Problem>,
+  node: ProofOnly<Int>,
+) -> List<Plans> {
+  proved require problem.has_budget(budget)
+  proved require 0 <= node <= problem.candidates.size and problem.are_piled(piles, node, node)
+  claim problem.are_solved(result, node)
+
+  spec floors = floors_at(problem.candidates, node)
+  var lists = List<Plans>()
+  for nearest, pile in take piles {
+    invariant lists.size == nearest and every at, plans in lists {
+      problem.is_solved(plans, under(problem.candidates, node, node), floors[at])
+    }
+
+    lists.push(merge_pile(pile, budget, problem, proof_only(floors[nearest])))
+  }
+
+  lists
+}
+
+// Merges the smallest groups first.
+fn merge_pile(
+  take pile: Pile,
+  budget: Budget,
+  problem: ProofOnly<Problem>,
+  floor: ProofOnly<Int>,
+) -> Plans {
+  proved require problem.has_budget(budget) and problem.is_pile(pile, floor)
+  claim problem.is_solved(result, pool_of(old pile), floor)
+
+  var last = pile.pop() else return [Plan { gain: 0, picks: Frozen.of(:nothing) }]
+  while pile.pop() is some(below) {
+    invariant problem.is_pile(pile, floor) and problem.fits_on(pile, last, floor)
+    invariant pool_of(pile) + last.pool == pool_of(old pile)
+
+    last = merged(below, last, budget, problem, floor)
+  }
+
+  last.plans
+}
+
+fn merged(
+  left: Group,
+  right: Group,
+  budget: Budget,
+  problem: ProofOnly<Problem>,
+  floor: ProofOnly<Int>,
+) -> Group {
+  spec parts = Parts {
+    left: left.plans,
+    left_pool: left.pool,
+    right: right.plans,
+    right_pool: right.pool,
+  }
+
+  proved require problem.has_budget(budget) and problem.are_parts(parts, floor)
+  claim result.pool == left.pool + right.pool
+    and problem.is_solved(result.plans, result.pool, floor)
+
+  plans = share_slots(left.plans, right.plans, budget)
+  proof parts_are_solved(problem, parts, floor, plans)
+  Group { plans, pool: proof_only(left.pool + right.pool) }
 }
 
 // Returns the plans for two separate parts of the tree, by trying each way to divide the slots.

@@ -11,6 +11,8 @@ spec fn Problem.is_valid(self) -> Bool {
   is_forest(@candidates, @saved.size) and @saved.size <= 1 << 56
 }
 
+spec fn Problem.has_budget(self, budget: Budget) -> Bool { @is_valid() and @budget == budget }
+
 spec fn Problem.gain(self, picks: [Int], floor: Int) -> Int {
   gain_of(@candidates, @saved, picks, floor)
 }
@@ -48,38 +50,61 @@ spec fn Problem.is_solved(self, plans: [Plan], pool: [Int], floor: Int) -> Bool 
     }
 }
 
-// There are solved plans for the node's children before `until`, under each possible nearest pick.
-spec fn Problem.are_solved(self, lists: [Plans], node: Int, until: Int) -> Bool {
-  require 0 <= until <= node <= @candidates.size
+// There are solved plans for the node's children, under each possible nearest pick.
+spec fn Problem.are_solved(self, lists: [Plans], node: Int) -> Bool {
+  require 0 <= node <= @candidates.size
 
   floors = floors_at(@candidates, node)
   lists.size == floors.size and every nearest, plans in lists {
-    @is_solved(plans, under(@candidates, node, until), floors[nearest])
+    @is_solved(plans, under(@candidates, node, node), floors[nearest])
   }
 }
 
-// The first `done` lists for the top's parent take in the top's subtree, and the others don't yet.
-spec fn Problem.are_partly_solved(self, lists: [Plans], top: Int, done: Int) -> Bool {
+spec fn pool_of(pile: [Group]) -> [Int] {
+  last = pile.last() else return []
+  pool_of(pile[..pile.size - 1]) + last.pool
+}
+
+// The group is solved, and comes after everything in the pile.
+spec fn Problem.fits_on(self, pile: [Group], group: Group, floor: Int) -> Bool {
+  @is_solved(group.plans, group.pool, floor) and are_apart(@candidates, pool_of(pile), group.pool)
+}
+
+// Each group fits on those before it.
+spec fn Problem.is_pile(self, pile: [Group], floor: Int) -> Bool {
+  last = pile.last() else return true
+  @is_pile(pile[..pile.size - 1], floor) and @fits_on(pile[..pile.size - 1], last, floor)
+}
+
+// There's a pile of the node's children before `until`, under each possible nearest pick.
+spec fn Problem.are_piled(self, piles: [Pile], node: Int, until: Int) -> Bool {
+  require 0 <= until <= node <= @candidates.size
+
+  floors = floors_at(@candidates, node)
+  piles.size == floors.size and every nearest, pile in piles {
+    @is_pile(pile, floors[nearest]) and pool_of(pile) == under(@candidates, node, until)
+  }
+}
+
+// The first `done` piles for the top's parent take in the top's subtree, and the others don't yet.
+spec fn Problem.are_partly_piled(self, piles: [Pile], top: Int, done: Int) -> Bool {
   require 0 <= top < @candidates.size
 
   parent = parent_of(@candidates, top)
   floors = floors_at(@candidates, parent)
-  lists.size == floors.size and every nearest, plans in lists {
-    @is_solved(
-      plans,
-      under(@candidates, parent, if nearest < done { top + 1 } else { top }),
-      floors[nearest],
-    )
+  piles.size == floors.size and every nearest, pile in piles {
+    @is_pile(pile, floors[nearest])
+      and pool_of(pile) == under(@candidates, parent, if nearest < done { top + 1 } else { top })
   }
 }
 
-// Each node from `until` on has solved plans, unless none of its children comes before that.
-spec fn Problem.are_finished(self, finished: Map<Size, List<Plans>>, until: Int) -> Bool {
+// Each node from `until` on has its piles, unless none of its children comes before that.
+spec fn Problem.are_finished(self, finished: Map<Size, List<Pile>>, until: Int) -> Bool {
   require 0 <= until and @candidates.size <= 1 << 56
 
   every node in until..=@candidates.size {
-    if finished.get(node) is some(lists) {
-      @are_solved(lists, node, until)
+    if finished.get(node) is some(piles) {
+      @are_piled(piles, node, until)
     } else {
       under(@candidates, node, until).is_empty()
     }
@@ -226,36 +251,29 @@ proof fn share_is_unbeaten(
   use_solved(problem, right, right_pool, floor, max(share, right_needs), on_right)
 }
 
-proof fn siblings_are_solved(
-  problem: Problem,
-  top: Int,
-  floor: Int,
-  plans: [Plan],
-  earlier: [Plan],
-  subtree: [Plan],
-) {
-  require problem.is_valid(), 0 <= top < problem.candidates.size
+// A subtree shares no identifier with its earlier siblings.
+proof fn subtree_is_apart(problem: Problem, top: Int) {
+  spec candidates = problem.candidates
 
-  spec parent = parent_of(problem.candidates, top)
+  require problem.is_valid(), 0 <= top < candidates.size
 
-  require problem.is_solved(earlier, under(problem.candidates, parent, top), floor)
-  require problem.is_solved(subtree, subtree_of(problem.candidates, top), floor)
-  require is_best_sharing(plans, earlier, subtree, problem.budget)
+  claim are_apart(
+    candidates,
+    under(candidates, parent_of(candidates, top), top),
+    subtree_of(candidates, top),
+  )
 
-  claim problem.is_solved(plans, under(problem.candidates, parent, top + 1), floor)
+  earlier_siblings_are_before(candidates, problem.saved.size, top, top)
+  under_is_inside(candidates, problem.saved.size, top, top)
+}
 
-  parts = Parts {
-    left: earlier,
-    left_pool: under(problem.candidates, parent, top),
-    right: subtree,
-    right_pool: subtree_of(problem.candidates, top),
-  }
+proof fn parts_are_solved(problem: Problem, parts: Parts, floor: Int, plans: [Plan]) {
+  spec pool = parts.left_pool + parts.right_pool
 
-  pool = parts.left_pool + parts.right_pool
-  prove problem.are_parts(parts, floor) by {
-    earlier_siblings_are_before(problem.candidates, problem.saved.size, top, top)
-    under_is_inside(problem.candidates, problem.saved.size, top, top)
-  }
+  require problem.is_valid(), problem.are_parts(parts, floor)
+  require is_best_sharing(plans, parts.left, parts.right, problem.budget)
+
+  claim problem.is_solved(plans, pool, floor)
 
   prove every slots, plan in plans { problem.is_sound(plan, pool, floor, slots) } by {
     share_is_sound(problem, parts, floor, plan, slots)
