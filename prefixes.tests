@@ -118,3 +118,15 @@ test "the plain name goes to the one that could save more, even if it isn't pick
   identifiers = numbered("users/", 99) + numbered("https://example.org/v2/users/", 5)
   expect compact(identifiers, 1).added.map(prefix => prefix.label) == ["users_v2"]
 }
+
+test "a prefix isn't lost because a useless one has the same name" {
+  // "users:" is no shorter than "users/", and "users_v2:" is too long to pay.
+  identifiers = numbered("users/", 99) + numbered("/v2/users/", 20)
+  expect declared(compact(identifiers, 1)) == ["users = /v2/users/"]
+}
+
+test "a folder isn't crowded out by a parent that saves less with the same name" {
+  // As "photos", the parent would save 1 byte on each of 190, and the folder 6 on each of 100.
+  identifiers = numbered("/photos/2025/", 90) + numbered("/photos/2026/", 100)
+  expect declared(compact(identifiers, 1)) == ["photos = /photos/2026/"]
+}
