@@ -225,3 +225,46 @@ test "no other choice of shared beginnings is shorter" (
     expect total_length(identifiers, declared, options) == total
   }
 }
+
+// So few names that folders are often namesakes. A folder without a word has its parent's name.
+table Folder | text: Str    | word: Str? {
+  logs       | "logs/"      | "logs"
+  resource   | "resource/"  | "resource"
+  wikipedia  | "wikipedia/" | "wiki"
+  year       | "2027/"      | none
+  day        | "01-09/"     | none
+}
+
+// A folder that's in the one before it or in one of its parents, and how many files it has.
+data Filled { kept: Few, folder: Folder, files: u8 }
+
+// Here the model knows the label that each folder would have if it were the only one.
+test "no one folder would do better with its own name, whatever its namesakes" (
+  drawn: [Filled; 6],
+  cuts: [Cut?; 3],
+  overhead: u8,
+) {
+  options = Options { declaration_overhead: Int(overhead) % 41 }
+  var identifiers = List<Text>(), path = List<Prefix>(), folders = List<Prefix>()
+  for at, each in drawn {
+    path.truncate(each.kept)
+    folder = Prefix {
+      label: each.folder.word else path.last()?.label else "ns",
+      namespace: "{path.last()?.namespace else "/"}{each.folder.text}",
+    }
+
+    path.push(folder)
+    folders.push(folder)
+    for file in 0..Int(each.files) % 60 + 2 { identifiers.push("{folder.namespace}{at}-{file}") }
+  }
+
+  agreed = agreed_of(cuts, identifiers)
+  folders.retain(folder => agreed.all(prefix => prefix.namespace != folder.namespace))
+  for limit in 1..=3 {
+    declared = prefixes.compact(identifiers, limit, agreed, options).legend.prefixes()
+    total = total_length(identifiers, declared, options)
+    for folder in folders {
+      expect total <= total_length(identifiers, agreed + [folder], options)
+    }
+  }
+}
