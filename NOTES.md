@@ -22,7 +22,7 @@ SPEC.md leaves these open. Each has the answer that the package gives today.
 - An agreed label may be empty. Two may share a namespace, and then the shorter is written, or the first if they tie. An agreed prefix that's repeated exactly is declared once.
 - A prefix is only used where it makes the form strictly shorter. A remainder may be empty, as in `people:`.
 - A new label is the first word that begins with three letters in the last segment that has one, or else the nearest word that begins with a letter, or else `web` or `ns`. Words are runs of ASCII letters and digits, in lower case. One of more than 8 is cut to 4, and fillers such as `www`, `api` and `com` are skipped.
-- If candidates want the same label, the one that could save the most gets it, even if it isn't then picked. The others add another of their words, or as a last resort a number.
+- If candidates want the same label, the one that would save the most with it, as the only new prefix, gets it, even if it isn't then picked. The others add another of their words, or as a last resort a number.
 - A new label has at most 19 bytes: a lower-case letter, and then letters, digits and underscores.
 - A new label is never the scheme of one of the identifiers, in any case.
 - The order of the identifiers doesn't affect which prefixes are chosen. New prefixes are listed in order of their namespaces.

@@ -211,7 +211,9 @@ fn offers_for(sorted: [Str], saved: [Length], agreed: Legend, options: Options) 
     gain_for(branch, max_label_size, saved, options) <= 0
       or any offer in offers { offer.branch() == branch }
   } by {
-    shorter_label_gains_more(branch, labels[at]?.size else 1, max_label_size, saved, options)
+    if labels[at] is some(label) {
+      shorter_label_gains_more(branch, label.size, max_label_size, saved, options)
+    }
   }
 
   prove every j in 0..offers.size {
@@ -223,7 +225,7 @@ fn offers_for(sorted: [Str], saved: [Length], agreed: Legend, options: Options) 
   offers
 }
 
-// Returns a label for each branch, unless it couldn't pay even with a one-letter label.
+// Returns a label for each branch, unless it couldn't pay even with its plain name.
 fn labels_for(
   branches: [Branch],
   saved: [Length],
@@ -233,21 +235,24 @@ fn labels_for(
   proved require every branch in branches { branch.start <= branch.end <= saved.size }
   claim result.size == branches.size and are_all_different(result)
   claim every at, branch in branches {
-    result[at] is not none or gain_for(branch, 1, saved, options) <= 0
+    result[at] is not none or gain_for(branch, max_label_size, saved, options) <= 0
   }
 
   claim every each in result {
     if each is some(label) { is_plain_label(label) and not (old namer).has_taken(label) }
   }
 
-  // Those that could gain the most get the plainest names.
+  // Of those that have the same name, the one that would gain the most with it gets it.
   var ranking = List<(i128, Size)>()
   for at, branch in branches {
     invariant every done in 0..at {
-      gain_for(branches[done], 1, saved, options) <= 0 or any entry in ranking { entry.1 == done }
+      gain_for(branches[done], max_label_size, saved, options) <= 0
+        or any entry in ranking { entry.1 == done }
     }
 
-    potential = priced(branch, 1, options).gain_alone(saved)
+    name = namer.name(branch.namespace)
+    potential = priced(branch, name.size, options).gain_alone(saved)
+    proof shorter_label_gains_more(branch, name.size, max_label_size, saved, options)
     if potential > 0 { ranking.push((-potential, at)) }
   }
 

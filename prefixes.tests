@@ -113,10 +113,12 @@ test "the plain name goes to the prefix that saves more" {
   expect compact(identifiers, 2).added.map(prefix => prefix.label) == ["users_v1", "users"]
 }
 
-test "the plain name goes to the one that could save more, even if it isn't picked" {
-  // "users/" would save more with a one-letter label, but it doesn't pay with its own.
-  identifiers = numbered("users/", 99) + numbered("https://example.org/v2/users/", 5)
-  expect compact(identifiers, 1).added.map(prefix => prefix.label) == ["users_v2"]
+test "the plain name goes to the one that saves more alone, even if it isn't picked" {
+  // That's the parent, but the two folders in it save more together.
+  folder = "https://example.org/users/"
+  identifiers = numbered("{folder}2026-01-09/", 9) + numbered("{folder}2027-01-09/", 9)
+  expect compact(identifiers, 1).added.map(prefix => prefix.label) == ["users"]
+  expect compact(identifiers, 2).added.map(prefix => prefix.label) == ["users_2026", "users_2027"]
 }
 
 test "a prefix isn't lost because a useless one has the same name" {

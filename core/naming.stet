@@ -37,10 +37,7 @@ pub fn Namer.label(edit self, namespace: Str) -> Text {
   }
 
   words = words_nearest_first(namespace, @boundaries)
-  name = words.first_where(starts_like_a_name)
-    else words.first_where(word => word[0].is_letter())
-    else if namespace.starts_with("http") { "web" } else { "ns" }
-
+  name = name_among(words, namespace)
   if @taken.add(name) { return name }
   for word in words {
     if word != name and @taken.add("{name}_{word}") { return "{name}_{word}" }
@@ -59,6 +56,21 @@ pub fn Namer.label(edit self, namespace: Str) -> Text {
   }
 
   never
+}
+
+// Returns the label that a namespace gets if that's free. Any other that it could get is longer.
+pub fn Namer.name(self, namespace: Str) -> Text {
+  claim is_plain_label(result)
+
+  name_among(words_nearest_first(namespace, @boundaries), namespace)
+}
+
+fn name_among(words: [Text], namespace: Str) -> Text {
+  proved require every word in words { word.size > 0 }
+
+  words.first_where(starts_like_a_name)
+    else words.first_where(word => word[0].is_letter())
+    else if namespace.starts_with("http") { "web" } else { "ns" }
 }
 
 // Returns the words of the last segment, then those of the one before, and so on. They're in lower
