@@ -19,6 +19,10 @@ test "a filler is skipped, in any case" {
   expect labels_for(["/atlas/{filler}/"]) == ["atlas"]
 }
 
+test "a word that's abbreviated to a filler is skipped too" {
+  expect labels_for(["https://repo.example/apache/httpcomponents/"]) == ["apache"]
+}
+
 test "a name begins with three letters" {
   expect labels_for(["/docs/ab1/", "/docs/abc1/", "/x/ab1/"]) == ["docs", "abc1", "ab1"]
 }
