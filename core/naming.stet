@@ -32,6 +32,7 @@ pub fn Namer.new(boundaries: AsciiSet, take reserved: Set<Text>) -> Namer {
 pub fn Namer.label(edit self, namespace: Str) -> Text {
   claim terminates
   claim is_plain_label(result) and not (old self).has_taken(result)
+  claim not filler_words.has(result)
   claim every label: Text {
     @has_taken(label) == (label == result or (old self).has_taken(label))
   }
@@ -77,7 +78,7 @@ fn name_among(words: [Text], namespace: Str) -> Text {
 // case, and abbreviated.
 fn words_nearest_first(namespace: Str, boundaries: AsciiSet) -> List<Text> {
   claim every word in result {
-    0 < word.size <= longest_whole_word and has_plain_bytes(word)
+    0 < word.size <= longest_whole_word and has_plain_bytes(word) and not filler_words.has(word)
   }
 
   var words = List<Text>()
