@@ -87,8 +87,8 @@ fn words_nearest_first(namespace: Str, boundaries: AsciiSet) -> List<Text> {
     while at < segment.size {
       end = segment.bytes.skip(at, word_characters)
       if end > at {
-        word = segment[at..end].lower_ascii()
-        if not filler_words.has(word) { words.push(abbreviated(word)) }
+        word = abbreviated(segment[at..end]).lower_ascii()
+        if not filler_words.has(word) { words.push(word) }
       }
 
       at = end + 1
