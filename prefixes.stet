@@ -252,7 +252,6 @@ fn labels_for(
 
     name = namer.name(branch.namespace)
     potential = priced(branch, name.size, options).gain_alone(saved)
-    proof shorter_label_gains_more(branch, name.size, max_label_size, saved, options)
     if potential > 0 { ranking.push((-potential, at)) }
   }
 

@@ -88,6 +88,7 @@ fn words_nearest_first(namespace: Str, boundaries: AsciiSet) -> List<Text> {
       end = segment.bytes.skip(at, word_characters)
       if end > at {
         word = abbreviated(segment[at..end]).lower_ascii()
+        prove has_plain_bytes(word)  // Without this step, the claim takes a long search to prove.
         if not filler_words.has(word) { words.push(word) }
       }
 

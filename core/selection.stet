@@ -258,10 +258,6 @@ fn pick_or_skip(top: Plan, if_picked: Plans, if_skipped: Plans, budget: Budget) 
       is_better_of(plans[done], top, if_picked, if_skipped, done, budget)
     }
 
-    invariant every later in slots..plans.size {
-      identical(plans[later], plan_within(if_skipped, later))
-    }
-
     rest = within(if_picked, slots - budget.slots_per_pick)
     if top.gain + rest.gain > plans[slots].gain { plans[slots] = joined(top, rest) }
   }

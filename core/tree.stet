@@ -37,7 +37,6 @@ pub fn branches(sorted: [Str], boundaries: AsciiSet) -> List<Branch> {
 
     // The last identifier shares nothing with what follows, which closes every branch.
     shared = shared_beginning(identifier, sorted.get(at + 1) else "", boundaries)
-    prove shared.size == depths[at + 1]
     var start = at
     while open.last() is some(branch) and branch.namespace.size > shared.size {
       invariant every each in closed {

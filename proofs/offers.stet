@@ -163,7 +163,6 @@ proof fn picks_carry_over(
   } by {
     if picked.find(added[at]) is some(same) {
       prove is_permutation(added.without(at), picked.without(same))
-      prove picked.without(same) == prefixes_at(offers, picks.without(same))
       gain_is_true(setting, offers, saved, picks.without(same))
     }
   }

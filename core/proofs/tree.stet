@@ -102,9 +102,7 @@ proof fn closed_is_range(branch: Branch, sorted: [Str], boundaries: AsciiSet) {
   Branch { namespace, start, end } = branch
 
   // The run has the namespace, and nothing on either side of it does.
-  prove every i in start..end { sorted[i].starts_with(namespace) } by {
-    run_agrees(sorted, boundaries, namespace, start, i)
-  }
+  prove every i in start..end { sorted[i].starts_with(namespace) }
 
   prove every i in 0..start { not sorted[i].starts_with(namespace) } by {
     between_agrees(sorted[i], sorted[start - 1], sorted[start], namespace)
@@ -136,8 +134,6 @@ proof fn neighbors_share_it(
 
   (a, b, c) = (sorted[first], sorted[last - 1], sorted[last])
   if shared_size(b, c, boundaries) > namespace.size {
-    size = min(shared_size(a, b, boundaries), shared_size(b, c, boundaries))
-    prove a[..size] == c[..size] and boundaries.has(a[size - 1])
     neighbors_share_it(namespace, sorted, boundaries, first, last - 1)
   }
 }
