@@ -7,6 +7,10 @@ SPEC.md leaves these open. Each has the answer that the package gives today.
 - **What is an allowed boundary?** The point just after `/`, `#` or `:`, unless the caller names other characters. Agreed prefixes may end anywhere.
 - **How is an unshortened identifier told from a short form?** A short form is `label:remainder`. An unshortened identifier is put in `<` and `>` if it has a colon or begins with `<`, and is otherwise left alone.
 - **Does saving text come before a memorable label?** No. One-letter labels would always save the most, so each shared beginning is named first, and the choice is the best one for those names.
+- **Should labels be given again after the choice?** They aren't, so I can get `users_2026` and `users_2027` while `users` goes unused. Renaming would shorten one label, but could leave another prefix not paying for itself.
+- **Should a shorter beginning be tried too?** Only the longest that identifiers share is a candidate, and that can cost a little when its name is taken. With 9 links in `…/atlas/issues/` and 12 in `…/beacon/issues/`, I get `issues_atlas` and `issues`. `atlas = …/atlas/` would make the total 14 bytes shorter, but its forms would say `atlas:issues/7`.
+- **Should labels use letters outside ASCII?** They don't, so `/home/Müller/` is named `ller`, and `/home/写真/` is named after its parent. The alternatives are to drop accents, or to allow any letter in a label.
+- **Should a label avoid well-known schemes?** It only avoids those of the identifiers, so a folder can be named `file` or `data`, and a person could take `file:notes` for an address. `expand` reads it correctly.
 
 ## Rules that must always hold
 1. Every form that I get back expands to exactly the identifier that I gave.
@@ -14,7 +18,7 @@ SPEC.md leaves these open. Each has the answer that the package gives today.
 3. The labels that I had agreed on still mean what they meant.
 4. A new prefix ends at an allowed boundary, and I get no more of them than my limit.
 5. Every new prefix pays for its declaration: without it, the total would be longer.
-6. No other choice of shared beginnings within my limit would save more text.
+6. No other choice of candidates within my limit would save more text, with the labels that they were given. A candidate is a longest beginning that some identifiers share, cut back to a boundary.
 7. No input makes a call panic or run forever.
 
 ## Other rules
