@@ -1,16 +1,9 @@
 # Notes
 
 ## Open questions
-SPEC.md leaves these open. Each has the answer that the package gives today.
+SPEC.md leaves this open. It has the answer that the package gives today.
 
-- **What is the total length?** The UTF-8 bytes of every form, repeats included, plus those of the declarations. An agreed prefix is declared whether or not it's used, so using it costs nothing.
-- **What is an allowed boundary?** The point just after `/`, `#` or `:`, unless the caller names other characters. Agreed prefixes may end anywhere.
-- **How is an unshortened identifier told from a short form?** A short form is `label:remainder`. An unshortened identifier is put in `<` and `>` if it has a colon or begins with `<`, and is otherwise left alone.
-- **Does saving text come before a memorable label?** No. One-letter labels would always save the most, so each shared beginning is named first, and the choice is the best one for those names.
-- **Should labels be given again after the choice?** They aren't, so I can get `users_2026` and `users_2027` while `users` goes unused. Renaming would shorten one label, but could leave another prefix not paying for itself.
-- **Should a shorter beginning be tried too?** Only the longest that identifiers share is a candidate, and that can cost a little when its name is taken. With 9 links in `…/atlas/issues/` and 12 in `…/beacon/issues/`, I get `issues_atlas` and `issues`. `atlas = …/atlas/` would make the total 14 bytes shorter, but its forms would say `atlas:issues/7`.
 - **Should labels use letters outside ASCII?** They don't, so `/home/Müller/` is named `ller`, and `/home/写真/` is named after its parent. The alternatives are to drop accents, or to allow any letter in a label.
-- **Should a label avoid well-known schemes?** It only avoids those of the identifiers, so a folder can be named `file` or `data`, and a person could take `file:notes` for an address. `expand` reads it correctly.
 
 ## Rules that must always hold
 1. Every form that I get back expands to exactly the identifier that I gave.
@@ -22,11 +15,16 @@ SPEC.md leaves these open. Each has the answer that the package gives today.
 7. No input makes a call panic or run forever.
 
 ## Other rules
+- The total length is the UTF-8 bytes of every form, repeats included, plus those of the declarations. An agreed prefix is declared whether or not it's used, so using it costs nothing.
+- An allowed boundary is the point just after `/`, `#` or `:`, unless the caller names other characters. Agreed prefixes may end anywhere.
+- A short form is `label:remainder`. An unshortened identifier is put in `<` and `>` if it has a colon or begins with `<`, and is otherwise left alone.
+- Only the longest shared beginnings are candidates, even where a shorter one would save more. With 9 links in `…/atlas/issues/` and 12 in `…/beacon/issues/`, I get `issues_atlas` and `issues`, though `atlas = …/atlas/` would make the total 14 bytes shorter.
+- Candidates are named before the choice, and not again after it. So I can get `users_2026` and `users_2027` while `users` goes unused.
 - A namespace that has an agreed label never gets a new one, even if that would be shorter.
 - An agreed label may be empty. Two may share a namespace, and then the shorter is written, or the first if they tie. An agreed prefix that's repeated exactly is declared once.
 - A prefix is only used where it makes the form strictly shorter. A remainder may be empty, as in `people:`.
 - A new label is the first word that begins with three letters in the last segment that has one, or else the nearest word that begins with a letter, or else `web` or `ns`. Words are runs of ASCII letters and digits, in lower case. One of more than 8 is cut to 4, and fillers such as `www`, `api` and `com` are skipped.
 - If candidates want the same label, the one that would save the most with it, as the only new prefix, gets it, even if it isn't then picked. The others add another of their words, or as a last resort a number.
 - A new label has at most 19 bytes: a lower-case letter, and then letters, digits and underscores.
-- A new label is never the scheme of one of the identifiers, in any case.
+- A new label is never the scheme of one of the identifiers, in any case. Any other scheme, such as `file` or `data`, may be a label.
 - The order of the identifiers doesn't affect which prefixes are chosen. New prefixes are listed in order of their namespaces.
