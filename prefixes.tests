@@ -2,6 +2,8 @@ fn numbered(namespace: Str, count: Size) -> List<Text> {
   List.filled_by(count, i => "{namespace}{i}")
 }
 
+fn one_to_nine(namespace: Str) -> List<Text> { List.filled_by(9, i => "{namespace}{i + 1}") }
+
 fn declared(compaction: Compaction) -> List<Text> {
   compaction.legend.prefixes().map(prefix => "{prefix}")
 }
@@ -131,4 +133,12 @@ test "a folder isn't crowded out by a parent that saves less with the same name"
   // As "photos", the parent would save 1 byte on each of 190, and the folder 6 on each of 100.
   identifiers = numbered("/photos/2025/", 90) + numbered("/photos/2026/", 100)
   expect declared(compact(identifiers, 1)) == ["photos = /photos/2026/"]
+}
+
+test "a namespace of a few bytes is declared if it pays" {
+  identifiers = one_to_nine("/a/b/")
+  compaction = compact(identifiers, 1)
+  expect declared(compaction) == ["b = /a/b/"]
+  expect identifiers.sum(identifier => identifier.size) == 54
+  expect "b = /a/b/\n".size + compaction.forms.sum(form => form.size) == 37
 }

@@ -268,3 +268,15 @@ test "no one folder would do better with its own name, whatever its namesakes" (
     }
   }
 }
+
+// A short namespace pays only with a short label and many uses, so it's the easiest to overlook.
+test "a lone folder is declared exactly if it pays with its name, however short it is" {
+  label = "abcdefgh".first_bytes(each(1..=8))
+  folder = Prefix { label, namespace: "-".repeat(each(0..=20)) + "{label}/" }
+  for files in 2..=30 {
+    identifiers = List.filled_by(files, file => "{folder.namespace}{file}")
+    pays =
+      total_length(identifiers, [folder], Options {}) < total_length(identifiers, [], Options {})
+    expect prefixes.compact(identifiers, 1).added == if pays { [folder] } else { [] }
+  }
+}
