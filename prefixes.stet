@@ -235,7 +235,8 @@ fn labels_for(
   proved require every branch in branches { branch.start <= branch.end <= saved.size }
   claim result.size == branches.size and are_all_different(result)
   claim every at, branch in branches {
-    result[at] is not none or gain_for(branch, max_label_size, saved, options) <= 0
+    result[at] is not none
+      or gain_for(branch, (old namer).name(branch.namespace).size, saved, options) <= 0
   }
 
   claim every each in result {
@@ -246,7 +247,7 @@ fn labels_for(
   var ranking = List<(i128, Size)>()
   for at, branch in branches {
     invariant every done in 0..at {
-      gain_for(branches[done], max_label_size, saved, options) <= 0
+      gain_for(branches[done], namer.name(branches[done].namespace).size, saved, options) <= 0
         or any entry in ranking { entry.1 == done }
     }
 

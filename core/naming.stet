@@ -33,6 +33,15 @@ pub fn Namer.label(edit self, namespace: Str) -> Text {
   claim terminates
   claim is_plain_label(result) and not (old self).has_taken(result)
   claim not filler_words.has(result)
+
+  // So a namespace that couldn't pay with its name couldn't pay with any label that it might get.
+  spec plain_name = (old self).name(namespace)
+  claim if (old self).has_taken(plain_name) {
+    result.size > plain_name.size
+  } else {
+    result == plain_name
+  }
+
   claim every label: Text {
     @has_taken(label) == (label == result or (old self).has_taken(label))
   }
