@@ -142,3 +142,57 @@ test "a namespace of a few bytes is declared if it pays" {
   expect identifiers.sum(identifier => identifier.size) == 54
   expect "b = /a/b/\n".size + compaction.forms.sum(form => form.size) == 37
 }
+
+test "an accent or an escape is kept in the namespace, and left out of its label" {
+  namespace = each(
+    "/home/Müller/",
+    "/home/Mu\u{308}ller/",
+    "https://example.org/wiki/M%C3%BCller/",
+    "https://example.org/wiki/M%c3%bcller/",
+  )
+  compaction = compact(one_to_nine(namespace), 1)
+  expect declared(compaction) == ["muller = {namespace}"]
+  expect compaction.forms == one_to_nine("muller:")
+  expect compaction.forms.map(form => compaction.legend.expand(form)) == one_to_nine(namespace)
+}
+
+test "a label is made from whole words in plain letters" {
+  (namespace, label) = each(
+    ("/srv/share/Résumés/", "resumes"),
+    ("/srv/share/Straße/", "strasse"),
+    ("/srv/share/Łódź/", "lodz"),
+    ("/srv/share/Søren/", "soren"),
+    ("/srv/share/Verträge/", "vertrage"),
+    ("/srv/share/Übersicht/", "uber"),
+    ("https://example.org/docs/My%20Photos/", "photos"),
+    ("https://example.org/pkg/%40babel/", "babel"),
+  )
+  expect declared(compact(one_to_nine(namespace), 1)) == ["{label} = {namespace}"]
+}
+
+test "a stray percent sign or another script just ends a word" {
+  (folder, label) = each(
+    ("100%cotton/", "cotton"),
+    ("50%decaf/", "decaf"),
+    ("Python入門/", "python"),
+    ("写真/", "share"),
+  )
+  expect declared(compact(one_to_nine("/srv/share/{folder}"), 1))
+    == ["{label} = /srv/share/{folder}"]
+}
+
+test "an accented name doesn't take the agreed label that has its plain letters" {
+  agreed = [Prefix { label: "muller", namespace: "/other/" }]
+  compaction = compact(one_to_nine("/srv/share/projects/Müller/"), 1, agreed)
+  expect declared(compaction)
+    == ["muller = /other/", "muller_projects = /srv/share/projects/Müller/"]
+  expect compaction.legend.expand("muller:1") == "/other/1"
+}
+
+test "two spellings of one name stay two namespaces" {
+  identifiers = one_to_nine("/srv/share/Müller/") + one_to_nine("/srv/share/Mu\u{308}ller/")
+  compaction = compact(identifiers, 2)
+  expect declared(compaction)
+    == ["muller = /srv/share/Mu\u{308}ller/", "muller_share = /srv/share/Müller/"]
+  expect compaction.forms.map(form => compaction.legend.expand(form)) == identifiers
+}
