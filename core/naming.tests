@@ -1,3 +1,5 @@
+import unicode
+
 fn labels_for(namespaces: [Str], reserved: [Text] = []) -> List<Text> {
   var namer = Namer.new(ascii_set("/#:"), Set.of(reserved))
   namespaces.map(namespace => namer.label(namespace))
@@ -65,5 +67,85 @@ test "labels are distinct, and plain enough for any format" (
   for label in labels {
     expect not reserved.has(label)
     expect label[0] is 'a'..='z' and label.bytes.all(byte => byte is 'a'..='z' | '0'..='9' | '_')
+  }
+}
+
+fn words_of(namespace: Str) -> List<Text> { words_nearest_first(namespace, ascii_set("/#:")) }
+
+// A piece of a segment, and how it reads in ASCII. A dash is for one that ends a word.
+table Piece | text: Str  | plain: Str {
+  letter    | "a"        | "a"
+  capital   | "E"        | "e"
+  syllable  | "lun"      | "lun"
+  digit     | "2"        | "2"
+  accent    | "é"        | "e"
+  accents   | "Ệ"        | "e"
+  cedilla   | "ç"        | "c"
+  dotted    | "İ"        | "i"
+  unjoined  | "q\u{303}" | "q"
+  stroke    | "Ł"        | "l"
+  both      | "ǿ"        | "o"
+  sharp_s   | "ß"        | "ss"
+  ligature  | "Ǣ"        | "ae"
+  space     | " "        | "-"
+  symbol    | "≠"        | "-"
+  cyrillic  | "й"        | "-"
+  japanese  | "が"       | "-"
+}
+
+type Spelling = joined | separate | escaped | separate_and_escaped | escaped_in_lower_case
+
+fn Spelling.write(self, text: Str) -> Text {
+  match self {
+    :joined => unicode.nfc(text)
+    :separate => unicode.nfd(text)
+    :escaped => unicode.nfc(text).percent_encode()
+    :separate_and_escaped => unicode.nfd(text).percent_encode()
+    :escaped_in_lower_case => text.bytes.map(byte => "%{Int(byte).hex(2)}").join("")
+  }
+}
+
+test "a namespace has the words of its plain letters, however each piece is spelled" (
+  segments: [List<(Piece, Spelling)>; 3],
+) {
+  var written = "", plain = ""
+  for segment in segments {
+    for (piece, spelling) in segment {
+      written.add(spelling.write(piece.text))
+      plain.add(piece.plain)
+    }
+
+    written.add("/")
+    plain.add("/")
+  }
+
+  expect words_of(written) == words_of(plain)
+}
+
+test "every character gives the same words in every spelling" {
+  for code in 128..0x20000 {
+    character = Char.of(u32(code)) else continue
+    segment = "ab{character}cd"
+    words = words_of(segment)
+    for spelling in Spelling.all { expect words_of(spelling.write(segment)) == words }
+  }
+}
+
+// An accent may follow a hex digit, so a stray percent sign can look like the start of an escape.
+test "joined and separate accents give the same words beside any percent signs" (
+  pieces: List<(Piece, Bool)>,
+) {
+  segment = pieces
+    .map(((piece, is_stray)) => if is_stray { "%2{piece.text}" } else { "{piece.text}" })
+    .join("")
+  expect words_of(unicode.nfc(segment)) == words_of(unicode.nfd(segment))
+}
+
+test "a letter of another script ends a word, and gives none" {
+  for code in 128..0x20000 {
+    character = Char.of(u32(code)) else continue
+    if unicode.is_letter(character) and unicode.script(character) != :latin {
+      expect words_of("ab{character}cd") == ["ab", "cd"]
+    }
   }
 }
