@@ -190,7 +190,7 @@ test "an accented name doesn't take the agreed label that has its plain letters"
 }
 
 test "two spellings of one name stay two namespaces" {
-  identifiers = one_to_nine("/srv/share/Müller/") + one_to_nine("/srv/share/Mu\u{308}ller/")
+  identifiers = numbered("/srv/share/Müller/", 30) + numbered("/srv/share/Mu\u{308}ller/", 30)
   compaction = compact(identifiers, 2)
   expect declared(compaction)
     == ["muller = /srv/share/Mu\u{308}ller/", "muller_share = /srv/share/Müller/"]

@@ -1,5 +1,7 @@
 // Makes up a memorable label for a namespace, from the words in it.
 
+import ./spelling { is_plainly_spelled, plain_spelling }
+
 // A longer word is abbreviated, as "wikipedia" is to "wiki".
 const longest_whole_word = 8
 const abbreviation_size = 4
@@ -83,8 +85,8 @@ fn name_among(words: [Text], namespace: Str) -> Text {
     else if namespace.starts_with("http") { "web" } else { "ns" }
 }
 
-// Returns the words of the last segment, then those of the one before, and so on. They're in lower
-// case, and abbreviated.
+// Returns the words of the last segment, then those of the one before, and so on. They're in plain
+// lower-case letters, and abbreviated.
 fn words_nearest_first(namespace: Str, boundaries: AsciiSet) -> List<Text> {
   claim every word in result {
     0 < word.size <= longest_whole_word and has_plain_bytes(word) and not filler_words.has(word)
@@ -92,11 +94,12 @@ fn words_nearest_first(namespace: Str, boundaries: AsciiSet) -> List<Text> {
 
   var words = List<Text>()
   for segment in reverse namespace.split_in(boundaries) {
+    plain: Str = if is_plainly_spelled(segment) { segment } else { plain_spelling(segment) }
     var at = 0
-    while at < segment.size {
-      end = segment.bytes.skip(at, word_characters)
+    while at < plain.size {
+      end = plain.bytes.skip(at, word_characters)
       if end > at {
-        word = abbreviated(segment[at..end]).lower_ascii()
+        word = abbreviated(plain[at..end]).lower_ascii()
         prove has_plain_bytes(word)  // Without this step, the claim takes a long search to prove.
         if not filler_words.has(word) { words.push(word) }
       }

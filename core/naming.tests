@@ -149,3 +149,54 @@ test "a letter of another script ends a word, and gives none" {
     }
   }
 }
+
+test "a letter with a stroke counts as its plain letter, and so does its capital" {
+  for (letters, plain) in [
+    ("ⱥƀȼđðɇꞙǥħɨɉꝁłŀɫꞥøᵽꝗɍꞩŧʉꝟɏƶ", "abcddefghijklllnopqrstuvyz"),
+    ("ȺɃȻĐÐɆꞘǤĦƗɈꝀŁĿⱢꞤØⱣꝖɌꞨŦɄꝞɎƵ", "abcddefghijklllnopqrstuvyz"),
+  ] {
+    expect letters.char_list().flat_map(letter => words_of("{letter}")).join("") == plain
+  }
+
+  expect words_of("ßæœ-ẞÆŒ") == ["ssaeoe", "ssaeoe"]
+}
+
+test "every letter that's an ASCII letter with accents counts as that letter" {
+  for code in 128..0x20000 {
+    character = Char.of(u32(code)) else continue
+    base = unicode.nfd("{character}")[0]
+    if base.is_letter() {
+      expect words_of("a{character}z") == ["a{Char(base.lower_ascii())}z"]
+    }
+  }
+}
+
+test "a mark ends a word unless it's an accent on a letter" {
+  expect words_of("a\u{1ab0}b\u{1dc4}c\u{fe20}d") == ["abcd"]
+  expect words_of("2\u{301}cd") == ["2", "cd"]
+  expect words_of("ab\u{e34}cd") == ["ab", "cd"]
+}
+
+test "a Latin letter with no accent or stroke still ends a word" {
+  expect words_of("ab{each("þ", "ı", "ə", "ŋ", "ɓ", "ﬁ", "Ａ")}cd") == ["ab", "cd"]
+}
+
+test "the length of a word is counted in plain letters, and so is a filler" {
+  expect labels_for(["/Vertra\u{308}ge/", "/Fußwege/", "/Großmaße/", "/atlas/ÅPI/"])
+    == ["vertrage", "fusswege", "gros", "atlas"]
+}
+
+test "escapes are read once, after the namespace is split" {
+  expect words_of("%2541b") == ["41b"]
+  expect words_of("one%2Ftwo/") == ["one", "two"]
+  expect words_nearest_first("one%41b%", "%") == ["41b", "one"]
+}
+
+test "a bad escape leaves its whole segment as it stands, and no other" {
+  expect words_of("%41b/é%41b{each("%", "%-1", "%c3", "%ff")}")[..2] == ["e", "41b"]
+  expect words_of("%41b/%41b%") == ["41b", "ab"]
+}
+
+test "a letter with a separate accent isn't a hex digit" {
+  expect words_of(each("100%2ème", "100%2e\u{300}me")) == ["100", "2eme"]
+}

@@ -76,6 +76,11 @@ fn main() -> u8 {
   deep = List.filled_by(2_000, i => "/a".repeat(i) + "/file")
   long = List.filled_by(3, i => "folder/".repeat(1_000_000) + "{i}")
 
+  // Every folder's name has to be decoded, and one name is a letter with two million accents.
+  accented =
+    List.filled_by(400_000, i => "/Verträge {i / 4}/R%C3%A9sum%C3%A9s%20{"é".repeat(9)}/{i % 4}")
+  marked = List.filled_by(3, i => "a" + "\u{301}\u{323}".repeat(1_000_000) + "/{i}")
+
   is_right = sweep("some wide", wide[..120_000])
     and sweep("some invoices", invoices(30_000))
     and sweep("some web", web[..300_000])
@@ -87,6 +92,8 @@ fn main() -> u8 {
     and run("nameless", nameless, nameless.size) == 100_000
     and run("deep", deep, 10) == 10
     and run("long", long, 10) == 1
+    and run("accented", accented, accented.size) == 100_000
+    and run("marked", marked, 10) == 1
     and run("invoices", invoices(50_000), 20_000) == 20_000
 
   if is_right { 0 } else { 1 }
