@@ -164,6 +164,8 @@ test "a label is made from whole words in plain letters" {
     ("/srv/share/Søren/", "soren"),
     ("/srv/share/Verträge/", "vertrage"),
     ("/srv/share/Übersicht/", "uber"),
+    ("/srv/Yazılım/", "yazilim"),
+    ("/srv/Þórður/", "thordur"),
     ("https://example.org/docs/My%20Photos/", "photos"),
     ("https://example.org/pkg/%40babel/", "babel"),
   )

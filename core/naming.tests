@@ -177,8 +177,12 @@ test "a mark ends a word unless it's an accent on a letter" {
   expect words_of("ab\u{e34}cd") == ["ab", "cd"]
 }
 
-test "a Latin letter with no accent or stroke still ends a word" {
-  expect words_of("ab{each("þ", "ı", "ə", "ŋ", "ɓ", "ﬁ", "Ａ")}cd") == ["ab", "cd"]
+test "a dotless i counts as i, and a thorn as th" {
+  expect words_of("aıb-aþb-aÞb") == ["aib", "athb", "athb"]
+}
+
+test "any other Latin letter with no accent or stroke ends a word" {
+  expect words_of("ab{each("ȷ", "ƿ", "ə", "ŋ", "ɓ", "ﬁ", "Ａ")}cd") == ["ab", "cd"]
 }
 
 test "the length of a word is counted in plain letters, and so is a filler" {

@@ -39,6 +39,7 @@ fn plain_letters(letter: Char) -> Str? {
     'ß' => "ss"
     'æ' => "ae"
     'œ' => "oe"
+    'þ' => "th"
     'ⱥ' => "a"
     'ƀ' | 'ᵬ' => "b"
     'ȼ' | 'ꞓ' => "c"
@@ -47,7 +48,7 @@ fn plain_letters(letter: Char) -> Str? {
     'ᵮ' | 'ꞙ' => "f"
     'ǥ' | 'ꞡ' => "g"
     'ħ' => "h"
-    'ɨ' | '\u{1df1a}' => "i"
+    'ı' | 'ɨ' | '\u{1df1a}' => "i"
     'ɉ' => "j"
     'ꝁ' | 'ꝃ' | 'ꝅ' | 'ꞣ' => "k"
     'ŀ' | 'ł' | 'ƚ' | 'ɫ' | 'ⱡ' | 'ꝉ' | 'ꬸ' => "l"
