@@ -10,6 +10,7 @@ must terminate
 
 part proofs/offers, proofs/rivals
 
+import ./core/catalogue { Catalogue }
 import ./core/legend { plain_form, shortest_size }
 import ./core/naming { Namer, is_plain_label, max_label_size }
 import ./core/selection { Candidate, Choice, Length }
@@ -38,14 +39,16 @@ pub data Compaction {
 }
 
 // Adds at most `limit` prefixes to the agreed ones, and writes each identifier in its shortest
-// form. An identifier counts as often as it appears. Only the agreed prefixes can make this fail.
+// form. An identifier counts as often as it appears. The catalogue has labels that readers know
+// already. Only it and the agreed prefixes can make this fail.
 pub fn compact(
   identifiers: [Text],
   limit: Size,
   agreed: [Prefix] = [],
   options: Options = Options {},
+  catalogue: [Prefix] = [],
 ) -> Compaction fails PrefixError {
-  claim succeeds == legend.are_declarable(agreed)
+  claim succeeds == (legend.are_declarable(agreed) and legend.are_declarable(catalogue))
   claim if succeeds {
     result.forms.size == identifiers.size
       and every i, form in result.forms { result.legend.reads_as(form, identifiers[i]) }
@@ -93,7 +96,8 @@ pub fn compact(
   }
 
   var all = Legend.of(agreed)
-  added = new_prefixes(identifiers, limit, all, options, proof_only(agreed))
+  added =
+    new_prefixes(identifiers, limit, all, Catalogue.of(catalogue), options, proof_only(agreed))
   for at, prefix in added {
     invariant all.declares_exactly(agreed + added[..at])
 
@@ -115,6 +119,7 @@ fn new_prefixes(
   identifiers: [Text],
   limit: Size,
   agreed: Legend,
+  catalogue: Catalogue,
   options: Options,
   declared: ProofOnly<List<Prefix>>,
 ) -> List<Prefix> {
@@ -146,7 +151,7 @@ fn new_prefixes(
     }
   }
 
-  offers = offers_for(sorted, saved, agreed, options)
+  offers = offers_for(sorted, saved, agreed, catalogue, options)
   spec setting = Setting { sorted, declared, options }
   added = best_of(offers, saved, limit, proof_only(setting))
   proof order_is_ignored(identifiers, sorted, declared, options, added)
@@ -194,7 +199,13 @@ fn best_of(
 
 // Names each shared beginning that might pay for itself, and returns them in the tree's order.
 // They're all named before any is picked, so that the selection works with their true lengths.
-fn offers_for(sorted: [Str], saved: [Length], agreed: Legend, options: Options) -> List<Offer> {
+fn offers_for(
+  sorted: [Str],
+  saved: [Length],
+  agreed: Legend,
+  catalogue: Catalogue,
+  options: Options,
+) -> List<Offer> {
   proved require tree.is_ascending(sorted) and saved.size == sorted.size
   claim every offer in result { offer.is_fair(sorted, agreed, options) }
   claim are_in_order(result)
@@ -204,7 +215,7 @@ fn offers_for(sorted: [Str], saved: [Length], agreed: Legend, options: Options) 
   var branches = tree.branches(sorted, options.boundaries)
   branches.retain(branch => not agreed.has_namespace(branch.namespace))
 
-  namer = Namer.new(options.boundaries, reserved_labels(sorted, agreed))
+  namer = Namer.new(options.boundaries, reserved_labels(sorted, agreed, catalogue))
   labels = labels_for(branches, saved, namer, options)
   offers = paying_offers(branches, labels, saved, options)
   prove every at, branch in branches {
@@ -318,14 +329,15 @@ fn priced(branch: Branch, label_size: Size, options: Options) -> Candidate {
   }
 }
 
-// Besides the agreed labels, this has the identifiers' schemes, since a person would take a short
-// form such as "doi:182" for an identifier such as "doi:10.1000/182".
-fn reserved_labels(identifiers: [Str], agreed: Legend) -> Set<Text> {
+// Besides the agreed and catalogued labels, this has the identifiers' schemes, since a person would
+// take a short form such as "doi:182" for an identifier such as "doi:10.1000/182".
+fn reserved_labels(identifiers: [Str], agreed: Legend, catalogue: Catalogue) -> Set<Text> {
   claim every label: Text {
     if is_plain_label(label) and not result.has(label) { is_free(label, identifiers, agreed) }
   }
 
   var reserved = Set.of(agreed.prefixes().map(prefix => prefix.label))
+  for entry in catalogue.entries { reserved.add(entry.label.lower_ascii()) }
   for identifier in identifiers {
     if identifier.cut(':') is (scheme, some(_)) { reserved.add(scheme.lower_ascii()) }
   }
