@@ -2,12 +2,12 @@
 
 part proofs/tree
 
-// A longest beginning that several identifiers share and that ends at a boundary. The identifiers
-// that have it are those in start..end of the sorted list.
+// A beginning of some identifiers, which are those in start..end of the sorted list.
 pub data Branch { namespace: Str, start: Size, end: Size }
 
-// Returns every branch, each one straight after those that are nested in it. The tree needs no
-// links, since one branch is under another exactly if its range is inside the other's.
+// Returns a branch for each longest beginning that several identifiers share and that ends at a
+// boundary. Each comes straight after those that are nested in it. The tree needs no links, since
+// one branch is under another exactly if its range is inside the other's.
 pub fn branches(sorted: [Str], boundaries: AsciiSet) -> List<Branch> {
   proved require is_ascending(sorted)
   claim every branch in result {
@@ -73,6 +73,31 @@ pub fn branches(sorted: [Str], boundaries: AsciiSet) -> List<Branch> {
   }
 
   closed
+}
+
+// Returns the branch for any namespace, unless no identifier begins with it.
+pub fn branch_for(namespace: Str, sorted: [Str]) -> Branch? {
+  proved require is_ascending(sorted)
+  claim if result is some(branch) {
+    branch.namespace == namespace and branch.is_range_in(sorted)
+  } else {
+    every identifier in sorted { not identifier.starts_with(namespace) }
+  }
+
+  start = sorted.partition_point(identifier => identifier < namespace)
+  count = sorted[start..].partition_point(identifier => identifier.starts_with(namespace))
+  if count == 0 { return none }
+  Branch { namespace, start, end: start + count }
+}
+
+// Returns the branches with each one straight after those that are nested in it.
+pub fn in_tree_order(take branches: List<Branch>, sorted: ProofOnly<List<Text>>) -> List<Branch> {
+  proved require every branch in branches { branch.is_range_in(sorted) }
+  proved require branches.all_distinct(branch => branch.namespace)
+  claim is_permutation(result, old branches) and are_in_tree_order(result)
+
+  branches.sort_by(branch => (branch.end, -branch.namespace.size))
+  branches
 }
 
 // Returns the longest beginning of both that ends at a boundary, or "" if there isn't one.

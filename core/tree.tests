@@ -28,8 +28,10 @@ table Piece | text: Str {
   lookalike | "è"
 }
 
+fn text_of(pieces: [Piece]) -> Text { pieces.map(piece => piece.text).join("") }
+
 test "the branches are what pairs of identifiers share" (drawn: List<List<Piece>>) {
-  identifiers = drawn.map(pieces => pieces.map(piece => piece.text).join("")).sorted()
+  identifiers = drawn.map(each => text_of(each)).sorted()
 
   var expected = Set<Text>()
   for i, a in identifiers {
@@ -51,4 +53,33 @@ test "the branches are what pairs of identifiers share" (drawn: List<List<Piece>
       expect identifier.starts_with(branch.namespace) == (branch.start <= i < branch.end)
     }
   }
+}
+
+test "any namespace has a branch if an identifier begins with it" (
+  drawn: List<List<Piece>>,
+  pieces: [Piece; 2],
+) {
+  identifiers = drawn.map(each => text_of(each)).sorted()
+  for count in 0..=2 {
+    namespace = text_of(pieces[..count])
+    branch = branch_for(namespace, identifiers.map(identifier => identifier[..]))
+    expect (branch is none) == not identifiers.any(each => each.starts_with(namespace))
+    for i, identifier in identifiers {
+      expect identifier.starts_with(namespace) == (branch is some(b) and b.start <= i < b.end)
+    }
+  }
+}
+
+test "other branches take their places among the shared ones" {
+  sorted: List<Str> = ["/a/b/1", "/a/b/2", "/d/e/1", "/f/1"]
+  others = ["/d/", "/a/", "/d/e/", "/f/", "/g/"].filter_map(each => branch_for(each, sorted))
+  ordered = in_tree_order(branches(sorted, "/") + others, proof_only(sorted))
+  expect ordered.map(branch => branch.namespace) == ["/a/b/", "/a/", "/d/e/", "/d/", "/f/", "/"]
+}
+
+test "the shared branches are in tree order already" (drawn: List<List<Piece>>) {
+  identifiers = drawn.map(each => text_of(each)).sorted()
+  sorted = identifiers.map(identifier => identifier[..])
+  found = branches(sorted, ascii_set("/#"))
+  expect in_tree_order(found.reversed(), proof_only(sorted)) == found
 }
