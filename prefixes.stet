@@ -8,10 +8,10 @@ pub module
 must not panic
 must terminate
 
-part proofs/offers, proofs/rivals
+part proofs/labels, proofs/offers, proofs/rivals
 
 import ./core/catalogue { Catalogue }
-import ./core/legend { plain_form, shortest_size }
+import ./core/legend { has_namespace, plain_form, shortest_size }
 import ./core/naming { Namer, is_plain_label, max_label_size }
 import ./core/selection { Candidate, Choice, Length }
 import ./core/tree { Branch, ends_at_boundary }
@@ -78,7 +78,9 @@ pub fn compact(
   }
 
   // It can't just add nothing. The claims on best_of compare it with sets of several prefixes.
-  claim if succeeds and limit > 0 { beats_any_one(identifiers, agreed, result.added, options) }
+  claim if succeeds and limit > 0 {
+    beats_any_one(identifiers, agreed, catalogue, result.added, options)
+  }
 
   // A new prefix shares neither its label nor its namespace with any other.
   claim if succeeds { are_distinct(result.added) }
@@ -89,11 +91,20 @@ pub fn compact(
   }
 
   claim if succeeds {
-    every prefix in result.added {
-      is_plain_label(prefix.label)
-        and every identifier in identifiers { not is_scheme(prefix.label, identifier) }
+    every prefix in result.added { is_rightly_labeled(prefix, identifiers, agreed, catalogue) }
+  }
+
+  // A catalogued label never means anything else, unless the caller agreed on that meaning.
+  claim if succeeds {
+    every entry in catalogue {
+      if result.legend.namespace(entry.label) is some(meaning) and meaning != entry.namespace {
+        any prefix in agreed { prefix.label == entry.label and prefix.namespace == meaning }
+      }
     }
   }
+
+  // So the next report in a series can be given both as its catalogue.
+  claim if succeeds { legend.are_declarable(catalogue + result.added) }
 
   var all = Legend.of(agreed)
   added =
@@ -127,15 +138,16 @@ fn new_prefixes(
   claim all_shorten(identifiers, declared, result, options)
   claim total_length(identifiers, declared + result, options)
     <= total_length(identifiers, declared, options)
-  claim if limit > 0 { beats_any_one(identifiers, declared, result, options) }
+  claim if limit > 0 {
+    beats_any_one(identifiers, declared, catalogue.entries, result, options)
+  }
+
   claim result.size <= limit
   claim are_distinct(result)
   claim every prefix in result {
     ends_at_boundary(prefix.namespace, options.boundaries)
-      and not agreed.has_namespace(prefix.namespace)
-      and is_plain_label(prefix.label)
-      and agreed.namespace(prefix.label) is none
-      and every identifier in identifiers { not is_scheme(prefix.label, identifier) }
+      and not has_namespace(declared, prefix.namespace)
+      and is_rightly_labeled(prefix, identifiers, declared, catalogue.entries)
   }
 
   var sorted = identifiers.map(identifier => identifier[..])
@@ -151,12 +163,12 @@ fn new_prefixes(
     }
   }
 
-  offers = offers_for(sorted, saved, agreed, catalogue, options)
-  spec setting = Setting { sorted, declared, options }
+  spec setting = Setting { sorted, declared, catalogue: catalogue.entries, options }
+  offers = offers_for(sorted, saved, agreed, catalogue, options, proof_only(setting))
   added = best_of(offers, saved, limit, proof_only(setting))
   proof order_is_ignored(identifiers, sorted, declared, options, added)
   proof if limit > 0 {
-    rivals_are_beaten(setting, identifiers, agreed, offers, saved, limit, added)
+    rivals_are_beaten(setting, identifiers, offers, saved, limit, added)
   }
 
   added
@@ -197,71 +209,83 @@ fn best_of(
   added
 }
 
-// Names each shared beginning that might pay for itself, and returns them in the tree's order.
-// They're all named before any is picked, so that the selection works with their true lengths.
+// Labels each candidate that might pay for itself, and returns them in the tree's order. They're
+// all labeled before any is picked, so that the selection works with their true lengths.
 fn offers_for(
   sorted: [Str],
   saved: [Length],
   agreed: Legend,
   catalogue: Catalogue,
   options: Options,
+  setting: ProofOnly<Setting>,
 ) -> List<Offer> {
   proved require tree.is_ascending(sorted) and saved.size == sorted.size
-  claim every offer in result { offer.is_fair(sorted, agreed, options) }
+  proved require setting.is_of(sorted, agreed, catalogue, options)
+  claim every offer in result { offer.is_fair(setting) }
   claim are_in_order(result)
   claim are_distinct(prefixes_of(result))
-  claim leave_none_out(result, sorted, saved, agreed, options)
+  claim setting.leaves_none_out(result, saved)
 
-  var branches = tree.branches(sorted, options.boundaries)
-  branches.retain(branch => not agreed.has_namespace(branch.namespace))
-
-  namer = Namer.new(options.boundaries, reserved_labels(sorted, agreed, catalogue))
-  labels = labels_for(branches, saved, namer, options)
-  offers = paying_offers(branches, labels, saved, options)
-  prove every at, branch in branches {
-    gain_for(branch, max_label_size, saved, options) <= 0
-      or any offer in offers { offer.branch() == branch }
-  } by {
-    if labels[at] is some(label) {
-      shorter_label_gains_more(branch, label.size, max_label_size, saved, options)
-    }
-  }
-
-  prove every j in 0..offers.size {
-    every i in 0..j { offers[i].prefix.namespace != offers[j].prefix.namespace }
-  } by {
-    prove sorted[offers[i].candidate.start].starts_with(offers[i].prefix.namespace)
-  }
-
-  offers
+  branches = candidate_branches(sorted, agreed, catalogue, options, setting)
+  schemes = schemes_of(sorted)
+  known = known_labels(catalogue, schemes, agreed, setting)
+  namer = Namer.new(options.boundaries, reserved_labels(schemes, agreed, catalogue, setting))
+  labels = labels_for(branches, known, saved, namer, options)
+  paying_offers(branches, labels, saved, options)
 }
 
-// Returns a label for each branch, unless it couldn't pay even with its plain name.
+// Returns the longest shared beginnings and the catalogued namespaces, apart from those that are
+// agreed, in the tree's order.
+fn candidate_branches(
+  sorted: [Str],
+  agreed: Legend,
+  catalogue: Catalogue,
+  options: Options,
+  setting: ProofOnly<Setting>,
+) -> List<Branch> {
+  proved require tree.is_ascending(sorted) and setting.is_of(sorted, agreed, catalogue, options)
+  claim every branch in result {
+    setting.allows(branch.namespace) and branch.is_range_in(sorted)
+  }
+
+  claim tree.are_in_tree_order(result) and result.all_distinct(branch => branch.namespace)
+  claim setting.has_every_candidate(result)
+
+  var branches = tree.branches(sorted, options.boundaries)
+  branches.retain(branch => not catalogue.has_namespace(branch.namespace))
+  branches.append(catalogue.branches(sorted, options.boundaries))
+  branches.retain(branch => not agreed.has_namespace(branch.namespace))
+  tree.in_tree_order(branches, proof_only(sorted))
+}
+
+// Returns each branch's known label. If it has none, one is made up, unless it couldn't pay even
+// with its plain name.
 fn labels_for(
   branches: [Branch],
+  known: Map<Text, Text>,
   saved: [Length],
   take namer: Namer,
   options: Options,
 ) -> List<Text?> {
   proved require every branch in branches { branch.start <= branch.end <= saved.size }
-  claim result.size == branches.size and are_all_different(result)
+  claim result.size == branches.size and are_made_up_once(result, branches, known)
   claim every at, branch in branches {
     result[at] is not none
       or gain_for(branch, (old namer).name(branch.namespace).size, saved, options) <= 0
   }
 
-  claim every each in result {
-    if each is some(label) { is_plain_label(label) and not (old namer).has_taken(label) }
-  }
+  claim every at, branch in branches { is_label_for(branch, result[at], known, old namer) }
 
   // Of those that have the same name, the one that would gain the most with it gets it.
   var ranking = List<(i128, Size)>()
   for at, branch in branches {
     invariant every done in 0..at {
-      gain_for(branches[done], namer.name(branches[done].namespace).size, saved, options) <= 0
+      known.has(branches[done].namespace)
+        or gain_for(branches[done], namer.name(branches[done].namespace).size, saved, options) <= 0
         or any entry in ranking { entry.1 == done }
     }
 
+    if known.has(branch.namespace) { continue }
     name = namer.name(branch.namespace)
     potential = priced(branch, name.size, options).gain_alone(saved)
     if potential > 0 { ranking.push((-potential, at)) }
@@ -269,12 +293,11 @@ fn labels_for(
 
   ranking.sort()
 
-  var labels = List<Text?>.filled(branches.size, none)
+  var labels: List<Text?> = branches.map(branch => copy known.get(branch.namespace))
   for (_, at) in ranking {
-    invariant every each in labels {
-      if each is some(label) {
-        is_plain_label(label) and namer.has_taken(label) and not (old namer).has_taken(label)
-      }
+    invariant every i, branch in branches {
+      is_label_for(branch, labels[i], known, old namer)
+        and if labels[i] is some(label) { known.has(branch.namespace) or namer.has_taken(label) }
     }
 
     invariant every label: Text {
@@ -329,19 +352,53 @@ fn priced(branch: Branch, label_size: Size, options: Options) -> Candidate {
   }
 }
 
-// Besides the agreed and catalogued labels, this has the identifiers' schemes, since a person would
-// take a short form such as "doi:182" for an identifier such as "doi:10.1000/182".
-fn reserved_labels(identifiers: [Str], agreed: Legend, catalogue: Catalogue) -> Set<Text> {
-  claim every label: Text {
-    if is_plain_label(label) and not result.has(label) { is_free(label, identifiers, agreed) }
-  }
+// These are in lower case. No new label may be one, since a person would take a short form such as
+// "doi:182" for an identifier such as "doi:10.1000/182".
+fn schemes_of(identifiers: [Str]) -> Set<Text> {
+  claim are_schemes(result, identifiers)
 
-  var reserved = Set.of(agreed.prefixes().map(prefix => prefix.label))
-  for entry in catalogue.entries { reserved.add(entry.label.lower_ascii()) }
+  var schemes = Set<Text>()
   for identifier in identifiers {
-    if identifier.cut(':') is (scheme, some(_)) { reserved.add(scheme.lower_ascii()) }
+    if identifier.cut(':') is (scheme, some(_)) { schemes.add(scheme.lower_ascii()) }
   }
 
+  schemes
+}
+
+// Returns the first free label of each catalogued namespace that has one.
+fn known_labels(
+  catalogue: Catalogue,
+  schemes: Set<Text>,
+  agreed: Legend,
+  setting: ProofOnly<Setting>,
+) -> Map<Text, Text> {
+  proved require setting.has_labels(schemes, agreed, catalogue)
+  claim every namespace: Text { result.get(namespace) == setting.known_label(namespace) }
+
+  var known = Map<Text, Text>()
+  for entry in catalogue.entries {
+    is_taken = agreed.namespace(entry.label) is not none or schemes.has(entry.label.lower_ascii())
+    if not is_taken and not known.has(entry.namespace) { known[entry.namespace] = entry.label }
+  }
+
+  known
+}
+
+// Returns the labels that mustn't be made up. A made-up label is in lower case.
+fn reserved_labels(
+  take schemes: Set<Text>,
+  agreed: Legend,
+  catalogue: Catalogue,
+  setting: ProofOnly<Setting>,
+) -> Set<Text> {
+  proved require setting.has_labels(schemes, agreed, catalogue)
+  claim every label: Text {
+    if is_plain_label(label) and not result.has(label) { setting.may_make_up(label) }
+  }
+
+  var reserved = schemes
+  reserved.extend(agreed.prefixes().map(prefix => prefix.label))
+  reserved.extend(catalogue.entries.map(entry => entry.label.lower_ascii()))
   reserved
 }
 
@@ -366,26 +423,85 @@ spec fn all_shorten(
   }
 }
 
-// The total is no longer than with any one shared beginning in place of the added prefixes, if
-// that's given a label as long as the longest that the naming can give.
+// The total is no longer than with any one candidate in place of the added prefixes.
 spec fn beats_any_one(
   identifiers: [Text],
   agreed: [Prefix],
+  catalogue: [Prefix],
   added: [Prefix],
   options: Options,
 ) -> Bool {
   every rival: Prefix {
-    if is_rival(rival, identifiers, agreed, options) {
+    if is_rival(rival, identifiers, agreed, catalogue, options) {
       total_length(identifiers, agreed + added, options)
         <= total_length(identifiers, agreed + [rival], options)
     }
   }
 }
 
-spec fn is_rival(rival: Prefix, identifiers: [Text], agreed: [Prefix], options: Options) -> Bool {
-  rival.label.size == max_label_size
-    and tree.is_shared_beginning(rival.namespace, identifiers, options.boundaries)
-    and every prefix in agreed { prefix.namespace != rival.namespace }
+// A candidate whose label is as long as its known one, or else as the longest that can be made up.
+spec fn is_rival(
+  rival: Prefix,
+  identifiers: [Text],
+  agreed: [Prefix],
+  catalogue: [Prefix],
+  options: Options,
+) -> Bool {
+  is_candidate(rival.namespace, identifiers, agreed, catalogue, options)
+    and rival.label.size
+      == (known_label(rival.namespace, identifiers, agreed, catalogue)?.size else max_label_size)
+}
+
+// This leaves out a beginning that's only shared by repeats of one identifier.
+spec fn is_candidate(
+  namespace: Str,
+  identifiers: [Text],
+  agreed: [Prefix],
+  catalogue: [Prefix],
+  options: Options,
+) -> Bool {
+  not has_namespace(agreed, namespace)
+    and if has_namespace(catalogue, namespace) {
+      ends_at_boundary(namespace, options.boundaries)
+    } else {
+      tree.is_shared_beginning(namespace, identifiers, options.boundaries)
+    }
+}
+
+// It has its known label. Only if there's none does it have one that's made up.
+spec fn is_rightly_labeled(
+  prefix: Prefix,
+  identifiers: [Text],
+  agreed: [Prefix],
+  catalogue: [Prefix],
+) -> Bool {
+  is_free(prefix.label, identifiers, agreed)
+    and if known_label(prefix.namespace, identifiers, agreed, catalogue) is some(label) {
+      prefix.label == label
+    } else {
+      is_made_up(prefix.label, catalogue)
+    }
+}
+
+// The first of a namespace's catalogue labels that's free.
+spec fn known_label(
+  namespace: Str,
+  identifiers: [Text],
+  agreed: [Prefix],
+  catalogue: [Prefix],
+) -> Text? {
+  catalogue.first_where(
+    entry => entry.namespace == namespace and is_free(entry.label, identifiers, agreed)
+  )?.label
+}
+
+spec fn is_made_up(label: Str, catalogue: [Prefix]) -> Bool {
+  is_plain_label(label) and every entry in catalogue { not entry.label.equals_no_case_ascii(label) }
+}
+
+spec fn is_free(label: Str, identifiers: [Text], agreed: [Prefix]) -> Bool {
+  (every prefix in agreed { prefix.label != label })
+    and every identifier in identifiers { not is_scheme(label, identifier) }
 }
 
 // The identifier begins with the label and a colon, in upper or lower case.

@@ -1,10 +1,14 @@
 // The labels that readers know already. Unlike agreed prefixes, they're only declared if they pay.
 
-import ./legend { Legend, Prefix, PrefixError, are_declarable }
+import ./legend { Legend, Prefix, PrefixError, are_declarable, has_namespace }
+import ./tree { Branch, ends_at_boundary }
 
 // An ordered list of prefixes in which each label has one meaning.
-pub type Catalogue { pub readonly entries: List<Prefix> }
+pub type Catalogue { pub readonly entries: List<Prefix>, namespaces: Set<Text> }
   claim are_declarable(@entries)
+  claim every namespace: Text {
+    @namespaces.has(namespace) == has_namespace(@entries, namespace)
+  }
 
 // Refuses just what a legend would, whether or not anything would use the entry.
 pub fn Catalogue.of(entries: [Prefix]) -> Catalogue fails PrefixError {
@@ -12,5 +16,38 @@ pub fn Catalogue.of(entries: [Prefix]) -> Catalogue fails PrefixError {
   claim if succeeds { result.entries == entries }
 
   _ = Legend.of(entries)
-  Catalogue { entries }
+  Catalogue { entries, namespaces: Set.of(entries.map(entry => entry.namespace)) }
+}
+
+pub fn Catalogue.has_namespace(self, namespace: Str) -> Bool {
+  claim result == has_namespace(@entries, namespace)
+
+  @namespaces.has(namespace)
+}
+
+// Returns a branch for each namespace that ends at a boundary and begins some identifier.
+pub fn Catalogue.branches(self, sorted: [Str], boundaries: AsciiSet) -> List<Branch> {
+  proved require tree.is_ascending(sorted)
+  claim result.all_distinct(branch => branch.namespace)
+  claim every branch in result {
+    has_namespace(@entries, branch.namespace)
+      and ends_at_boundary(branch.namespace, boundaries)
+      and branch.is_range_in(sorted)
+  }
+
+  claim every entry in @entries {
+    if ends_at_boundary(entry.namespace, boundaries) and tree.begins_any(entry.namespace, sorted) {
+      any branch in result { branch.namespace == entry.namespace }
+    }
+  }
+
+  var found = List<Branch>()
+  for namespace in @namespaces {
+    last = namespace.bytes.last() else continue
+    if boundaries.has(last) and tree.branch_for(namespace, sorted) is some(branch) {
+      found.push(branch)
+    }
+  }
+
+  found
 }

@@ -217,6 +217,10 @@ pub spec fn Legend.declares_exactly(self, prefixes: [Prefix]) -> Bool {
     }
 }
 
+pub spec fn has_namespace(prefixes: [Prefix], namespace: Str) -> Bool {
+  any prefix in prefixes { prefix.namespace == namespace }
+}
+
 pub spec fn are_declarable(prefixes: [Prefix]) -> Bool {
   every a in prefixes {
     not a.label.starts_with("<")
@@ -252,5 +256,5 @@ pub proof fn shortest_by_declarations(
 
 pub proof fn namespace_is_declared(legend: Legend, prefixes: [Prefix], namespace: Str) {
   require legend.declares_exactly(prefixes)
-  claim legend.has_namespace(namespace) == any prefix in prefixes { prefix.namespace == namespace }
+  claim legend.has_namespace(namespace) == has_namespace(prefixes, namespace)
 }

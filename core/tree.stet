@@ -81,7 +81,7 @@ pub fn branch_for(namespace: Str, sorted: [Str]) -> Branch? {
   claim if result is some(branch) {
     branch.namespace == namespace and branch.is_range_in(sorted)
   } else {
-    every identifier in sorted { not identifier.starts_with(namespace) }
+    not begins_any(namespace, sorted)
   }
 
   start = sorted.partition_point(identifier => identifier < namespace)
@@ -111,6 +111,10 @@ fn shared_beginning(a: Str, b: Str, boundaries: AsciiSet) -> Str {
 
 pub spec fn ends_at_boundary(namespace: Str, boundaries: AsciiSet) -> Bool {
   namespace.size > 0 and boundaries.has(namespace[namespace.size - 1])
+}
+
+pub spec fn begins_any(namespace: Str, identifiers: [Str]) -> Bool {
+  any identifier in identifiers { identifier.starts_with(namespace) }
 }
 
 // It's the longest beginning that some two different identifiers share and that ends at a boundary.

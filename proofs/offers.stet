@@ -8,13 +8,10 @@ spec fn Offer.branch(self) -> Branch {
   Branch { namespace: @prefix.namespace, start: @candidate.start, end: @candidate.end }
 }
 
-spec fn Offer.is_fair(self, sorted: [Str], agreed: Legend, options: Options) -> Bool {
-  Prefix { label, namespace } = @prefix
-  ends_at_boundary(namespace, options.boundaries)
-    and not agreed.has_namespace(namespace)
-    and is_plain_label(label)
-    and is_free(label, sorted, agreed)
-    and @is_priced(sorted, options)
+spec fn Offer.is_fair(self, setting: Setting) -> Bool {
+  setting.allows(@prefix.namespace)
+    and is_rightly_labeled(@prefix, setting.sorted, setting.declared, setting.catalogue)
+    and @is_priced(setting.sorted, setting.options)
 }
 
 // The candidate says truly what the prefix applies to, saves and costs.
@@ -29,7 +26,9 @@ spec fn Offer.has_true_sizes(self, options: Options) -> Bool {
 }
 
 spec fn Offer.is_from(self, branches: [Branch], labels: [Text?], options: Options) -> Bool {
-  @has_true_sizes(options) and branches.has(@branch()) and labels.has(@prefix.label)
+  @has_true_sizes(options) and any at, branch in branches {
+    branch == @branch() and at < labels.size and labels[at] == @prefix.label
+  }
 }
 
 spec fn are_all_different(labels: [Text?]) -> Bool {
@@ -42,11 +41,6 @@ spec fn are_in_order(offers: [Offer]) -> Bool {
   every j in 0..offers.size {
     every i in 0..j { tree.precedes(offers[i].branch(), offers[j].branch()) }
   }
-}
-
-spec fn is_free(label: Str, identifiers: [Str], agreed: Legend) -> Bool {
-  agreed.namespace(label) is none
-    and every identifier in identifiers { not is_scheme(label, identifier) }
 }
 
 spec fn candidates_of(offers: [Offer]) -> [Candidate] { offers.map(offer => offer.candidate) }
@@ -63,8 +57,31 @@ spec fn are_savings(saved: [Length], sorted: [Str], declared: [Prefix]) -> Bool 
   }
 }
 
-// What the total length depends on, besides the new prefixes.
-spec data Setting { sorted: List<Text>, declared: List<Prefix>, options: Options }
+// What the new prefixes are chosen for, and from.
+spec data Setting {
+  sorted: List<Text>,
+  declared: List<Prefix>,
+  catalogue: List<Prefix>,
+  options: Options,
+}
+
+spec fn Setting.is_of(
+  self,
+  sorted: [Str],
+  agreed: Legend,
+  catalogue: Catalogue,
+  options: Options,
+) -> Bool {
+  @sorted == sorted
+    and agreed.declares_exactly(@declared)
+    and @catalogue == catalogue.entries
+    and @options == options
+}
+
+// The namespace may have a new prefix.
+spec fn Setting.allows(self, namespace: Str) -> Bool {
+  ends_at_boundary(namespace, @options.boundaries) and not has_namespace(@declared, namespace)
+}
 
 spec fn Setting.total_with(self, added: [Prefix]) -> Int {
   total_length(@sorted, @declared + added, @options)
@@ -82,7 +99,7 @@ proof fn gain_is_true(setting: Setting, offers: [Offer], saved: [Length], picks:
     == setting.total_with([])
       - selection.gain_of(candidates_of(offers), saved, picks, selection.no_saving)
 
-  Setting { sorted, declared, options } = setting
+  Setting { sorted, declared, options, .. } = setting
   added = prefixes_at(offers, picks)
   candidates = candidates_of(offers)
   prove every at in 0..saved.size {

@@ -1,4 +1,4 @@
-// Why no shared beginning that's worth having is overlooked.
+// Why no candidate that's worth having is overlooked.
 
 part of prefixes
 
@@ -41,23 +41,35 @@ spec fn are_offered(
   }
 }
 
-// Each shared beginning is agreed or offered, or wouldn't pay with the longest label.
-spec fn leave_none_out(
-  offers: [Offer],
-  sorted: [Str],
-  saved: [Length],
-  agreed: Legend,
-  options: Options,
-) -> Bool {
-  require sorted.size == saved.size
+// The longest label that a candidate might get.
+spec fn Setting.label_size(self, namespace: Str) -> Int {
+  @known_label(namespace)?.size else max_label_size
+}
+
+// The namespace is a candidate, and begins some identifier.
+spec fn Setting.could_use(self, namespace: Str) -> Bool {
+  is_candidate(namespace, @sorted, @declared, @catalogue, @options)
+    and tree.begins_any(namespace, @sorted)
+}
+
+spec fn Setting.has_every_candidate(self, branches: [Branch]) -> Bool {
+  every namespace: Text {
+    if @could_use(namespace) {
+      any branch in branches { branch.namespace == namespace }
+    }
+  }
+}
+
+// Each candidate is offered, or wouldn't pay with the longest label that it might get.
+spec fn Setting.leaves_none_out(self, offers: [Offer], saved: [Length]) -> Bool {
+  require @sorted.size == saved.size
 
   every namespace: Text {
-    if tree.is_shared_beginning(namespace, sorted, options.boundaries)
-        and not agreed.has_namespace(namespace) {
+    if @could_use(namespace) {
       any branch: Branch {
         branch.namespace == namespace
-          and branch.is_range_in(sorted)
-          and (gain_for(branch, max_label_size, saved, options) <= 0
+          and branch.is_range_in(@sorted)
+          and (gain_for(branch, @label_size(namespace), saved, @options) <= 0
             or any offer in offers { offer.branch() == branch })
       }
     }
@@ -92,18 +104,18 @@ proof fn sizes_fall(setting: Setting, saved: [Length], branch: Branch, prefix: P
 proof fn rivals_are_beaten(
   setting: Setting,
   identifiers: [Text],
-  agreed: Legend,
   offers: [Offer],
   saved: [Length],
   limit: Int,
   added: [Prefix],
 ) {
-  require is_permutation(setting.sorted, identifiers),
-    agreed.declares_exactly(setting.declared),
-    limit > 0
+  require is_permutation(setting.sorted, identifiers), limit > 0
   require setting.is_priced(offers, saved),
-    every offer in offers { is_plain_label(offer.prefix.label) }
-  require leave_none_out(offers, setting.sorted, saved, agreed, setting.options)
+    every offer in offers {
+      offer.prefix.label.size <= setting.label_size(offer.prefix.namespace)
+    }
+
+  require setting.leaves_none_out(offers, saved)
   require setting.total_with(added) <= setting.total_with([])
   require every rival: Choice {
     if rival.is_among(offers.size) and rival.picks.size <= limit {
@@ -111,12 +123,13 @@ proof fn rivals_are_beaten(
     }
   }
 
-  claim beats_any_one(identifiers, setting.declared, added, setting.options)
+  claim beats_any_one(identifiers, setting.declared, setting.catalogue, added, setting.options)
 
-  Setting { sorted, declared, options } = setting
+  Setting { sorted, declared, catalogue, options } = setting
   prove every at, offer in offers {
     setting.total_with(added)
-      <= setting.total_with([]) - gain_for(offer.branch(), max_label_size, saved, options)
+      <= setting.total_with([])
+        - gain_for(offer.branch(), setting.label_size(offer.prefix.namespace), saved, options)
   } by {
     alone = Choice { picks: [at] }
     prove prefixes_at(offers, alone.picks) == [offer.prefix]
@@ -125,16 +138,15 @@ proof fn rivals_are_beaten(
 
   order_is_ignored(identifiers, sorted, declared, options, added)
   prove every rival: Prefix {
-    if is_rival(rival, identifiers, declared, options) {
+    if is_rival(rival, identifiers, declared, catalogue, options) {
       setting.total_with(added) <= total_length(identifiers, declared + [rival], options)
     }
   } by {
-    prove tree.is_shared_beginning(rival.namespace, sorted, options.boundaries)
-    legend.namespace_is_declared(agreed, declared, rival.namespace)
+    prove is_candidate(rival.namespace, sorted, declared, catalogue, options)
     prove every branch: Branch {
       if branch.namespace == rival.namespace and branch.is_range_in(sorted) {
         setting.total_with([rival])
-          == setting.total_with([]) - gain_for(branch, max_label_size, saved, options)
+          == setting.total_with([]) - gain_for(branch, rival.label.size, saved, options)
       }
     }
 

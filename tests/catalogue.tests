@@ -41,3 +41,86 @@ test "a catalogue may have repeats, synonyms and clashes with agreed prefixes" {
   agreed = [entry("a", "/z/")]
   expect prefixes.compact([], 5, agreed, catalogue: catalogue).legend.prefixes() == agreed
 }
+
+test "a catalogued namespace is a candidate even if it isn't a longest shared beginning" {
+  report = prefixes.compact(nine_in("https://example.org/v1/"), 5, catalogue: [
+    entry("ex", "https://example.org/"),
+  ])
+  expect report.added == [entry("ex", "https://example.org/")]
+  expect report.forms == nine_in("ex:v1/")
+}
+
+test "a catalogued namespace may pay with a single identifier" {
+  // The declaration takes 4 bytes, and ":1" is 5 fewer than "<urn:1>".
+  expect added(["urn:1"], [entry("", "urn:")], options: Options { declaration_overhead: 0 })
+    == [" = urn:"]
+  expect added(["urn:1"], [entry("", "urn:")], options: Options { declaration_overhead: 1 }) == []
+}
+
+test "a catalogued prefix has to pay with its first free label, and no other is tried" {
+  expect added(nine_in("/a/b/"), [entry("a_long_label", "/a/b/")]) == []
+  expect added(nine_in("/a/b/"), [entry("a_long_label", "/a/b/"), entry("x", "/a/b/")]) == []
+}
+
+test "a catalogued label is written exactly as it was given" {
+  label = each("", "FOAF", "www", "2é -", "a_label_of_more_than_19_bytes")
+  namespace = "https://example.org/a/rather/long/namespace/"
+  report = prefixes.compact(nine_in(namespace), 5, catalogue: [entry(label, namespace)])
+  expect report.added == [entry(label, namespace)] and report.forms == nine_in("{label}:")
+}
+
+const terms = "http://purl.org/dc/terms/"
+
+fn dublin_core() -> List<Prefix> { [entry("dcterms", terms), entry("dc", terms)] }
+
+test "a namespace gets the first of its labels that isn't exactly an agreed one" {
+  expect added(nine_in(terms), dublin_core()) == ["dcterms = {terms}"]
+  expect added(nine_in(terms), dublin_core(), [entry("DCTERMS", "/other/")])
+    == ["dcterms = {terms}"]
+
+  report =
+    prefixes.compact(nine_in(terms), 5, [entry("dcterms", "/other/")], catalogue: dublin_core())
+  expect report.added == [entry("dc", terms)] and report.legend.namespace("dcterms") == "/other/"
+}
+
+test "a label that's a scheme in any case isn't free, and one is made up if none is" {
+  expect added(nine_in(terms) + ["DcTerms:1"], dublin_core()) == ["dc = {terms}"]
+  expect added(nine_in(terms) + ["dc:1"], [entry("DC", terms)]) == ["terms = {terms}"]
+  expect added(nine_in(terms) + [":1"], [entry("", terms)]) == ["terms = {terms}"]
+  expect added(nine_in(terms) + ["dcterms:1"], dublin_core(), [entry("dc", "/x/")])
+    == ["terms = {terms}"]
+}
+
+test "an agreed namespace doesn't get its catalogued label" {
+  report = prefixes.compact(nine_in(terms), 5, [entry("metadata", terms)], catalogue: dublin_core())
+  expect report.added == [] and report.forms[0] == "metadata:1"
+}
+
+test "an entry is only added if it ends at an allowed boundary" {
+  obo = "http://purl.obolibrary.org/obo/"
+  (identifiers, catalogue) =
+    (nine_in("{obo}GO_000000"), [entry("GO", "{obo}GO_"), entry("all", "")])
+  expect added(identifiers, catalogue) == ["obo = {obo}"]
+
+  report =
+    prefixes.compact(identifiers, 5, [], Options { boundaries: ascii_set("/#:_") }, catalogue)
+  expect report.added == [catalogue[0]] and report.forms[0] == "GO:0000001"
+}
+
+test "catalogued and made-up prefixes share the limit, and are listed together" {
+  identifiers = nine_in("/srv/alpha/") + nine_in("/srv/beta/") + nine_in("/srv/gamma/long/")
+  catalogue = [entry("B", "/srv/beta/")]
+  expect added(identifiers, catalogue)
+    == ["alpha = /srv/alpha/", "B = /srv/beta/", "long = /srv/gamma/long/"]
+  expect prefixes.compact(identifiers, 1, catalogue: catalogue).added
+    == [entry("long", "/srv/gamma/long/")]
+}
+
+test "a series keeps its labels, and each report declares only what it uses" {
+  var catalogue = List<Prefix>()
+  for (year, label) in [(2026, "users"), (2027, "users_2027"), (2026, "users")] {
+    report = prefixes.compact(nine_in("/srv/{year}/users/"), 5, catalogue: catalogue)
+    expect report.legend.prefixes() == [entry(label, "/srv/{year}/users/")]
+    catalogue += report.added
+  }
+}

@@ -1,0 +1,46 @@
+// Why each offer has the right label, and no two have the same one.
+//
+// A known label has one meaning in the catalogue, and the namer is never allowed to make one up.
+
+part of prefixes
+
+spec fn Setting.known_label(self, namespace: Str) -> Text? {
+  known_label(namespace, @sorted, @declared, @catalogue)
+}
+
+spec fn Setting.may_make_up(self, label: Str) -> Bool {
+  is_free(label, @sorted, @declared) and is_made_up(label, @catalogue)
+}
+
+spec fn Setting.has_labels(self, schemes: Set<Text>, agreed: Legend, catalogue: Catalogue) -> Bool {
+  are_schemes(schemes, @sorted)
+    and agreed.declares_exactly(@declared)
+    and @catalogue == catalogue.entries
+}
+
+spec fn are_schemes(schemes: Set<Text>, identifiers: [Str]) -> Bool {
+  every label: Text {
+    if not label.has(':') {
+      schemes.has(label.lower_ascii())
+        == any identifier in identifiers { is_scheme(label, identifier) }
+    }
+  }
+}
+
+// It's the branch's known label. If there's none, it's made up or missing.
+spec fn is_label_for(branch: Branch, label: Text?, known: Map<Text, Text>, namer: Namer) -> Bool {
+  if known.has(branch.namespace) { return label == known.get(branch.namespace) }
+  made_up = label else return true
+  is_plain_label(made_up) and not namer.has_taken(made_up)
+}
+
+spec fn are_made_up_once(labels: [Text?], branches: [Branch], known: Map<Text, Text>) -> Bool {
+  labels.size == branches.size and every j in 0..labels.size {
+    every i in 0..j {
+      known.has(branches[i].namespace)
+        or known.has(branches[j].namespace)
+        or labels[i] is none
+        or labels[i] != labels[j]
+    }
+  }
+}
