@@ -21,6 +21,19 @@ pub type Legend = legend.Legend
 pub type PrefixError = legend.PrefixError
 pub type ExpandError = legend.ExpandError
 
+// A ready-made catalogue for linked data, to pass to `compact` or to extend.
+pub const well_known: List<Prefix> = [
+  Prefix { label: "rdf", namespace: "http://www.w3.org/1999/02/22-rdf-syntax-ns#" },
+  Prefix { label: "rdfs", namespace: "http://www.w3.org/2000/01/rdf-schema#" },
+  Prefix { label: "xsd", namespace: "http://www.w3.org/2001/XMLSchema#" },
+  Prefix { label: "owl", namespace: "http://www.w3.org/2002/07/owl#" },
+  Prefix { label: "skos", namespace: "http://www.w3.org/2004/02/skos/core#" },
+  Prefix { label: "dcterms", namespace: "http://purl.org/dc/terms/" },
+  Prefix { label: "foaf", namespace: "http://xmlns.com/foaf/0.1/" },
+  Prefix { label: "schema", namespace: "https://schema.org/" },
+  Prefix { label: "doi", namespace: "https://doi.org/" },
+]
+
 pub data Options {
   // A new prefix has to end with one of these characters.
   boundaries: AsciiSet = ascii_set("/#:"),

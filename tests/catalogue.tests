@@ -1,5 +1,5 @@
 // Examples of what a catalogue does, as a caller sees it.
-import prefixes { Options, Prefix }
+import prefixes { Options, Prefix, well_known }
 
 fn nine_in(namespace: Str) -> List<Text> { List.filled_by(9, i => "{namespace}{i + 1}") }
 
@@ -123,4 +123,44 @@ test "a series keeps its labels, and each report declares only what it uses" {
     expect report.legend.prefixes() == [entry(label, "/srv/{year}/users/")]
     catalogue += report.added
   }
+}
+
+test "the ready-made catalogue has nine entries, and can be extended" {
+  expect well_known.map(prefix => "{prefix}") == [
+    "rdf = http://www.w3.org/1999/02/22-rdf-syntax-ns#",
+    "rdfs = http://www.w3.org/2000/01/rdf-schema#",
+    "xsd = http://www.w3.org/2001/XMLSchema#",
+    "owl = http://www.w3.org/2002/07/owl#",
+    "skos = http://www.w3.org/2004/02/skos/core#",
+    "dcterms = http://purl.org/dc/terms/",
+    "foaf = http://xmlns.com/foaf/0.1/",
+    "schema = https://schema.org/",
+    "doi = https://doi.org/",
+  ]
+
+  expect added(nine_in(terms) + nine_in("/srv/staff/"), well_known + [entry("S", "/srv/staff/")])
+    == ["S = /srv/staff/", "dcterms = {terms}"]
+}
+
+fn total_of(report: prefixes.Compaction) -> Int {
+  report.legend.prefixes().sum(prefix => "{prefix}\n".size) + report.forms.sum(form => form.size)
+}
+
+test "only the well-known prefixes that pay are declared" {
+  rdf = entry("rdf", "http://www.w3.org/1999/02/22-rdf-syntax-ns#")
+  rdfs = entry("rdfs", "http://www.w3.org/2000/01/rdf-schema#")
+  identifiers =
+    nine_in(rdf.namespace) + nine_in(rdfs.namespace) + ["http://xmlns.com/foaf/0.1/knows"]
+
+  report = prefixes.compact(identifiers, 5, catalogue: well_known)
+  expect report.added == [rdf, rdfs] and total_of(report) == 227
+  expect report.forms[18] == "<http://xmlns.com/foaf/0.1/knows>"
+
+  limited = prefixes.compact(identifiers, 1, catalogue: well_known)
+  expect limited.added == [rdf] and total_of(limited) == 488
+}
+
+test "a catalogued namespace loses to a longer beginning that saves more" {
+  expect added(nine_in("https://doi.org/10.1038/"), well_known)
+    == ["doi_10 = https://doi.org/10.1038/"]
 }
