@@ -40,6 +40,9 @@ pub data Options {
   // What a declaration takes besides its label and namespace. The default suits a Prefix that's
   // printed on a line of its own, as "label = namespace".
   declaration_overhead: Size = 4,
+  // Whether to rule out new prefixes inside a catalogued namespace that ends at a boundary, unless
+  // they're catalogued too. Readers expect "doi:10.1038/1", though "doi_10:1" is shorter.
+  keep_namespaces_whole: Bool = false,
 }
 
 pub data Compaction {
@@ -81,6 +84,10 @@ pub fn compact(
   claim if succeeds { result.added.size <= limit }
   claim if succeeds {
     every prefix in result.added { ends_at_boundary(prefix.namespace, options.boundaries) }
+  }
+
+  claim if succeeds {
+    every prefix in result.added { not splits_a_namespace(prefix.namespace, catalogue, options) }
   }
 
   // Without any one of the new prefixes the total would be longer, and with none it's no shorter.
@@ -160,6 +167,7 @@ fn new_prefixes(
   claim every prefix in result {
     ends_at_boundary(prefix.namespace, options.boundaries)
       and not has_namespace(declared, prefix.namespace)
+      and not splits_a_namespace(prefix.namespace, catalogue.entries, options)
       and is_rightly_labeled(prefix, identifiers, declared, catalogue.entries)
   }
 
@@ -247,8 +255,8 @@ fn offers_for(
   paying_offers(branches, labels, saved, options)
 }
 
-// Returns the longest shared beginnings and the catalogued namespaces, apart from those that are
-// agreed, in the tree's order.
+// Returns the longest shared beginnings and the catalogued namespaces, in the tree's order. It
+// leaves out those that are agreed, or would split a namespace that has to be kept whole.
 fn candidate_branches(
   sorted: [Str],
   agreed: Legend,
@@ -266,6 +274,10 @@ fn candidate_branches(
 
   var branches = tree.branches(sorted, options.boundaries)
   branches.retain(branch => not catalogue.has_namespace(branch.namespace))
+  if options.keep_namespaces_whole {
+    branches.retain(branch => not catalogue.encloses(branch.namespace, options.boundaries))
+  }
+
   branches.append(catalogue.branches(sorted, options.boundaries))
   branches.retain(branch => not agreed.has_namespace(branch.namespace))
   tree.in_tree_order(branches, proof_only(sorted))
@@ -478,6 +490,17 @@ spec fn is_candidate(
       ends_at_boundary(namespace, options.boundaries)
     } else {
       tree.is_shared_beginning(namespace, identifiers, options.boundaries)
+        and not splits_a_namespace(namespace, catalogue, options)
+    }
+}
+
+// It isn't catalogued, and is inside a catalogued namespace that has to be kept whole.
+spec fn splits_a_namespace(beginning: Str, catalogue: [Prefix], options: Options) -> Bool {
+  options.keep_namespaces_whole
+    and not has_namespace(catalogue, beginning)
+    and any entry in catalogue {
+      ends_at_boundary(entry.namespace, options.boundaries)
+        and beginning.starts_with(entry.namespace)
     }
 }
 

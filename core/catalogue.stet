@@ -4,11 +4,17 @@ import ./legend { Legend, Prefix, PrefixError, are_declarable, has_namespace }
 import ./tree { Branch, ends_at_boundary }
 
 // An ordered list of prefixes in which each label has one meaning.
-pub type Catalogue { pub readonly entries: List<Prefix>, namespaces: Set<Text> }
+pub type Catalogue {
+  pub readonly entries: List<Prefix>,
+  namespaces: Set<Text>,
+  // The sizes of the namespaces, so that a long text isn't looked up at each of its boundaries.
+  sizes: Set<Size>,
+}
   claim are_declarable(@entries)
   claim every namespace: Text {
     @namespaces.has(namespace) == has_namespace(@entries, namespace)
   }
+  claim every entry in @entries { @sizes.has(entry.namespace.size) }
 
 // Refuses just what a legend would, whether or not anything would use the entry.
 pub fn Catalogue.of(entries: [Prefix]) -> Catalogue fails PrefixError {
@@ -16,13 +22,32 @@ pub fn Catalogue.of(entries: [Prefix]) -> Catalogue fails PrefixError {
   claim if succeeds { result.entries == entries }
 
   _ = Legend.of(entries)
-  Catalogue { entries, namespaces: Set.of(entries.map(entry => entry.namespace)) }
+  Catalogue {
+    entries,
+    namespaces: Set.of(entries.map(entry => entry.namespace)),
+    sizes: Set.of(entries.map(entry => entry.namespace.size)),
+  }
 }
 
 pub fn Catalogue.has_namespace(self, namespace: Str) -> Bool {
   claim result == has_namespace(@entries, namespace)
 
   @namespaces.has(namespace)
+}
+
+// Whether the text begins with a catalogued namespace that ends at a boundary.
+pub fn Catalogue.encloses(self, text: Str, boundaries: AsciiSet) -> Bool {
+  claim result == any entry in @entries {
+    ends_at_boundary(entry.namespace, boundaries) and text.starts_with(entry.namespace)
+  }
+
+  for at, byte in text.bytes {
+    if boundaries.has(byte) and @sizes.has(at + 1) and @namespaces.has(text[..at + 1]) {
+      return true
+    }
+  }
+
+  false
 }
 
 // Returns a branch for each namespace that ends at a boundary and begins some identifier.

@@ -80,7 +80,9 @@ spec fn Setting.is_of(
 
 // The namespace may have a new prefix.
 spec fn Setting.allows(self, namespace: Str) -> Bool {
-  ends_at_boundary(namespace, @options.boundaries) and not has_namespace(@declared, namespace)
+  ends_at_boundary(namespace, @options.boundaries)
+    and not has_namespace(@declared, namespace)
+    and not splits_a_namespace(namespace, @catalogue, @options)
 }
 
 spec fn Setting.total_with(self, added: [Prefix]) -> Int {

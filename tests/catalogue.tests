@@ -164,3 +164,39 @@ test "a catalogued namespace loses to a longer beginning that saves more" {
   expect added(nine_in("https://doi.org/10.1038/"), well_known)
     == ["doi_10 = https://doi.org/10.1038/"]
 }
+
+const whole = Options { keep_namespaces_whole: true }
+
+test "a catalogued namespace can be kept whole, even if its label isn't free" {
+  papers = nine_in("https://doi.org/10.1038/")
+  report = prefixes.compact(papers, 5, [], whole, well_known)
+  expect report.added == [entry("doi", "https://doi.org/")] and report.forms[0] == "doi:10.1038/1"
+  expect added(papers + ["DOI:10.1000/182"], well_known, [], whole) == ["doi_2 = https://doi.org/"]
+}
+
+test "a namespace is kept whole if it's agreed too, but not if it's only agreed" {
+  (papers, agreed) = (nine_in("https://doi.org/10.1038/"), [entry("paper", "https://doi.org/")])
+  expect added(papers, well_known, agreed, whole) == []
+  expect added(papers, [], agreed, whole) == ["doi = https://doi.org/10.1038/"]
+}
+
+test "a namespace is kept whole even if its own label doesn't pay" {
+  expect added(nine_in("/a/some/long/folder/"), [entry("a_long_label", "/a/")], [], whole) == []
+}
+
+test "a catalogued beginning may be inside a namespace that's kept whole" {
+  nature = entry("nature", "https://doi.org/10.1038/")
+  expect added(nine_in(nature.namespace), well_known + [nature], [], whole) == ["{nature}"]
+}
+
+test "a namespace that doesn't end at a boundary isn't kept whole" {
+  catalogue = [entry("x", each("https://doi.org/10.", ""))]
+  expect added(nine_in("https://doi.org/10.1038/"), catalogue, [], whole)
+    == ["doi = https://doi.org/10.1038/"]
+}
+
+test "a beginning that's ruled out doesn't take a name from one that isn't" {
+  identifiers = nine_in("/kept/whole/for/readers/users/") + nine_in("/other/users/")
+  expect added(identifiers, [entry("K", "/kept/")], [], whole)
+    == ["K = /kept/", "users = /other/users/"]
+}
