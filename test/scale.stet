@@ -1,17 +1,24 @@
 // Runs large and awkwardly shaped collections through the package, and prints how long each takes.
 // It fails if one takes far longer than it should.
-import prefixes { Prefix }
+import prefixes { Options, Prefix }
 import random
 import tasks
 
 // This is some ten times what the slowest call takes.
 const cpu_limit = 30s
 
-fn run(name: Str, identifiers: [Text], limit: Size, agreed: [Prefix] = []) -> Size {
+fn run(
+  name: Str,
+  identifiers: [Text],
+  limit: Size,
+  agreed: [Prefix] = [],
+  options: Options = Options {},
+  catalogue: [Prefix] = [],
+) -> Size {
   start = Clock.monotonic()
   compaction = tasks.isolated(
     limits: tasks.Limits { cpu: :total(cpu_limit) },
-    () => prefixes.compact(identifiers, limit, agreed),
+    () => prefixes.compact(identifiers, limit, agreed, options, catalogue),
   )
   elapsed = Clock.monotonic() - start
 
@@ -55,6 +62,26 @@ fn invoices(customers: Size) -> List<Text> {
   identifiers
 }
 
+// Half of the entries are projects that the addresses have, and the rest are for other sites.
+fn large_catalogue() -> List<Prefix> {
+  List.filled_by(10_000, i => Prefix {
+    label: "P{i}",
+    namespace: if i % 2 == 0 {
+      "https://site{i / 2 % 25}.example.org/projects/p{i / 50}/"
+    } else {
+      "https://other{i}.example.net/{"-".repeat(i % 200)}/"
+    },
+  })
+}
+
+// Runs the same call without a catalogue, with one, and with its namespaces kept whole.
+fn compare(name: Str, identifiers: [Text], limit: Size, catalogue: [Prefix]) -> Bool {
+  whole = Options { keep_namespaces_whole: true }
+  run("{name}, no catalogue", identifiers, limit) > 0
+    and run("{name}, catalogue", identifiers, limit, catalogue: catalogue) > 0
+    and run("{name}, kept whole", identifiers, limit, [], whole, catalogue) > 0
+}
+
 fn main() -> u8 {
   web = addresses(1_000_000)
   agreed = List.filled_by(2_000, i => Prefix {
@@ -81,9 +108,16 @@ fn main() -> u8 {
     List.filled_by(400_000, i => "/Verträge {i / 4}/R%C3%A9sum%C3%A9s%20{"é".repeat(9)}/{i % 4}")
   marked = List.filled_by(3, i => "a" + "\u{301}\u{323}".repeat(1_000_000) + "/{i}")
 
+  catalogue = large_catalogue()
+  nested = List.filled_by(1_000, i => Prefix { label: "N{i}", namespace: "/a".repeat(2 * i) + "/" })
+
   is_right = sweep("some wide", wide[..120_000])
     and sweep("some invoices", invoices(30_000))
     and sweep("some web", web[..300_000])
+    and compare("some web, limit 20", web[..300_000], 20, catalogue)
+    and compare("some web, limit 2000", web[..300_000], 2_000, catalogue)
+    and compare("deep", deep, 10, nested)
+    and compare("long", long, 10, catalogue)
     and run("web", web, 20) == 20
     and run("web, many prefixes", web, 500) == 500
     and run("web, many agreed", web, 20, agreed) == 20

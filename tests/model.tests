@@ -81,8 +81,14 @@ fn total_length(identifiers: [Text], declared: [Prefix], options: Options) -> In
   total
 }
 
-fn expect_every_rule(identifiers: [Text], limit: Size, agreed: [Prefix], options: Options) {
-  compaction = prefixes.compact(identifiers, limit, agreed, options)
+fn expect_every_rule(
+  identifiers: [Text],
+  limit: Size,
+  agreed: [Prefix],
+  options: Options,
+  catalogue: [Prefix] = [],
+) {
+  compaction = prefixes.compact(identifiers, limit, agreed, options, catalogue)
   added = compaction.added
   declared = compaction.legend.prefixes()
   expect declared == agreed + added and added.size <= limit
@@ -278,5 +284,149 @@ test "a lone folder is declared exactly if it pays with its name, however short 
     pays =
       total_length(identifiers, [folder], Options {}) < total_length(identifiers, [], Options {})
     expect prefixes.compact(identifiers, 1).added == if pays { [folder] } else { [] }
+  }
+}
+
+// These clash with agreed labels, schemes and made-up labels, exactly or in another case.
+const catalogue_labels: List<Text> = [
+  "docs", "DOCS", "", "HTTP", "Example", "inte", "rather_a_long_label", "v1",
+  "a_label_of_more_than_19_bytes", "é",
+]
+
+// Returns where the text may be cut, from its start to its end.
+fn boundaries_in(text: Str, options: Options) -> List<Int> {
+  List.filled_by(text.size, i => i + 1).filter(size => options.boundaries.has(text[size - 1]))
+}
+
+// Most namespaces end at a boundary, and several labels often share one.
+fn catalogue_of(cuts: [Cut?], identifiers: [Text], options: Options) -> List<Prefix> {
+  var catalogue = List<Prefix>()
+  for i, label in catalogue_labels {
+    cut = cuts[i] else continue
+    identifier = identifiers[Int(cut.identifier) % identifiers.size]
+    size = boundaries_in(identifier, options).get(Int(cut.size) % 5) else Int(cut.size) % 48
+    catalogue.push(Prefix { label, namespace: identifier.first_bytes(size) })
+  }
+
+  catalogue
+}
+
+fn first_free_label(
+  namespace: Str,
+  identifiers: [Text],
+  agreed: [Prefix],
+  catalogue: [Prefix],
+) -> Text? {
+  for entry in catalogue {
+    as_scheme = "{entry.label}:".lower_ascii()
+    if entry.namespace == namespace
+        and agreed.all(prefix => prefix.label != entry.label)
+        and not identifiers.any(identifier => identifier.lower_ascii().starts_with(as_scheme)) {
+      return entry.label
+    }
+  }
+
+  none
+}
+
+fn candidates_of(
+  identifiers: [Text],
+  agreed: [Prefix],
+  options: Options,
+  catalogue: [Prefix],
+) -> List<Text> {
+  catalogued = catalogue
+    .map(entry => entry.namespace)
+    .filter(namespace => boundaries_in(namespace, options).has(namespace.size))
+  var candidates = Set.of(catalogued)
+  for i, a in identifiers {
+    for b in identifiers[..i] {
+      size = boundaries_in(a.common_prefix(b), options).last() else continue
+      if options.keep_namespaces_whole
+          and catalogued.any(namespace => a[..size].starts_with(namespace)) {
+        continue
+      }
+
+      candidates.add(a[..size])
+    }
+  }
+
+  candidates.keys().filter(namespace => agreed.all(prefix => prefix.namespace != namespace))
+}
+
+// The shortest total with at most `limit` of the choices.
+fn shortest_total(
+  identifiers: [Text],
+  declared: [Prefix],
+  choices: [Prefix],
+  limit: Int,
+  options: Options,
+) -> Int {
+  var shortest = total_length(identifiers, declared, options)
+  if limit == 0 { return shortest }
+  for i, choice in choices {
+    shortest = min(
+      shortest,
+      shortest_total(identifiers, declared + [choice], choices[..i], limit - 1, options),
+    )
+  }
+
+  shortest
+}
+
+test "every rule holds with a catalogue" (
+  drawn: [Drawn; 8],
+  cuts: [Cut?; 3],
+  entries: [Cut?; 10],
+  settings: Settings,
+  keep_namespaces_whole: Bool,
+) {
+  identifiers = identifiers_of(drawn)
+  options = Options { ..settings.options(), keep_namespaces_whole }
+  (agreed, catalogue) = (agreed_of(cuts, identifiers), catalogue_of(entries, identifiers, options))
+  limit = Int(settings.limit) % 4 + 1
+  expect_every_rule(identifiers, limit, agreed, options, catalogue)
+
+  added = prefixes.compact(identifiers, limit, agreed, options, catalogue).added
+  expect prefixes.compact(identifiers.reversed(), limit, agreed, options, catalogue).added == added
+  _ = prefixes.compact([], 0, catalogue: catalogue + added)
+
+  candidates = candidates_of(identifiers, agreed, options, catalogue)
+  for prefix in added {
+    expect candidates.has(prefix.namespace)
+    if first_free_label(prefix.namespace, identifiers, agreed, catalogue) is some(label) {
+      expect prefix.label == label
+    } else {
+      expect catalogue.all(entry => entry.label.lower_ascii() != prefix.label.lower_ascii())
+    }
+  }
+
+  // The model doesn't know a made-up label that wasn't picked, so it takes the longest.
+  choices = candidates.map(namespace => Prefix {
+    label: added.first_where(prefix => prefix.namespace == namespace)?.label
+      else first_free_label(namespace, identifiers, agreed, catalogue)
+      else "x".repeat(19),
+    namespace,
+  })
+
+  expect total_length(identifiers, agreed + added, options)
+    == shortest_total(identifiers, agreed, choices, limit, options)
+}
+
+test "no label changes its meaning through a series of reports" (
+  reports: [[Drawn; 6]; 5],
+  settings: Settings,
+  keep_namespaces_whole: Bool,
+) {
+  options = Options { ..settings.options(), keep_namespaces_whole }
+  var catalogue = List<Prefix>()
+  for drawn in reports {
+    report = prefixes.compact(identifiers_of(drawn), 4, [], options, catalogue)
+    for prefix in report.legend.prefixes() {
+      expect report.forms.any(form => form.starts_with("{prefix.label}:"))
+      expect catalogue.all(entry => entry.label != prefix.label or entry == prefix)
+    }
+
+    catalogue += report.added
   }
 }
