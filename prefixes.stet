@@ -188,6 +188,12 @@ fn new_prefixes(
   offers = offers_for(sorted, saved, agreed, catalogue, options, proof_only(setting))
   added = best_of(offers, saved, limit, proof_only(setting))
   proof order_is_ignored(identifiers, sorted, declared, options, added)
+  prove every prefix in added {
+    is_rightly_labeled(prefix, identifiers, declared, catalogue.entries)
+  } by {
+    labels_ignore_order(setting, identifiers, prefix.namespace)
+  }
+
   proof if limit > 0 {
     rivals_are_beaten(setting, identifiers, offers, saved, limit, added)
   }
@@ -251,8 +257,23 @@ fn offers_for(
   schemes = schemes_of(sorted)
   known = known_labels(catalogue, schemes, agreed, setting)
   namer = Namer.new(options.boundaries, reserved_labels(schemes, agreed, catalogue, setting))
+  spec fresh = namer
   labels = labels_for(branches, known, saved, namer, options)
-  paying_offers(branches, labels, saved, options)
+  prove every at, branch in branches { setting.fits(branch, labels[at], saved) } by {
+    shorter_label_gains_more(
+      branch,
+      fresh.name(branch.namespace).size,
+      max_label_size,
+      saved,
+      options,
+    )
+  }
+
+  proof labels_differ(setting, branches, labels, known, saved)
+  offers = paying_offers(branches, labels, saved, options)
+  proof offers_are_fair(setting, branches, labels, saved, offers)
+  proof none_is_left_out(setting, branches, labels, saved, offers)
+  offers
 }
 
 // Returns the longest shared beginnings and the catalogued namespaces, in the tree's order. It
@@ -278,8 +299,30 @@ fn candidate_branches(
     branches.retain(branch => not catalogue.encloses(branch.namespace, options.boundaries))
   }
 
+  prove branches.all_distinct(branch => branch.namespace)
+  prove every branch in branches {
+    not has_namespace(setting.catalogue, branch.namespace)
+      and not splits_a_namespace(branch.namespace, setting.catalogue, options)
+  }
+
+  prove every namespace: Text {
+    if setting.could_use(namespace) and not has_namespace(setting.catalogue, namespace) {
+      any branch in branches { branch.namespace == namespace }
+    }
+  }
+
   branches.append(catalogue.branches(sorted, options.boundaries))
+  prove branches.all_distinct(branch => branch.namespace)
+  prove setting.has_every_candidate(branches)
+  prove every namespace: Text {
+    agreed.has_namespace(namespace) == has_namespace(setting.declared, namespace)
+  } by {
+    legend.namespace_is_declared(agreed, setting.declared, namespace)
+  }
+
   branches.retain(branch => not agreed.has_namespace(branch.namespace))
+  prove setting.has_every_candidate(branches)
+  prove every branch in branches { setting.allows(branch.namespace) }
   tree.in_tree_order(branches, proof_only(sorted))
 }
 
@@ -304,6 +347,7 @@ fn labels_for(
   // Of those that have the same name, the one that would gain the most with it gets it.
   var ranking = List<(i128, Size)>()
   for at, branch in branches {
+    invariant every entry in ranking { entry.1 < at and not known.has(branches[entry.1].namespace) }
     invariant every done in 0..at {
       known.has(branches[done].namespace)
         or gain_for(branches[done], namer.name(branches[done].namespace).size, saved, options) <= 0
@@ -401,8 +445,14 @@ fn known_labels(
   claim every namespace: Text { result.get(namespace) == setting.known_label(namespace) }
 
   var known = Map<Text, Text>()
-  for entry in catalogue.entries {
+  for at, entry in catalogue.entries {
+    invariant every namespace: Text {
+      known.get(namespace)
+        == known_label(namespace, setting.sorted, setting.declared, catalogue.entries[..at])
+    }
+
     is_taken = agreed.namespace(entry.label) is not none or schemes.has(entry.label.lower_ascii())
+    prove is_taken != is_free(entry.label, setting.sorted, setting.declared)
     if not is_taken and not known.has(entry.namespace) { known[entry.namespace] = entry.label }
   }
 

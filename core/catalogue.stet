@@ -68,11 +68,22 @@ pub fn Catalogue.branches(self, sorted: [Str], boundaries: AsciiSet) -> List<Bra
 
   var found = List<Branch>()
   for namespace in @namespaces {
+    invariant found.all_distinct(branch => branch.namespace)
+      and every branch in found { not _rest.has(branch.namespace) }
+    invariant every done in @namespaces {
+      if not _rest.has(done)
+          and ends_at_boundary(done, boundaries)
+          and tree.begins_any(done, sorted) {
+        any branch in found { branch.namespace == done }
+      }
+    }
+
     last = namespace.bytes.last() else continue
     if boundaries.has(last) and tree.branch_for(namespace, sorted) is some(branch) {
       found.push(branch)
     }
   }
 
+  prove every entry in @entries { @namespaces.has(entry.namespace) }
   found
 }

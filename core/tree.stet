@@ -14,7 +14,7 @@ pub fn branches(sorted: [Str], boundaries: AsciiSet) -> List<Branch> {
     ends_at_boundary(branch.namespace, boundaries) and branch.is_range_in(sorted)
   }
 
-  claim are_in_tree_order(result)
+  claim are_in_tree_order(result) and result.all_distinct(branch => branch.namespace)
   claim every namespace: Text {
     if is_shared_beginning(namespace, sorted, boundaries) {
       any branch in result { branch.namespace == namespace }
@@ -64,6 +64,8 @@ pub fn branches(sorted: [Str], boundaries: AsciiSet) -> List<Branch> {
     closed_is_range(branch, sorted, boundaries)
   }
 
+  proof namespaces_differ(closed, sorted)
+
   prove every namespace: Text {
     if is_shared_beginning(namespace, sorted, boundaries) {
       any branch in closed { branch.namespace == namespace }
@@ -97,6 +99,12 @@ pub fn in_tree_order(take branches: List<Branch>, sorted: ProofOnly<List<Text>>)
   claim is_permutation(result, old branches) and are_in_tree_order(result)
 
   branches.sort_by(branch => (branch.end, -branch.namespace.size))
+  prove every j in 0..branches.size {
+    every i in 0..j { precedes(branches[i], branches[j]) }
+  } by {
+    earlier_end_precedes(branches[i], branches[j], sorted)
+  }
+
   branches
 }
 

@@ -44,3 +44,73 @@ spec fn are_made_up_once(labels: [Text?], branches: [Branch], known: Map<Text, T
     }
   }
 }
+
+// The branch has its right label, or has none and wouldn't pay with the longest that it might get.
+spec fn Setting.fits(self, branch: Branch, label: Text?, saved: [Length]) -> Bool {
+  if label is some(text) {
+    is_rightly_labeled(
+      Prefix { label: text, namespace: branch.namespace },
+      @sorted,
+      @declared,
+      @catalogue,
+    )
+  } else {
+    branch.start <= branch.end <= saved.size
+      and gain_for(branch, @label_size(branch.namespace), saved, @options) <= 0
+  }
+}
+
+spec fn Setting.all_fit(self, branches: [Branch], labels: [Text?], saved: [Length]) -> Bool {
+  labels.size == branches.size and every at, branch in branches { @fits(branch, labels[at], saved) }
+}
+
+proof fn labels_differ(
+  setting: Setting,
+  branches: [Branch],
+  labels: [Text?],
+  known: Map<Text, Text>,
+  saved: [Length],
+) {
+  require legend.are_declarable(setting.catalogue),
+    branches.all_distinct(branch => branch.namespace)
+  require every namespace: Text { known.get(namespace) == setting.known_label(namespace) }
+  require setting.all_fit(branches, labels, saved), are_made_up_once(labels, branches, known)
+  claim are_all_different(labels)
+}
+
+proof fn offers_are_fair(
+  setting: Setting,
+  branches: [Branch],
+  labels: [Text?],
+  saved: [Length],
+  offers: [Offer],
+) {
+  require setting.all_fit(branches, labels, saved)
+  require every branch in branches {
+    setting.allows(branch.namespace) and branch.is_range_in(setting.sorted)
+  }
+
+  require every offer in offers { offer.is_from(branches, labels, setting.options) }
+  require are_in_order(offers), prefixes_of(offers).all_distinct(prefix => prefix.label)
+  claim every offer in offers { offer.is_fair(setting) }
+  claim are_distinct(prefixes_of(offers))
+
+  prove every offer in offers { offer.is_fair(setting) }
+
+  tree.namespaces_differ(offers.map(offer => offer.branch()), setting.sorted)
+}
+
+proof fn labels_ignore_order(setting: Setting, identifiers: [Text], namespace: Str) {
+  require is_permutation(setting.sorted, identifiers)
+  claim setting.known_label(namespace)
+    == known_label(namespace, identifiers, setting.declared, setting.catalogue)
+  claim every label: Text {
+    is_free(label, setting.sorted, setting.declared)
+      == is_free(label, identifiers, setting.declared)
+  }
+
+  prove every label: Text {
+    is_free(label, setting.sorted, setting.declared)
+      == is_free(label, identifiers, setting.declared)
+  }
+}

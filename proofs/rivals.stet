@@ -76,6 +76,45 @@ spec fn Setting.leaves_none_out(self, offers: [Offer], saved: [Length]) -> Bool 
   }
 }
 
+proof fn none_is_left_out(
+  setting: Setting,
+  branches: [Branch],
+  labels: [Text?],
+  saved: [Length],
+  offers: [Offer],
+) {
+  require setting.sorted.size == saved.size,
+    every branch in branches { branch.is_range_in(setting.sorted) }
+  require setting.has_every_candidate(branches), setting.all_fit(branches, labels, saved)
+  require are_offered(offers, branches, labels, branches.size, saved, setting.options)
+  claim setting.leaves_none_out(offers, saved)
+
+  prove every at, branch in branches {
+    gain_for(branch, setting.label_size(branch.namespace), saved, setting.options) <= 0
+      or any offer in offers { offer.branch() == branch }
+  } by {
+    if labels[at] is some(label) {
+      shorter_label_gains_more(
+        branch,
+        label.size,
+        setting.label_size(branch.namespace),
+        saved,
+        setting.options,
+      )
+    }
+  }
+}
+
+proof fn unused_prefix_saves_nothing(setting: Setting, prefix: Prefix) {
+  require not tree.begins_any(prefix.namespace, setting.sorted)
+  claim setting.total_with([]) <= setting.total_with([prefix])
+
+  prove every identifier in setting.sorted {
+    shortest_size(identifier, setting.declared + [prefix])
+      == shortest_size(identifier, setting.declared + [])
+  }
+}
+
 proof fn gain_for_is_true(setting: Setting, saved: [Length], branch: Branch, prefix: Prefix) {
   require are_savings(saved, setting.sorted, setting.declared)
   require branch.is_range_in(setting.sorted), prefix.namespace == branch.namespace
@@ -143,6 +182,8 @@ proof fn rivals_are_beaten(
     }
   } by {
     prove is_candidate(rival.namespace, sorted, declared, catalogue, options)
+    labels_ignore_order(setting, identifiers, rival.namespace)
+    if not tree.begins_any(rival.namespace, sorted) { unused_prefix_saves_nothing(setting, rival) }
     prove every branch: Branch {
       if branch.namespace == rival.namespace and branch.is_range_in(sorted) {
         setting.total_with([rival])

@@ -159,3 +159,29 @@ proof fn shared_is_found(namespace: Str, closed: [Branch], sorted: [Str], bounda
     neighbors_share_it(namespace, sorted, boundaries, min(i, j), max(i, j))
   }
 }
+
+pub proof fn namespaces_differ(branches: [Branch], sorted: [Str]) {
+  require are_in_tree_order(branches), every branch in branches { branch.is_range_in(sorted) }
+  claim branches.all_distinct(branch => branch.namespace)
+
+  prove every j in 0..branches.size {
+    every i in 0..j { branches[i].namespace != branches[j].namespace }
+  } by {
+    prove sorted[branches[i].start].starts_with(branches[i].namespace)
+  }
+}
+
+// If two branches have an identifier in common, one's namespace begins with the other's.
+proof fn earlier_end_precedes(a: Branch, b: Branch, sorted: [Str]) {
+  require a.is_range_in(sorted), b.is_range_in(sorted), a.namespace != b.namespace
+  require a.end < b.end or (a.end == b.end and a.namespace.size >= b.namespace.size)
+  claim precedes(a, b)
+
+  if a.end > b.start {
+    prove sorted[a.end - 1].starts_with(a.namespace) and sorted[a.end - 1].starts_with(b.namespace)
+    prove sorted[b.end - 1].starts_with(b.namespace)
+    prove a.namespace.size > b.namespace.size
+    prove sorted[a.start].starts_with(a.namespace)
+    prove sorted[a.start].starts_with(b.namespace)
+  }
+}
