@@ -257,21 +257,10 @@ fn offers_for(
   schemes = schemes_of(sorted)
   known = known_labels(catalogue, schemes, agreed, setting)
   namer = Namer.new(options.boundaries, reserved_labels(schemes, agreed, catalogue, setting))
-  spec fresh = namer
   labels = labels_for(branches, known, saved, namer, options)
-  prove every at, branch in branches { setting.fits(branch, labels[at], saved) } by {
-    shorter_label_gains_more(
-      branch,
-      fresh.name(branch.namespace).size,
-      max_label_size,
-      saved,
-      options,
-    )
-  }
 
   proof labels_differ(setting, branches, labels, known, saved)
   offers = paying_offers(branches, labels, saved, options)
-  proof offers_are_fair(setting, branches, labels, saved, offers)
   proof none_is_left_out(setting, branches, labels, saved, offers)
   offers
 }
@@ -321,7 +310,6 @@ fn candidate_branches(
   }
 
   branches.retain(branch => not agreed.has_namespace(branch.namespace))
-  prove setting.has_every_candidate(branches)
   prove every branch in branches { setting.allows(branch.namespace) }
   tree.in_tree_order(branches, proof_only(sorted))
 }

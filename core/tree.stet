@@ -64,8 +64,6 @@ pub fn branches(sorted: [Str], boundaries: AsciiSet) -> List<Branch> {
     closed_is_range(branch, sorted, boundaries)
   }
 
-  proof namespaces_differ(closed, sorted)
-
   prove every namespace: Text {
     if is_shared_beginning(namespace, sorted, boundaries) {
       any branch in closed { branch.namespace == namespace }

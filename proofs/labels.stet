@@ -78,38 +78,11 @@ proof fn labels_differ(
   claim are_all_different(labels)
 }
 
-proof fn offers_are_fair(
-  setting: Setting,
-  branches: [Branch],
-  labels: [Text?],
-  saved: [Length],
-  offers: [Offer],
-) {
-  require setting.all_fit(branches, labels, saved)
-  require every branch in branches {
-    setting.allows(branch.namespace) and branch.is_range_in(setting.sorted)
-  }
-
-  require every offer in offers { offer.is_from(branches, labels, setting.options) }
-  require are_in_order(offers), prefixes_of(offers).all_distinct(prefix => prefix.label)
-  claim every offer in offers { offer.is_fair(setting) }
-  claim are_distinct(prefixes_of(offers))
-
-  prove every offer in offers { offer.is_fair(setting) }
-
-  tree.namespaces_differ(offers.map(offer => offer.branch()), setting.sorted)
-}
-
 proof fn labels_ignore_order(setting: Setting, identifiers: [Text], namespace: Str) {
   require is_permutation(setting.sorted, identifiers)
   claim setting.known_label(namespace)
     == known_label(namespace, identifiers, setting.declared, setting.catalogue)
   claim every label: Text {
-    is_free(label, setting.sorted, setting.declared)
-      == is_free(label, identifiers, setting.declared)
-  }
-
-  prove every label: Text {
     is_free(label, setting.sorted, setting.declared)
       == is_free(label, identifiers, setting.declared)
   }

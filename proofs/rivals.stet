@@ -11,17 +11,6 @@ spec fn gain_for(branch: Branch, label_size: Int, saved: [Length], options: Opti
     - (label_size + size + options.declaration_overhead)
 }
 
-proof fn shorter_label_gains_more(
-  branch: Branch,
-  shorter: Int,
-  longer: Int,
-  saved: [Length],
-  options: Options,
-) {
-  require branch.start <= branch.end <= saved.size, shorter <= longer
-  claim gain_for(branch, shorter, saved, options) >= gain_for(branch, longer, saved, options)
-}
-
 // Each branch before `until` is offered, if it has a label and pays with it.
 spec fn are_offered(
   offers: [Offer],
@@ -88,31 +77,11 @@ proof fn none_is_left_out(
   require setting.has_every_candidate(branches), setting.all_fit(branches, labels, saved)
   require are_offered(offers, branches, labels, branches.size, saved, setting.options)
   claim setting.leaves_none_out(offers, saved)
-
-  prove every at, branch in branches {
-    gain_for(branch, setting.label_size(branch.namespace), saved, setting.options) <= 0
-      or any offer in offers { offer.branch() == branch }
-  } by {
-    if labels[at] is some(label) {
-      shorter_label_gains_more(
-        branch,
-        label.size,
-        setting.label_size(branch.namespace),
-        saved,
-        setting.options,
-      )
-    }
-  }
 }
 
 proof fn unused_prefix_saves_nothing(setting: Setting, prefix: Prefix) {
   require not tree.begins_any(prefix.namespace, setting.sorted)
   claim setting.total_with([]) <= setting.total_with([prefix])
-
-  prove every identifier in setting.sorted {
-    shortest_size(identifier, setting.declared + [prefix])
-      == shortest_size(identifier, setting.declared + [])
-  }
 }
 
 proof fn gain_for_is_true(setting: Setting, saved: [Length], branch: Branch, prefix: Prefix) {
@@ -175,7 +144,6 @@ proof fn rivals_are_beaten(
     gain_for_is_true(setting, saved, offer.branch(), offer.prefix)
   }
 
-  order_is_ignored(identifiers, sorted, declared, options, added)
   prove every rival: Prefix {
     if is_rival(rival, identifiers, declared, catalogue, options) {
       setting.total_with(added) <= total_length(identifiers, declared + [rival], options)

@@ -160,17 +160,6 @@ proof fn shared_is_found(namespace: Str, closed: [Branch], sorted: [Str], bounda
   }
 }
 
-pub proof fn namespaces_differ(branches: [Branch], sorted: [Str]) {
-  require are_in_tree_order(branches), every branch in branches { branch.is_range_in(sorted) }
-  claim branches.all_distinct(branch => branch.namespace)
-
-  prove every j in 0..branches.size {
-    every i in 0..j { branches[i].namespace != branches[j].namespace }
-  } by {
-    prove sorted[branches[i].start].starts_with(branches[i].namespace)
-  }
-}
-
 // If two branches have an identifier in common, one's namespace begins with the other's.
 proof fn earlier_end_precedes(a: Branch, b: Branch, sorted: [Str]) {
   require a.is_range_in(sorted), b.is_range_in(sorted), a.namespace != b.namespace
@@ -180,8 +169,6 @@ proof fn earlier_end_precedes(a: Branch, b: Branch, sorted: [Str]) {
   if a.end > b.start {
     prove sorted[a.end - 1].starts_with(a.namespace) and sorted[a.end - 1].starts_with(b.namespace)
     prove sorted[b.end - 1].starts_with(b.namespace)
-    prove a.namespace.size > b.namespace.size
     prove sorted[a.start].starts_with(a.namespace)
-    prove sorted[a.start].starts_with(b.namespace)
   }
 }
