@@ -10,7 +10,7 @@ must terminate
 
 part proofs/labels, proofs/offers, proofs/rivals
 
-import ./core/catalogue { Catalogue }
+import ./core/catalogue { Catalogue, can_be_kept_whole }
 import ./core/legend { has_namespace, plain_form, shortest_size }
 import ./core/naming { Namer, is_plain_label, max_label_size }
 import ./core/selection { Candidate, Choice, Length }
@@ -41,7 +41,8 @@ pub data Options {
   // printed on a line of its own, as "label = namespace".
   declaration_overhead: Size = 4,
   // Whether to rule out new prefixes inside a catalogued namespace that ends at a boundary, unless
-  // they're catalogued too. Readers expect "doi:10.1038/1", though "doi_10:1" is shorter.
+  // they're catalogued too. Readers expect "doi:10.1038/1", though "doi_10:1" is shorter. The
+  // namespaces "http://" and "https://" themselves are never kept whole.
   keep_namespaces_whole: Bool = false,
 }
 
@@ -537,7 +538,7 @@ spec fn splits_a_namespace(beginning: Str, catalogue: [Prefix], options: Options
   options.keep_namespaces_whole
     and not has_namespace(catalogue, beginning)
     and any entry in catalogue {
-      ends_at_boundary(entry.namespace, options.boundaries)
+      can_be_kept_whole(entry.namespace, options.boundaries)
         and beginning.starts_with(entry.namespace)
     }
 }

@@ -35,15 +35,19 @@ pub fn Catalogue.has_namespace(self, namespace: Str) -> Bool {
   @namespaces.has(namespace)
 }
 
-// Whether the text begins with a catalogued namespace that ends at a boundary.
+// These begin so many identifiers that keeping them whole would rule out most new prefixes.
+const never_whole: List<Text> = ["http://", "https://"]
+
+// Whether the text begins with a catalogued namespace that can be kept whole.
 pub fn Catalogue.encloses(self, text: Str, boundaries: AsciiSet) -> Bool {
   claim result == any entry in @entries {
-    ends_at_boundary(entry.namespace, boundaries) and text.starts_with(entry.namespace)
+    can_be_kept_whole(entry.namespace, boundaries) and text.starts_with(entry.namespace)
   }
 
   for at, byte in text.bytes {
-    if boundaries.has(byte) and @sizes.has(at + 1) and @namespaces.has(text[..at + 1]) {
-      return true
+    if boundaries.has(byte) and @sizes.has(at + 1) {
+      beginning = text[..at + 1]
+      if @namespaces.has(beginning) and not never_whole.has(beginning) { return true }
     }
   }
 
@@ -86,4 +90,8 @@ pub fn Catalogue.branches(self, sorted: [Str], boundaries: AsciiSet) -> List<Bra
 
   prove every entry in @entries { @namespaces.has(entry.namespace) }
   found
+}
+
+pub spec fn can_be_kept_whole(namespace: Str, boundaries: AsciiSet) -> Bool {
+  ends_at_boundary(namespace, boundaries) and namespace != "http://" and namespace != "https://"
 }

@@ -200,3 +200,24 @@ test "a beginning that's ruled out doesn't take a name from one that isn't" {
   expect added(identifiers, [entry("K", "/kept/")], [], whole)
     == ["K = /kept/", "users = /other/users/"]
 }
+
+test "http:// and https:// themselves aren't kept whole, but what's catalogued inside them is" {
+  web = entry("web", each("http://", "https://"))
+  (people, ex) = ("{web.namespace}example.org/people/", entry("ex", "{web.namespace}example.org/"))
+  expect added(nine_in(people), [web], [], whole) == ["people = {people}"]
+
+  report = prefixes.compact(nine_in(people), 5, [], whole, [web, ex])
+  expect report.added == [ex] and report.forms[0] == "ex:people/1"
+}
+
+test "http:// and https:// are still candidates, with their catalogue labels" {
+  web = entry("W", each("http://", "https://"))
+  expect added(nine_in(web.namespace), [web], [], whole) == ["{web}"]
+}
+
+test "every other broad namespace is kept whole" {
+  (namespace, rest) =
+    each(("/srv/", ""), ("ftp://", ""), ("HTTPS://", ""), ("https:/", "/"), ("https:", "//"))
+  broad = entry("B", namespace)
+  expect added(nine_in("{namespace}{rest}example.org/people/"), [broad], [], whole) == ["{broad}"]
+}

@@ -338,12 +338,13 @@ fn candidates_of(
   catalogued = catalogue
     .map(entry => entry.namespace)
     .filter(namespace => boundaries_in(namespace, options).has(namespace.size))
+  whole = catalogued.filter(namespace => namespace != "http://" and namespace != "https://")
   var candidates = Set.of(catalogued)
   for i, a in identifiers {
     for b in identifiers[..i] {
       size = boundaries_in(a.common_prefix(b), options).last() else continue
       if options.keep_namespaces_whole
-          and catalogued.any(namespace => a[..size].starts_with(namespace)) {
+          and whole.any(namespace => a[..size].starts_with(namespace)) {
         continue
       }
 
