@@ -43,6 +43,8 @@ pub type Legend {
   namespaces: Map<Text, Text>,
   // The shortest label of each namespace.
   labels: Map<Text, Text>,
+  // The same, but without "http" and "https". These are for remainders that begin with "//".
+  safe_labels: Map<Text, Text>,
   // The sizes of the namespaces. A search tries each size, and not each prefix.
   sizes: Set<Size>,
 }
@@ -51,13 +53,19 @@ pub type Legend {
   claim every label, namespace in @namespaces {
     @sizes.has(namespace.size) and @labels.get(namespace) is some(best) and best.size <= label.size
   }
+  claim every namespace, label in @safe_labels {
+    @namespaces.get(label) == namespace and not is_web_scheme(label)
+  }
+  claim every label, namespace in @namespaces {
+    is_web_scheme(label) or (@safe_labels.get(namespace) is some(best) and best.size <= label.size)
+  }
 
 // Declares the prefixes in order. One that's repeated exactly is only declared once.
 pub fn Legend.of(prefixes: [Prefix]) -> Legend fails PrefixError {
   claim succeeds == are_declarable(prefixes)
   claim if succeeds { result.declares_exactly(prefixes) }
 
-  var legend = Legend { namespaces: Map(), labels: Map(), sizes: Set() }
+  var legend = Legend { namespaces: Map(), labels: Map(), safe_labels: Map(), sizes: Set() }
   for at, prefix in prefixes {
     invariant legend.declares_exactly(prefixes[..at])
 
@@ -89,8 +97,13 @@ pub fn Legend.declare(edit self, prefix: Prefix) fails PrefixError {
 
   @namespaces[label] = namespace
   @sizes.add(namespace.size)
-  if @labels.get(namespace) is some(best) and best.size <= label.size { return }
-  @labels[namespace] = label
+  keep_shortest(edit @labels, prefix)
+  if not is_web_scheme(label) { keep_shortest(edit @safe_labels, prefix) }
+}
+
+fn keep_shortest(edit labels: Map<Text, Text>, prefix: Prefix) {
+  if labels.get(prefix.namespace) is some(best) and best.size <= prefix.label.size { return }
+  labels[prefix.namespace] = prefix.label
 }
 
 // Returns what a label stands for, if it's declared.
@@ -124,19 +137,20 @@ pub fn Legend.shorten(self, identifier: Str) -> Text {
     invariant @reads_as(best, identifier)
     invariant best.bytes == plain_form(identifier)
       or (best.size < plain_form(identifier).size and any label, namespace in @namespaces {
-        identifier.starts_with(namespace)
+        can_write(identifier, label, namespace)
           and best.size == label.size + 1 + identifier.size - namespace.size
       })
 
     invariant every label, namespace in @namespaces {
-      if identifier.starts_with(namespace) and not _rest.has(namespace.size) {
+      if can_write(identifier, label, namespace) and not _rest.has(namespace.size) {
         best.size <= label.size + 1 + identifier.size - namespace.size
       }
     }
 
     namespace = identifier.slice(0, size) else continue
-    label = @labels.get(namespace) else continue
     remainder = identifier[size..]
+    labels = if remainder.starts_with("//") { @safe_labels } else { @labels }
+    label = labels.get(namespace) else continue
     if label.size + 1 + remainder.size < best.size { best = "{label}:{remainder}" }
   }
 
@@ -168,6 +182,9 @@ pub fn unshortened(identifier: Str) -> Text {
 // Whether expand would take some of this text for a bracket, or for the colon after a label.
 fn looks_like_markup(text: Str) -> Bool { text.starts_with("<") or text.has(':') }
 
+// Whether a short form with this label could look like a web address.
+pub fn is_web_scheme(label: Str) -> Bool { label == "http" or label == "https" }
+
 // The claims above are written in terms of these definitions.
 
 // What a form means.
@@ -184,6 +201,13 @@ pub spec fn plain_form(identifier: Str) -> [u8] {
   if needs_brackets { ['<'] + identifier.bytes + ['>'] } else { identifier.bytes }
 }
 
+// The identifier begins with the namespace, and its short form wouldn't look like a web address.
+pub spec fn can_write(identifier: Str, label: Str, namespace: Str) -> Bool {
+  identifier.starts_with(namespace)
+    and not ((label == "http" or label == "https")
+      and identifier.bytes[namespace.size..].starts_with("//"))
+}
+
 // The size of "label:remainder", for an identifier that begins with the prefix's namespace.
 pub spec fn short_size(identifier: Str, prefix: Prefix) -> Int {
   prefix.label.size + 1 + identifier.size - prefix.namespace.size
@@ -193,16 +217,19 @@ pub spec fn short_size(identifier: Str, prefix: Prefix) -> Int {
 pub spec fn shortest_size(identifier: Str, prefixes: [Prefix]) -> Int {
   claim 0 <= result <= plain_form(identifier).size
   claim every prefix in prefixes {
-    if identifier.starts_with(prefix.namespace) { result <= short_size(identifier, prefix) }
+    if can_write(identifier, prefix.label, prefix.namespace) {
+      result <= short_size(identifier, prefix)
+    }
   }
 
   claim result == plain_form(identifier).size or any prefix in prefixes {
-    identifier.starts_with(prefix.namespace) and result == short_size(identifier, prefix)
+    can_write(identifier, prefix.label, prefix.namespace)
+      and result == short_size(identifier, prefix)
   }
 
   last = prefixes.last() else return plain_form(identifier).size
   others = shortest_size(identifier, prefixes[..prefixes.size - 1])
-  if identifier.starts_with(last.namespace) {
+  if can_write(identifier, last.label, last.namespace) {
     min(others, short_size(identifier, last))
   } else {
     others
@@ -233,12 +260,12 @@ pub spec fn are_declarable(prefixes: [Prefix]) -> Bool {
 pub spec fn Legend.is_shortest_size(self, size: Int, identifier: Str) -> Bool {
   size <= plain_form(identifier).size
     and (every label, namespace in @namespaces {
-      if identifier.starts_with(namespace) {
+      if can_write(identifier, label, namespace) {
         size <= label.size + 1 + identifier.size - namespace.size
       }
     })
     and (size == plain_form(identifier).size or any label, namespace in @namespaces {
-      identifier.starts_with(namespace)
+      can_write(identifier, label, namespace)
         and size == label.size + 1 + identifier.size - namespace.size
     })
 }

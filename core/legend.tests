@@ -46,6 +46,34 @@ test "two labels may share a namespace, and the shorter is written" {
   expect legend.expand("dcterms:title") == "/dc/terms/title"
 }
 
+test "a short form never looks like a web address" {
+  scheme = each("http", "https")
+  legend = legend_of([(scheme, "/srv/mirror/")])
+  expect legend.shorten("/srv/mirror///a") == "/srv/mirror///a"
+  expect legend.shorten("/srv/mirror///") == "/srv/mirror///"
+
+  // The label is still used everywhere else.
+  remainder = each("", "a", "/", "/a", "a//")
+  expect legend.shorten("/srv/mirror/{remainder}") == "{scheme}:{remainder}"
+  expect legend.expand("{scheme}:{remainder}") == "/srv/mirror/{remainder}"
+}
+
+test "the next shortest form is written in place of one that looks like a web address" {
+  legend = legend_of([("http", "/srv/mirror/"), ("s", "/srv/")])
+  expect legend.shorten("/srv/mirror///a") == "s:mirror///a"
+
+  synonyms = legend_of(["mirrors", "http", "https", "mirror", "copies"].map(l => (l, "/srv/copy/")))
+  expect synonyms.shorten("/srv/copy/a") == "http:a"
+  expect synonyms.shorten("/srv/copy///a") == "mirror://a"
+}
+
+test "any other label is written before two slashes" {
+  label = each("", "ftp", "HTTP", "Https", "htt", "httpx", "xhttp")
+  legend = legend_of([(label, "/srv/mirror/")])
+  expect legend.shorten("/srv/mirror///a") == "{label}://a"
+  expect legend.expand("{label}://a") == "/srv/mirror///a"
+}
+
 test "a label can be declared again, but not with another meaning" {
   expect legend_of([("a", "/x/"), ("b", "/y/"), ("a", "/x/")]).prefixes().map(p => p.label)
     == ["a", "b"]
