@@ -11,7 +11,7 @@ must terminate
 part proofs/labels, proofs/offers, proofs/rivals
 
 import ./core/catalogue { Catalogue, can_be_kept_whole }
-import ./core/legend { has_namespace, plain_form, shortest_size }
+import ./core/legend { has_namespace, is_web_scheme, plain_form, shortest_size }
 import ./core/naming { Namer, is_plain_label, max_label_size }
 import ./core/selection { Candidate, Choice, Length }
 import ./core/tree { Branch, ends_at_boundary }
@@ -187,7 +187,7 @@ fn new_prefixes(
 
   spec setting = Setting { sorted, declared, catalogue: catalogue.entries, options }
   offers = offers_for(sorted, saved, agreed, catalogue, options, proof_only(setting))
-  added = best_of(offers, saved, limit, proof_only(setting))
+  added = best_of(offers, sorted, saved, limit, options, proof_only(setting))
   proof order_is_ignored(identifiers, sorted, declared, options, added)
   prove every prefix in added {
     is_rightly_labeled(prefix, identifiers, declared, catalogue.entries)
@@ -203,7 +203,79 @@ fn new_prefixes(
 }
 
 // Returns the prefixes of the offers that make the total shortest, in order of their namespaces.
+//
+// The selection can't price an offer that has a gap, so such an offer is tried both ways. Only two
+// labels can have one, which makes at most four searches.
 fn best_of(
+  offers: [Offer],
+  sorted: [Str],
+  saved: [Length],
+  limit: Size,
+  options: Options,
+  setting: ProofOnly<Setting>,
+) -> List<Prefix> {
+  proved require setting.is_priced(offers, saved)
+    and are_in_order(offers)
+    and are_distinct(prefixes_of(offers))
+  claim result.size <= limit and are_distinct(result)
+  claim every prefix in result {
+    any offer in offers { offer.prefix == prefix }
+  }
+
+  claim all_shorten(setting.sorted, setting.declared, result, setting.options)
+
+  // No other choice of offers within the limit makes the total shorter.
+  claim every rival: Choice {
+    if rival.is_among(offers.size) and rival.picks.size <= limit {
+      setting.total_with(result) <= setting.total_with(prefixes_at(offers, rival.picks))
+    }
+  }
+
+  claim setting.total_with(result) <= setting.total_with([])
+
+  at = offers.find_where(offer => offer.has_gap(sorted))
+    else return best_without_gaps(offers, saved, limit, setting)
+  prefix = offers[at].prefix
+  others = offers[..at] + offers[at + 1..]
+  if_skipped = best_of(others, sorted, saved, limit, options, setting)
+  if limit == 0 { return if_skipped }
+
+  spec after = Setting { ..setting, declared: setting.declared + [prefix] }
+  rest = best_of(
+    others,
+    sorted,
+    saved_with([prefix], sorted, saved),
+    limit - 1,
+    options,
+    proof_only(after),
+  )
+  if_picked = ([prefix] + rest).sorted_by(each => each.namespace[..])
+
+  // A tie goes to skipping, so that the prefix pays for itself.
+  pays =
+    net_saving(if_picked, sorted, saved, options) > net_saving(if_skipped, sorted, saved, options)
+  if pays { if_picked } else { if_skipped }
+}
+
+// Whether some identifier in its range can't use it, since the form would look like a web address.
+fn Offer.has_gap(self, sorted: [Str]) -> Bool {
+  is_web_scheme(@prefix.label) and tree.branch_for("{@prefix.namespace}//", sorted) is not none
+}
+
+// Returns what each identifier saves once these prefixes are declared too.
+fn saved_with(added: [Prefix], sorted: [Str], saved: [Length]) -> List<Length> {
+  writer = Legend.of(added) catch _ { never }
+  List.filled_by(sorted.size, i => max(saved[i], sorted[i].size - writer.shorten(sorted[i]).size))
+}
+
+// Returns what all the identifiers would then save, less the new declarations.
+fn net_saving(added: [Prefix], sorted: [Str], saved: [Length], options: Options) -> i128 {
+  saved_with(added, sorted, saved).sum(saving => i128(saving)) - added.sum(
+    prefix => i128(prefix.label.size + prefix.namespace.size + options.declaration_overhead)
+  )
+}
+
+fn best_without_gaps(
   offers: [Offer],
   saved: [Length],
   limit: Size,

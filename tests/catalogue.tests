@@ -221,3 +221,28 @@ test "every other broad namespace is kept whole" {
   broad = entry("B", namespace)
   expect added(nine_in("{namespace}{rest}example.org/people/"), [broad], [], whole) == ["{broad}"]
 }
+
+test "http and https don't pay by forms that would look like web addresses" {
+  mirror = entry(each("http", "https"), "/srv/big/mirror/")
+  expect added(nine_in("{mirror.namespace}//"), [mirror], [], whole) == []
+
+  // Each other use saves 15 bytes less the label, so three of them just break even here.
+  identifiers = nine_in("{mirror.namespace}//") + nine_in(mirror.namespace)[..3]
+  even = 3 * (15 - mirror.label.size) - mirror.label.size - mirror.namespace.size
+  expect added(identifiers, [mirror], [], Options { ..whole, declaration_overhead: even }) == []
+
+  options = Options { ..whole, declaration_overhead: even - 1 }
+  report = prefixes.compact(identifiers, 5, [], options, [mirror])
+  expect report.added == [mirror]
+  expect report.forms == identifiers[..9] + nine_in("{mirror.label}:")[..3]
+}
+
+test "a shorter or a longer beginning takes the identifiers that http can't write" {
+  mirror = entry("http", "/srv/big/mirror/")
+  identifiers = nine_in(mirror.namespace) + nine_in("{mirror.namespace}//")
+  expect added(identifiers, [mirror]) == ["{mirror}", "mirror = /srv/big/mirror///"]
+
+  big = entry("B", "/srv/big/")
+  expect added(identifiers, [mirror, big], [], whole) == ["{big}", "{mirror}"]
+  expect prefixes.compact(identifiers, 1, [], whole, [mirror, big]).added == [big]
+}

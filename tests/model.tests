@@ -63,6 +63,8 @@ fn agreed_of(cuts: [Cut?], identifiers: [Text]) -> List<Prefix> {
   agreed
 }
 
+fn is_web_address(text: Str) -> Bool { text.starts_with("http://") or text.starts_with("https://") }
+
 // The length of the declarations, and of the shortest form of each identifier.
 fn total_length(identifiers: [Text], declared: [Prefix], options: Options) -> Int {
   var total =
@@ -72,7 +74,8 @@ fn total_length(identifiers: [Text], declared: [Prefix], options: Options) -> In
     if identifier.starts_with("<") or identifier.contains(":") { shortest += "<>".size }
     for prefix in declared {
       remainder = identifier.strip_prefix(prefix.namespace) else continue
-      shortest = min(shortest, prefix.label.size + ":".size + remainder.size)
+      form = "{prefix.label}:{remainder}"
+      if not is_web_address(form) { shortest = min(shortest, form.size) }
     }
 
     total += shortest
@@ -375,17 +378,13 @@ fn shortest_total(
   shortest
 }
 
-test "every rule holds with a catalogue" (
-  drawn: [Drawn; 8],
-  cuts: [Cut?; 3],
-  entries: [Cut?; 10],
-  settings: Settings,
-  keep_namespaces_whole: Bool,
+fn expect_best_choice(
+  identifiers: [Text],
+  limit: Size,
+  agreed: [Prefix],
+  options: Options,
+  catalogue: [Prefix],
 ) {
-  identifiers = identifiers_of(drawn)
-  options = Options { ..settings.options(), keep_namespaces_whole }
-  (agreed, catalogue) = (agreed_of(cuts, identifiers), catalogue_of(entries, identifiers, options))
-  limit = Int(settings.limit) % 4 + 1
   expect_every_rule(identifiers, limit, agreed, options, catalogue)
 
   added = prefixes.compact(identifiers, limit, agreed, options, catalogue).added
@@ -412,6 +411,62 @@ test "every rule holds with a catalogue" (
 
   expect total_length(identifiers, agreed + added, options)
     == shortest_total(identifiers, agreed, choices, limit, options)
+}
+
+test "every rule holds with a catalogue" (
+  drawn: [Drawn; 8],
+  cuts: [Cut?; 3],
+  entries: [Cut?; 10],
+  settings: Settings,
+  keep_namespaces_whole: Bool,
+) {
+  identifiers = identifiers_of(drawn)
+  options = Options { ..settings.options(), keep_namespaces_whole }
+  (agreed, catalogue) = (agreed_of(cuts, identifiers), catalogue_of(entries, identifiers, options))
+  limit = Int(settings.limit) % 4 + 1
+  expect_best_choice(identifiers, limit, agreed, options, catalogue)
+}
+
+// With these, many a remainder begins with two slashes.
+table Step | text: Str {
+  folder   | "mirror/"
+  long     | "a-longer-folder/"
+  slash    | "/"
+  slashes  | "//"
+}
+
+// A path that begins like the one before it, and how many extra times it appears.
+data Walk { kept: Few, first: Step, second: Step?, repeats: Few }
+
+// One of the folders that a path is in, which is given a label.
+data Labeled { path: u8, depth: u8, is_agreed: Bool }
+
+test "every rule holds with the labels http and https" (
+  walks: [Walk; 7],
+  labeled: [Labeled; 3],
+  overhead: u8,
+  limit: Few,
+  keep_namespaces_whole: Bool,
+) {
+  var identifiers = List<Text>(), steps = List<Str>()
+  for walk in walks {
+    steps.truncate(walk.kept)
+    steps.push(walk.first.text)
+    if walk.second is some(second) { steps.push(second.text) }
+    identifiers.grow_by(walk.repeats + 1, "/srv/shared/{steps.join("")}file")
+  }
+
+  options = Options { declaration_overhead: Int(overhead) % 20, keep_namespaces_whole }
+  var agreed = List<Prefix>(), catalogue = List<Prefix>()
+  for i, label in ["http", "https", "copies"] {
+    path = identifiers[Int(labeled[i].path) % identifiers.size]
+    sizes = boundaries_in(path, options)[2..]
+    prefix = Prefix { label, namespace: path[..sizes[Int(labeled[i].depth) % sizes.size]] }
+    if labeled[i].is_agreed { agreed.push(prefix) } else { catalogue.push(prefix) }
+  }
+
+  expect_best_choice(identifiers, limit, agreed, options, catalogue)
+  expect_best_choice(identifiers, limit, [], options, catalogue + agreed)
 }
 
 test "no label changes its meaning through a series of reports" (
