@@ -1,9 +1,10 @@
 // How identifiers are written with a set of prefixes, and how they're read back.
 //
-// A form is one of three things, which its own text tells apart whatever labels are declared:
+// A form is one of four things, which its own text tells apart whatever labels are declared:
 //   <identifier>     if it begins with "<"
+//   web address      if it begins with "http://" or "https://", as no short form is allowed to
 //   label:remainder  if it otherwise has a colon
-//   identifier       if neither
+//   identifier       if it's none of those
 
 // A label, and the beginning of an identifier that it stands for.
 pub data Prefix { label: Text, namespace: Text }
@@ -167,6 +168,7 @@ pub fn Legend.expand(self, form: Str) -> Text fails ExpandError {
     return rest.strip_suffix(">") else fail :unclosed_bracket
   }
 
+  if is_web_address(form) { return form }
   (label, after_colon) = form.cut(':')
   remainder = after_colon else return form
   namespace = @namespace(label) else fail :unknown_label(label)
@@ -176,10 +178,13 @@ pub fn Legend.expand(self, form: Str) -> Text fails ExpandError {
 pub fn unshortened(identifier: Str) -> Text {
   claim result.bytes == plain_form(identifier)
 
-  if looks_like_markup(identifier) { "<{identifier}>" } else { identifier }
+  needs_brackets = not is_web_address(identifier) and looks_like_markup(identifier)
+  if needs_brackets { "<{identifier}>" } else { identifier }
 }
 
-// Whether expand would take some of this text for a bracket, or for the colon after a label.
+fn is_web_address(text: Str) -> Bool { text.starts_with("http://") or text.starts_with("https://") }
+
+// Whether some of this text could be taken for a bracket, or for the colon after a label.
 fn looks_like_markup(text: Str) -> Bool { text.starts_with("<") or text.has(':') }
 
 // Whether a short form with this label could look like a web address.
@@ -190,6 +195,7 @@ pub fn is_web_scheme(label: Str) -> Bool { label == "http" or label == "https" }
 // What a form means.
 pub spec fn Legend.reads_as(self, form: Str, identifier: Str) -> Bool {
   if form.starts_with("<") { return form.bytes == ['<'] + identifier.bytes + ['>'] }
+  if begins_like_the_web(form) { return form == identifier }
   colon = form.bytes.find(':') else return form == identifier
   @namespaces.get(form[..colon]) is some(namespace)
     and identifier.bytes == namespace.bytes + form.bytes[colon + 1..]
@@ -197,8 +203,13 @@ pub spec fn Legend.reads_as(self, form: Str, identifier: Str) -> Bool {
 
 // How an identifier is written with no prefix.
 pub spec fn plain_form(identifier: Str) -> [u8] {
+  if begins_like_the_web(identifier) { return identifier.bytes }
   needs_brackets = identifier.starts_with("<") or identifier.has(':')
   if needs_brackets { ['<'] + identifier.bytes + ['>'] } else { identifier.bytes }
+}
+
+pub spec fn begins_like_the_web(text: Str) -> Bool {
+  text.starts_with("http://") or text.starts_with("https://")
 }
 
 // The identifier begins with the namespace, and its short form wouldn't look like a web address.

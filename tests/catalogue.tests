@@ -153,11 +153,11 @@ test "only the well-known prefixes that pay are declared" {
     nine_in(rdf.namespace) + nine_in(rdfs.namespace) + ["http://xmlns.com/foaf/0.1/knows"]
 
   report = prefixes.compact(identifiers, 5, catalogue: well_known)
-  expect report.added == [rdf, rdfs] and total_of(report) == 227
-  expect report.forms[18] == "<http://xmlns.com/foaf/0.1/knows>"
+  expect report.added == [rdf, rdfs] and total_of(report) == 225
+  expect report.forms[18] == "http://xmlns.com/foaf/0.1/knows"
 
   limited = prefixes.compact(identifiers, 1, catalogue: well_known)
-  expect limited.added == [rdf] and total_of(limited) == 488
+  expect limited.added == [rdf] and total_of(limited) == 468
 }
 
 test "a catalogued namespace loses to a longer beginning that saves more" {

@@ -71,7 +71,11 @@ fn total_length(identifiers: [Text], declared: [Prefix], options: Options) -> In
     declared.sum(prefix => prefix.label.size + prefix.namespace.size + options.declaration_overhead)
   for identifier in identifiers {
     var shortest = identifier.size
-    if identifier.starts_with("<") or identifier.contains(":") { shortest += "<>".size }
+    if not is_web_address(identifier)
+        and (identifier.starts_with("<") or identifier.contains(":")) {
+      shortest += "<>".size
+    }
+
     for prefix in declared {
       remainder = identifier.strip_prefix(prefix.namespace) else continue
       form = "{prefix.label}:{remainder}"

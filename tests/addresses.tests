@@ -1,0 +1,75 @@
+// Examples of how web addresses are written and read, as a caller sees it.
+import prefixes { Compaction, Legend, Prefix }
+
+fn total_of(report: Compaction) -> Int {
+  report.legend.prefixes().sum(prefix => "{prefix}\n".size) + report.forms.sum(form => form.size)
+}
+
+test "an unshortened web address is written as it is, whatever follows" {
+  identifiers: List<Text> = [
+    "https://example.org/a",
+    "http://example.org:8080/b?x=1",
+    "https://",
+    "http://<a b>\n",
+    "/etc/hosts",
+  ]
+
+  report = prefixes.compact(identifiers + ["mailto:ann@example.org"], 0)
+  expect report.forms == identifiers + ["<mailto:ann@example.org>"]
+  expect identifiers.map(form => report.legend.expand(form)) == identifiers
+}
+
+test "what's only like a web address keeps its brackets" {
+  identifier = each(
+    "HTTPS://example.org/a",
+    "https:/example.org/a",
+    "ftp://example.org/a",
+    "git+https://example.org/a",
+    "<https://example.org/a>",
+    " http://example.org/a",
+    "http:",
+  )
+  report = prefixes.compact([identifier], 0)
+  expect report.forms == ["<{identifier}>"] and report.legend.expand(report.forms[0]) == identifier
+}
+
+test "a web address expands to itself, with or without brackets" {
+  legend = Legend.of([])
+  expect legend.expand(each("https://example.org/a", "<https://example.org/a>"))
+    == "https://example.org/a"
+  expect legend.expand("ftp://example.org/a") fails :unknown_label("ftp")
+  expect legend.expand("https:a") fails :unknown_label("https")
+}
+
+test "a web address is read as itself even if its scheme is a label, now or later" {
+  scheme = each("http", "https")
+  (address, prefix) =
+    ("{scheme}://example.org/a", Prefix { label: scheme, namespace: "/srv/copy/" })
+  identifiers: List<Text> = [address, "/srv/copy/a", "/srv/copy///example.org/a"]
+  report = prefixes.compact(identifiers, 0, [prefix])
+  expect report.forms == [address, "{scheme}:a", "/srv/copy///example.org/a"]
+  expect report.forms.map(form => report.legend.expand(form)) == identifiers
+  expect report.legend.expand("<{address}>") == address
+
+  var legend = Legend.of([])
+  form = legend.shorten(address)
+  legend.declare(prefix)
+  expect legend.expand(form) == address
+}
+
+test "a prefix that only paid by saving the brackets isn't declared" {
+  pages = List.filled_by(3, i => "https://www.example.org/{i + 1}")
+  two = prefixes.compact(pages[..2], 5)
+  expect two.added == [] and total_of(two) == 50
+
+  three = prefixes.compact(pages, 5)
+  expect three.added == [Prefix { label: "example", namespace: "https://www.example.org/" }]
+  expect total_of(three) == 62
+  expect three.legend.shorten("https://example.net/1") == "https://example.net/1"
+}
+
+test "a prefix is only used if it's shorter than the address without brackets" {
+  (label, form) = each(("website", "https://example.org/a"), ("secure", "secure:example.org/a"))
+  agreed = [Prefix { label, namespace: "https://" }]
+  expect prefixes.compact(["https://example.org/a"], 5, agreed).forms == [form]
+}
