@@ -44,8 +44,9 @@ pub type Legend {
   namespaces: Map<Text, Text>,
   // The shortest label of each namespace.
   labels: Map<Text, Text>,
-  // The same, but without "http" and "https". These are for remainders that begin with "//".
-  safe_labels: Map<Text, Text>,
+  // The shortest of a namespace's other labels, apart from "http" and "https". It's written where
+  // one of those would make the form look like a web address.
+  spare_labels: Map<Text, Text>,
   // The sizes of the namespaces. A search tries each size, and not each prefix.
   sizes: Set<Size>,
 }
@@ -54,11 +55,13 @@ pub type Legend {
   claim every label, namespace in @namespaces {
     @sizes.has(namespace.size) and @labels.get(namespace) is some(best) and best.size <= label.size
   }
-  claim every namespace, label in @safe_labels {
+  claim every namespace, label in @spare_labels {
     @namespaces.get(label) == namespace and not is_web_scheme(label)
   }
   claim every label, namespace in @namespaces {
-    is_web_scheme(label) or (@safe_labels.get(namespace) is some(best) and best.size <= label.size)
+    is_web_scheme(label)
+      or @labels.get(namespace) == label
+      or (@spare_labels.get(namespace) is some(spare) and spare.size <= label.size)
   }
 
 // Declares the prefixes in order. One that's repeated exactly is only declared once.
@@ -66,7 +69,7 @@ pub fn Legend.of(prefixes: [Prefix]) -> Legend fails PrefixError {
   claim succeeds == are_declarable(prefixes)
   claim if succeeds { result.declares_exactly(prefixes) }
 
-  var legend = Legend { namespaces: Map(), labels: Map(), safe_labels: Map(), sizes: Set() }
+  var legend = Legend { namespaces: Map(), labels: Map(), spare_labels: Map(), sizes: Set() }
   for at, prefix in prefixes {
     invariant legend.declares_exactly(prefixes[..at])
 
@@ -98,13 +101,18 @@ pub fn Legend.declare(edit self, prefix: Prefix) fails PrefixError {
 
   @namespaces[label] = namespace
   @sizes.add(namespace.size)
-  keep_shortest(edit @labels, prefix)
-  if not is_web_scheme(label) { keep_shortest(edit @safe_labels, prefix) }
-}
+  best = @labels.get(namespace) else {
+    @labels[namespace] = label
+    return
+  }
 
-fn keep_shortest(edit labels: Map<Text, Text>, prefix: Prefix) {
-  if labels.get(prefix.namespace) is some(best) and best.size <= prefix.label.size { return }
-  labels[prefix.namespace] = prefix.label
+  if label.size < best.size {
+    if not is_web_scheme(best) { @spare_labels[namespace] = best }
+    @labels[namespace] = label
+  } else if not is_web_scheme(label) {
+    if @spare_labels.get(namespace) is some(spare) and spare.size <= label.size { return }
+    @spare_labels[namespace] = label
+  }
 }
 
 // Returns what a label stands for, if it's declared.
@@ -150,12 +158,21 @@ pub fn Legend.shorten(self, identifier: Str) -> Text {
 
     namespace = identifier.slice(0, size) else continue
     remainder = identifier[size..]
-    labels = if remainder.starts_with("//") { @safe_labels } else { @labels }
-    label = labels.get(namespace) else continue
+    label = @label_for(namespace, remainder) else continue
     if label.size + 1 + remainder.size < best.size { best = "{label}:{remainder}" }
   }
 
   best
+}
+
+// Returns the namespace's shortest label that can be written before this remainder.
+fn Legend.label_for(self, namespace: Str, remainder: Str) -> Str? {
+  label = try @labels.get(namespace)
+  if is_web_scheme(label) and remainder.starts_with("//") {
+    return try @spare_labels.get(namespace)
+  }
+
+  label
 }
 
 // Returns the identifier that a form stands for.

@@ -67,6 +67,16 @@ test "the next shortest form is written in place of one that looks like a web ad
   expect synonyms.shorten("/srv/copy///a") == "mirror://a"
 }
 
+test "the first of the shortest labels that can be written is, in any order" (picks: List<u8>) {
+  choices: List<Text> = ["http", "https", "abc", "abcd", "wxyz", "abcde", "vwxyz", "abcdef"]
+  labels = picks.map(pick => choices[Int(pick) % choices.size][..])
+  legend = legend_of(labels.map(label => (label, "/srv/mirror/")))
+  for (remainder, usable) in [("a", labels), ("//a", labels.filter(label => label[0] != 'h'))] {
+    form = usable.min_by(label => label.size).map(label => "{label}:{remainder}")
+    expect legend.shorten("/srv/mirror/{remainder}") == (form else "/srv/mirror/{remainder}")
+  }
+}
+
 test "any other label is written before two slashes" {
   label = each("", "ftp", "HTTP", "Https", "htt", "httpx", "xhttp")
   legend = legend_of([(label, "/srv/mirror/")])
