@@ -8,10 +8,10 @@ pub module
 must not panic
 must terminate
 
-part proofs/labels, proofs/offers, proofs/rivals
+part proofs/gaps, proofs/labels, proofs/offers, proofs/rivals
 
 import ./core/catalogue { Catalogue, can_be_kept_whole }
-import ./core/legend { has_namespace, is_web_scheme, plain_form, shortest_size }
+import ./core/legend { can_write, has_namespace, is_web_scheme, plain_form, shortest_size }
 import ./core/naming { Namer, is_plain_label, max_label_size }
 import ./core/selection { Candidate, Choice, Length }
 import ./core/tree { Branch, ends_at_boundary }
@@ -175,16 +175,7 @@ fn new_prefixes(
   var sorted = identifiers.map(identifier => identifier[..])
   sorted.sort()
 
-  // This is negative for an identifier that would need brackets.
-  saved: List<Length> = sorted.map(identifier => identifier.size - agreed.shorten(identifier).size)
-  prove are_savings(saved, sorted, declared) by {
-    prove every i, identifier in sorted {
-      saved[i] == identifier.size - shortest_size(identifier, declared)
-    } by {
-      legend.shortest_by_declarations(agreed, declared, identifier, identifier.size - saved[i])
-    }
-  }
-
+  saved = savings_of(sorted, agreed, declared)
   spec setting = Setting { sorted, declared, catalogue: catalogue.entries, options }
   offers = offers_for(sorted, saved, agreed, catalogue, options, proof_only(setting))
   added = best_of(offers, sorted, saved, limit, options, proof_only(setting))
@@ -202,10 +193,29 @@ fn new_prefixes(
   added
 }
 
+// Returns what each identifier saves. That's negative for one that needs brackets.
+fn savings_of(sorted: [Str], writer: Legend, declared: ProofOnly<List<Prefix>>) -> List<Length> {
+  proved require writer.declares_exactly(declared)
+  claim are_savings(result, sorted, declared)
+
+  saved: List<Length> = sorted.map(identifier => identifier.size - writer.shorten(identifier).size)
+  prove every i, identifier in sorted {
+    saved[i] == identifier.size - shortest_size(identifier, declared)
+  } by {
+    legend.shortest_by_declarations(writer, declared, identifier, identifier.size - saved[i])
+  }
+
+  saved
+}
+
+// An offer has a gap if it can't write every identifier in its range. Only "http" and "https" can
+// have one, and this bound is what limits the depth of best_of.
+type GapCount = Int where 0 <= it <= 2
+
 // Returns the prefixes of the offers that make the total shortest, in order of their namespaces.
 //
-// The selection can't price an offer that has a gap, so such an offer is tried both ways. Only two
-// labels can have one, which makes at most four searches.
+// The selection can't price an offer that has a gap, so such an offer is tried both ways. That
+// makes at most four searches.
 fn best_of(
   offers: [Offer],
   sorted: [Str],
@@ -213,91 +223,98 @@ fn best_of(
   limit: Size,
   options: Options,
   setting: ProofOnly<Setting>,
+  most_gaps: GapCount = 2,
 ) -> List<Prefix> {
-  proved require setting.is_priced(offers, saved)
-    and are_in_order(offers)
-    and are_distinct(prefixes_of(offers))
-  claim result.size <= limit and are_distinct(result)
-  claim every prefix in result {
-    any offer in offers { offer.prefix == prefix }
-  }
-
+  proved require tree.is_ascending(sorted)
+    and setting.sorted == sorted
+    and setting.options == options
+  proved require setting.can_choose_from(offers, saved) and web_schemes_among(offers) <= most_gaps
+  claim result.size <= limit and are_distinct(result) and are_among(result, offers)
   claim all_shorten(setting.sorted, setting.declared, result, setting.options)
-
-  // No other choice of offers within the limit makes the total shorter.
-  claim every rival: Choice {
-    if rival.is_among(offers.size) and rival.picks.size <= limit {
-      setting.total_with(result) <= setting.total_with(prefixes_at(offers, rival.picks))
-    }
-  }
-
+  claim setting.is_unbeaten(result, offers, limit)
   claim setting.total_with(result) <= setting.total_with([])
+  decreases most_gaps
 
   at = offers.find_where(offer => offer.has_gap(sorted))
     else return best_without_gaps(offers, saved, limit, setting)
   prefix = offers[at].prefix
   others = offers[..at] + offers[at + 1..]
-  if_skipped = best_of(others, sorted, saved, limit, options, setting)
+  proof others_remain(setting, offers, saved, at, others)
+  if_skipped = best_of(others, sorted, saved, limit, options, setting, most_gaps - 1)
   if limit == 0 { return if_skipped }
 
-  spec after = Setting { ..setting, declared: setting.declared + [prefix] }
-  rest = best_of(
-    others,
-    sorted,
-    saved_with([prefix], sorted, saved),
-    limit - 1,
-    options,
-    proof_only(after),
-  )
-  if_picked = ([prefix] + rest).sorted_by(each => each.namespace[..])
+  spec after = setting.with_agreed(prefix)
+  saved_after = saved_with([prefix], sorted, saved, proof_only(setting.declared))
+  rest = best_of(others, sorted, saved_after, limit - 1, options, proof_only(after), most_gaps - 1)
+  var if_picked: List<Prefix> = [prefix]
+  if_picked.extend(rest)
+  if_picked.sort_by(each => each.namespace[..])
+  proof picked_is_valid(offers, prefix, others, rest, if_picked)
+  proof one_way_is_best(setting, offers, prefix, others, limit, Ways {
+    if_skipped,
+    rest,
+    if_picked,
+  })
 
   // A tie goes to skipping, so that the prefix pays for itself.
-  pays =
-    net_saving(if_picked, sorted, saved, options) > net_saving(if_skipped, sorted, saved, options)
+  pays = net_saving(if_picked, sorted, saved, options, setting)
+    > net_saving(if_skipped, sorted, saved, options, setting)
   if pays { if_picked } else { if_skipped }
 }
 
 // Whether some identifier in its range can't use it, since the form would look like a web address.
 fn Offer.has_gap(self, sorted: [Str]) -> Bool {
+  proved require tree.is_ascending(sorted)
+  claim if result { is_web_scheme(@prefix.label) } else { is_gapless(@prefix, sorted) }
+
   is_web_scheme(@prefix.label) and tree.branch_for("{@prefix.namespace}//", sorted) is not none
 }
 
 // Returns what each identifier saves once these prefixes are declared too.
-fn saved_with(added: [Prefix], sorted: [Str], saved: [Length]) -> List<Length> {
+fn saved_with(
+  added: [Prefix],
+  sorted: [Str],
+  saved: [Length],
+  declared: ProofOnly<List<Prefix>>,
+) -> List<Length> {
+  proved require are_savings(saved, sorted, declared) and legend.are_declarable(added)
+  claim are_savings(result, sorted, declared + added)
+
   writer = Legend.of(added) catch _ { never }
-  List.filled_by(sorted.size, i => max(saved[i], sorted[i].size - writer.shorten(sorted[i]).size))
+  alone = savings_of(sorted, writer, proof_only(added))
+  List.filled_by(sorted.size, i => max(saved[i], alone[i]))
 }
 
 // Returns what all the identifiers would then save, less the new declarations.
-fn net_saving(added: [Prefix], sorted: [Str], saved: [Length], options: Options) -> i128 {
-  saved_with(added, sorted, saved).sum(saving => i128(saving)) - added.sum(
-    prefix => i128(prefix.label.size + prefix.namespace.size + options.declaration_overhead)
+fn net_saving(
+  added: [Prefix],
+  sorted: [Str],
+  saved: [Length],
+  options: Options,
+  setting: ProofOnly<Setting>,
+) -> i128 {
+  proved require setting.sorted == sorted and setting.options == options
+  proved require are_savings(saved, sorted, setting.declared) and legend.are_declarable(added)
+  claim result == setting.total_as_given() - setting.total_with(added)
+
+  savings = saved_with(added, sorted, saved, proof_only(setting.declared))
+  cost = added.sum(
+    prefix => i128(prefix.label.size) + prefix.namespace.size + options.declaration_overhead
   )
+  savings.sum(saving => i128(saving)) - cost
 }
 
+// This is best_of for offers that the selection can price.
 fn best_without_gaps(
   offers: [Offer],
   saved: [Length],
   limit: Size,
   setting: ProofOnly<Setting>,
 ) -> List<Prefix> {
-  proved require setting.is_priced(offers, saved)
-    and are_in_order(offers)
-    and are_distinct(prefixes_of(offers))
-  claim result.size <= limit and are_distinct(result)
-  claim every prefix in result {
-    any offer in offers { offer.prefix == prefix }
-  }
-
+  proved require setting.can_choose_from(offers, saved) and setting.are_gapless(offers)
+  claim result.size <= limit and are_distinct(result) and are_among(result, offers)
   claim all_shorten(setting.sorted, setting.declared, result, setting.options)
-
-  // No other choice of offers within the limit makes the total shorter.
-  claim every rival: Choice {
-    if rival.is_among(offers.size) and rival.picks.size <= limit {
-      setting.total_with(result) <= setting.total_with(prefixes_at(offers, rival.picks))
-    }
-  }
-
+  claim setting.is_unbeaten(result, offers, limit)
   claim setting.total_with(result) <= setting.total_with([])
 
   candidates = offers.map(offer => offer.candidate)
@@ -306,6 +323,7 @@ fn best_without_gaps(
   picked = picks.map(pick => copy offers[pick].prefix)
   added = picked.sorted_by(prefix => prefix.namespace[..])
   proof picks_carry_over(setting, offers, saved, picks, limit, added)
+  proof rivals_have_positions(setting, offers, limit, added)
   added
 }
 
@@ -575,7 +593,7 @@ spec fn beats_any_one(
   }
 }
 
-// A candidate whose label is as long as its known one, or else as the longest that can be made up.
+// A candidate with its known label, or else with one as long as the longest that can be made up.
 spec fn is_rival(
   rival: Prefix,
   identifiers: [Text],
@@ -584,8 +602,11 @@ spec fn is_rival(
   options: Options,
 ) -> Bool {
   is_candidate(rival.namespace, identifiers, agreed, catalogue, options)
-    and rival.label.size
-      == (known_label(rival.namespace, identifiers, agreed, catalogue)?.size else max_label_size)
+    and if known_label(rival.namespace, identifiers, agreed, catalogue) is some(label) {
+      rival.label == label
+    } else {
+      rival.label.size == max_label_size
+    }
 }
 
 // This leaves out a beginning that's only shared by repeats of one identifier.
@@ -626,7 +647,7 @@ spec fn is_rightly_labeled(
     and if known_label(prefix.namespace, identifiers, agreed, catalogue) is some(label) {
       prefix.label == label
     } else {
-      is_made_up(prefix.label, catalogue)
+      is_made_up(prefix.label, catalogue) and not is_web_scheme(prefix.label)
     }
 }
 

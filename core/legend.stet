@@ -159,7 +159,10 @@ pub fn Legend.shorten(self, identifier: Str) -> Text {
     namespace = identifier.slice(0, size) else continue
     remainder = identifier[size..]
     label = @label_for(namespace, remainder) else continue
-    if label.size + 1 + remainder.size < best.size { best = "{label}:{remainder}" }
+    if label.size + 1 + remainder.size < best.size {
+      best = "{label}:{remainder}"
+      proof only_a_scheme_begins_an_address(label, remainder, best)
+    }
   }
 
   best
@@ -296,6 +299,13 @@ pub spec fn Legend.is_shortest_size(self, size: Int, identifier: Str) -> Bool {
       can_write(identifier, label, namespace)
         and size == label.size + 1 + identifier.size - namespace.size
     })
+}
+
+proof fn only_a_scheme_begins_an_address(label: Str, remainder: Str, form: Str) {
+  require not label.has(':'), form.bytes == label.bytes + [':'] + remainder.bytes
+  claim begins_like_the_web(form) == (is_web_scheme(label) and remainder.starts_with("//"))
+
+  prove form.bytes.find(':') == label.size
 }
 
 // So a legend's forms can be measured from its declarations alone.

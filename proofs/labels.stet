@@ -31,7 +31,7 @@ spec fn are_schemes(schemes: Set<Text>, identifiers: [Str]) -> Bool {
 spec fn is_label_for(branch: Branch, label: Text?, known: Map<Text, Text>, namer: Namer) -> Bool {
   if known.has(branch.namespace) { return label == known.get(branch.namespace) }
   made_up = label else return true
-  is_plain_label(made_up) and not namer.has_taken(made_up)
+  is_plain_label(made_up) and not is_web_scheme(made_up) and not namer.has_taken(made_up)
 }
 
 spec fn are_made_up_once(labels: [Text?], branches: [Branch], known: Map<Text, Text>) -> Bool {

@@ -94,9 +94,60 @@ spec fn Setting.is_priced(self, offers: [Offer], saved: [Length]) -> Bool {
     and every offer in offers { offer.is_priced(@sorted, @options) }
 }
 
+spec fn Setting.can_choose_from(self, offers: [Offer], saved: [Length]) -> Bool {
+  @is_priced(offers, saved)
+    and are_in_order(offers)
+    and are_distinct(prefixes_of(offers))
+    and every offer in offers {
+      not offer.prefix.label.starts_with("<") and not offer.prefix.label.has(':')
+    }
+}
+
+spec fn are_among(prefixes: [Prefix], offers: [Offer]) -> Bool {
+  every prefix in prefixes {
+    any offer in offers { offer.prefix == prefix }
+  }
+}
+
+// Any list of prefixes, of any size.
+spec data Rival { prefixes: List<Prefix> }
+
+// No other choice of offers within the limit makes the total shorter.
+spec fn Setting.is_unbeaten(self, added: [Prefix], offers: [Offer], limit: Int) -> Bool {
+  every rival: Rival {
+    if are_among(rival.prefixes, offers) and rival.prefixes.size <= limit {
+      @total_with(added) <= @total_with(rival.prefixes)
+    }
+  }
+}
+
+proof fn rivals_have_positions(setting: Setting, offers: [Offer], limit: Int, added: [Prefix]) {
+  require every rival: Choice {
+    if rival.is_among(offers.size) and rival.picks.size <= limit {
+      setting.total_with(added) <= setting.total_with(prefixes_at(offers, rival.picks))
+    }
+  }
+
+  claim setting.is_unbeaten(added, offers, limit)
+
+  prove every rival: Rival {
+    if are_among(rival.prefixes, offers) and rival.prefixes.size <= limit {
+      setting.total_with(added) <= setting.total_with(rival.prefixes)
+    }
+  } by {
+    choice = Choice {
+      picks: rival.prefixes.map(prefix => prefixes_of(offers).find(prefix) else -1),
+    }
+
+    prove choice.is_among(offers.size)
+    prove prefixes_at(offers, choice.picks) == rival.prefixes
+  }
+}
+
 // What the selection calls a gain is how much shorter the total really is.
 proof fn gain_is_true(setting: Setting, offers: [Offer], saved: [Length], picks: [Int]) {
-  require setting.is_priced(offers, saved), every pick in picks { 0 <= pick < offers.size }
+  require setting.is_priced(offers, saved), setting.are_gapless(offers)
+  require every pick in picks { 0 <= pick < offers.size }
   claim setting.total_with(prefixes_at(offers, picks))
     == setting.total_with([])
       - selection.gain_of(candidates_of(offers), saved, picks, selection.no_saving)
@@ -154,6 +205,7 @@ proof fn picks_carry_over(
   added: [Prefix],
 ) {
   require setting.is_priced(offers, saved),
+    setting.are_gapless(offers),
     limit >= 0,
     every pick in picks { 0 <= pick < offers.size }
   require is_permutation(added, prefixes_at(offers, picks))

@@ -84,11 +84,14 @@ proof fn unused_prefix_saves_nothing(setting: Setting, prefix: Prefix) {
   claim setting.total_with([]) <= setting.total_with([prefix])
 }
 
+// With a gap, the true gain may be less.
 proof fn gain_for_is_true(setting: Setting, saved: [Length], branch: Branch, prefix: Prefix) {
   require are_savings(saved, setting.sorted, setting.declared)
   require branch.is_range_in(setting.sorted), prefix.namespace == branch.namespace
-  claim setting.total_with([prefix])
-    == setting.total_with([]) - gain_for(branch, prefix.label.size, saved, setting.options)
+
+  spec gain = gain_for(branch, prefix.label.size, saved, setting.options)
+  claim setting.total_with([prefix]) >= setting.total_with([]) - gain
+  claim is_web_scheme(prefix.label) or setting.total_with([prefix]) == setting.total_with([]) - gain
 
   sizes_fall(setting, saved, branch, prefix, saved.size)
 }
@@ -96,13 +99,16 @@ proof fn gain_for_is_true(setting: Setting, saved: [Length], branch: Branch, pre
 proof fn sizes_fall(setting: Setting, saved: [Length], branch: Branch, prefix: Prefix, until: Int) {
   require are_savings(saved, setting.sorted, setting.declared), 0 <= until <= saved.size
   require branch.is_range_in(setting.sorted), prefix.namespace == branch.namespace
-  claim setting.sorted[..until].sum(identifier => shortest_size(identifier, setting.declared))
-      - setting.sorted[..until].sum(
-        identifier => shortest_size(identifier, setting.declared + [prefix])
-      )
-    == saved[min(branch.start, until)..min(branch.end, until)].sum(
-      already => max(branch.namespace.size - prefix.label.size - 1 - already, 0)
+
+  spec fall = setting.sorted[..until].sum(identifier => shortest_size(identifier, setting.declared))
+    - setting.sorted[..until].sum(
+      identifier => shortest_size(identifier, setting.declared + [prefix])
     )
+  spec priced_fall = saved[min(branch.start, until)..min(branch.end, until)].sum(
+    already => max(branch.namespace.size - prefix.label.size - 1 - already, 0)
+  )
+  claim fall <= priced_fall and (is_web_scheme(prefix.label) or fall == priced_fall)
+
   decreases until
 
   if until > 0 { sizes_fall(setting, saved, branch, prefix, until - 1) }
@@ -118,29 +124,22 @@ proof fn rivals_are_beaten(
   added: [Prefix],
 ) {
   require is_permutation(setting.sorted, identifiers), limit > 0
-  require setting.is_priced(offers, saved),
-    every offer in offers {
-      offer.prefix.label.size <= setting.label_size(offer.prefix.namespace)
-    }
-
+  require setting.is_priced(offers, saved), every offer in offers { offer.is_fair(setting) }
   require setting.leaves_none_out(offers, saved)
-  require setting.total_with(added) <= setting.total_with([])
-  require every rival: Choice {
-    if rival.is_among(offers.size) and rival.picks.size <= limit {
-      setting.total_with(added) <= setting.total_with(prefixes_at(offers, rival.picks))
-    }
-  }
-
+  require setting.total_with(added) <= setting.total_with([]),
+    setting.is_unbeaten(added, offers, limit)
   claim beats_any_one(identifiers, setting.declared, setting.catalogue, added, setting.options)
 
   Setting { sorted, declared, catalogue, options } = setting
-  prove every at, offer in offers {
-    setting.total_with(added)
-      <= setting.total_with([])
-        - gain_for(offer.branch(), setting.label_size(offer.prefix.namespace), saved, options)
+  prove every offer in offers {
+    setting.total_with(added) <= setting.total_with([offer.prefix])
+      and (setting.known_label(offer.prefix.namespace) == offer.prefix.label
+        or (setting.known_label(offer.prefix.namespace) is none
+          and setting.total_with(added)
+            <= setting.total_with([]) - gain_for(offer.branch(), max_label_size, saved, options)))
   } by {
-    alone = Choice { picks: [at] }
-    prove prefixes_at(offers, alone.picks) == [offer.prefix]
+    alone = Rival { prefixes: [offer.prefix] }
+    prove setting.total_with(added) <= setting.total_with(alone.prefixes)
     gain_for_is_true(setting, saved, offer.branch(), offer.prefix)
   }
 
@@ -155,8 +154,10 @@ proof fn rivals_are_beaten(
     prove every branch: Branch {
       if branch.namespace == rival.namespace and branch.is_range_in(sorted) {
         setting.total_with([rival])
-          == setting.total_with([]) - gain_for(branch, rival.label.size, saved, options)
+          >= setting.total_with([]) - gain_for(branch, rival.label.size, saved, options)
       }
+    } by {
+      gain_for_is_true(setting, saved, branch, rival)
     }
 
     order_is_ignored(identifiers, sorted, declared, options, [rival])
