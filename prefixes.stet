@@ -198,14 +198,7 @@ fn savings_of(sorted: [Str], writer: Legend, declared: ProofOnly<List<Prefix>>) 
   proved require writer.declares_exactly(declared)
   claim are_savings(result, sorted, declared)
 
-  saved: List<Length> = sorted.map(identifier => identifier.size - writer.shorten(identifier).size)
-  prove every i, identifier in sorted {
-    saved[i] == identifier.size - shortest_size(identifier, declared)
-  } by {
-    legend.shortest_by_declarations(writer, declared, identifier, identifier.size - saved[i])
-  }
-
-  saved
+  sorted.map(identifier => identifier.size - writer.shorten(identifier).size)
 }
 
 // An offer has a gap if it can't write every identifier in its range. Only "http" and "https" can

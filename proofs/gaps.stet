@@ -91,7 +91,6 @@ proof fn one_way_is_best(
   }
 
   Ways { if_skipped, rest, if_picked } = ways
-  picked_is_as_agreed(setting, prefix, rest, if_picked)
   prove every rival: Rival {
     if are_among(rival.prefixes, offers) and rival.prefixes.size <= limit {
       min(setting.total_with(if_picked), setting.total_with(if_skipped))
@@ -100,12 +99,10 @@ proof fn one_way_is_best(
   } by {
     remaining = Rival { prefixes: rival.prefixes.filter(each => each != prefix) }
     prove are_among(remaining.prefixes, others)
-    if rival.prefixes.has(prefix) {
-      once_is_enough(setting, prefix, rival.prefixes)
-      prove after.total_with(rest) <= after.total_with(remaining.prefixes)
-    }
+    if rival.prefixes.has(prefix) { once_is_enough(setting, prefix, rival.prefixes) }
   }
 
+  // The rest alone are a rival of the search that skipped, so beating that shows the prefix pays.
   prove setting.total_with(if_skipped) <= setting.total_with(Rival { prefixes: rest }.prefixes)
   if setting.total_with(if_picked) < setting.total_with(if_skipped) {
     all_picked_pay(setting, prefix, rest, if_picked)
@@ -117,7 +114,6 @@ proof fn picked_is_as_agreed(setting: Setting, prefix: Prefix, rest: [Prefix], p
   claim setting.total_with(picked) == setting.with_agreed(prefix).total_with(rest)
 
   prefix_order_is_ignored(setting, picked, [prefix] + rest)
-  prove setting.declared + ([prefix] + rest) == (setting.declared + [prefix]) + rest
 }
 
 // A rival may have the prefix several times.
@@ -162,10 +158,8 @@ proof fn all_picked_pay(setting: Setting, prefix: Prefix, rest: [Prefix], picked
     setting.total_with(picked) < setting.total_with(picked.without(at))
   } by {
     if rest.find(picked[at]) is some(same) {
-      prove is_permutation(picked.without(at), [prefix] + rest.without(same))
       picked_is_as_agreed(setting, prefix, rest.without(same), picked.without(at))
     } else {
-      prove is_permutation(picked.without(at), rest)
       prefix_order_is_ignored(setting, picked.without(at), rest)
     }
   }

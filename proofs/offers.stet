@@ -140,7 +140,6 @@ proof fn rivals_have_positions(setting: Setting, offers: [Offer], limit: Int, ad
     }
 
     prove choice.is_among(offers.size)
-    prove prefixes_at(offers, choice.picks) == rival.prefixes
   }
 }
 
