@@ -303,7 +303,8 @@ pub spec fn Legend.is_shortest_size(self, size: Int, identifier: Str) -> Bool {
 
 proof fn only_a_scheme_begins_an_address(label: Str, remainder: Str, form: Str) {
   require not label.has(':'), form.bytes == label.bytes + [':'] + remainder.bytes
-  claim begins_like_the_web(form) == (is_web_scheme(label) and remainder.starts_with("//"))
+  claim begins_like_the_web(form)
+    == ((label == "http" or label == "https") and remainder.starts_with("//"))
 }
 
 // So a legend's forms can be measured from its declarations alone.
