@@ -1,5 +1,7 @@
 // Checks that long identifiers take about as long when their lengths vary as when they're equal.
-import prefixes { Legend }
+import codec
+import prefixes { Legend, Options, Prefix }
+import random
 import tasks
 
 // Times are only compared this loosely because other scripts run beside this one.
@@ -47,8 +49,50 @@ fn signed_links(padding: fn(Size) -> Int) -> List<Text> {
   })
 }
 
+// The ways in which long namespaces can differ from each other.
+type Shape = at_the_start | at_the_end | only_in_length | nested | random
+
+fn Shape.namespace(self, number: Size, size: Size) -> Text {
+  match self {
+    :at_the_start => "/{number.zero_pad(5)}{"A".repeat(size)}/"
+    :at_the_end => "/{"A".repeat(size)}{number.zero_pad(5)}/"
+    :only_in_length => "/{"A".repeat(size)}/"
+    :nested => "/A".repeat(size / 2) + "/"
+    :random => {
+      var rng = random.new(number)
+      "/{codec.base64(List.filled_by(size * 3 / 4, _ => u8(rng.below(256))))}/"
+    }
+  }
+}
+
+// The ways in which a caller can have identifiers matched against many namespaces.
+type Job = shorten | shorten_near_misses | agree | keep_whole
+
+fn Job.run(self, namespaces: [Text]) fails prefixes.PrefixError {
+  declared =
+    List.filled_by(namespaces.size, i => Prefix { label: "p{i}", namespace: namespaces[i] })
+
+  // A near miss differs from a namespace only in its last byte.
+  identifiers = namespaces.flat_map(namespace => List.filled_by(3, file => match self {
+    :shorten | :agree => "{namespace}{file}"
+    :shorten_near_misses | :keep_whole => "{namespace.trim_suffix("/")}-/{file}"
+  }))
+
+  match self {
+    :shorten | :shorten_near_misses => {
+      legend = Legend.of(declared)
+      for identifier in identifiers { _ = legend.shorten(identifier) }
+    }
+    :agree => _ = prefixes.compact(identifiers, 0, declared)
+    :keep_whole => {
+      options = Options { boundaries: ascii_set("/A"), keep_namespaces_whole: true }
+      _ = prefixes.compact(identifiers, 0, [], options, declared)
+    }
+  }
+}
+
 fn main() -> u8 {
-  results = [
+  var results: List<Bool> = [
     keeps_up(
       "images",
       images(_ => 11_000),
@@ -62,6 +106,17 @@ fn main() -> u8 {
       identifiers => compact_and_rebuild(identifiers, 20_000),
     ),
   ]
+
+  // Whatever the shape, no job should take much longer than it does on as much plain text.
+  equal = List.filled_by(4_000, i => Shape.at_the_start.namespace(i, 9_000))
+  for shape in Shape.all {
+    varied = List.filled_by(4_000, i => shape.namespace(i, 1_000 + 4 * i))
+    for job in Job.all {
+      results.push(keeps_up("{shape}, {job}", equal, varied, namespaces => {
+        job.run(namespaces) catch e { panic("{e}") }
+      }))
+    }
+  }
 
   if results.has(false) { 1 } else { 0 }
 }
