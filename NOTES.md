@@ -31,6 +31,7 @@ Each has the answer that the package gives today.
 - If namespaces are kept whole, a longer beginning inside a catalogued namespace is no candidate, unless it's catalogued too. That goes for each catalogued namespace that ends at an allowed boundary, even one that's agreed or whose label doesn't pay. The only exceptions are exactly `http://` and `https://`, which are still candidates with their catalogue labels. Shorter beginnings are still candidates, and longer agreed prefixes are still used.
 - A catalogue is refused if a label has a colon, begins with `<` or has two meanings in it, even if nothing would use that entry. It may have exact repeats, several labels for a namespace, and clashes with agreed prefixes. If the agreed prefixes are wrong too, theirs is the error that I get.
 - An agreed label may be empty. Two may share a namespace, and then the shorter is written, or the first if they tie. An agreed prefix that's repeated exactly is declared once.
+- If two namespaces give equally short forms, the one that's written is the one whose size was declared first, by any prefix.
 - A prefix is only used where it makes the form strictly shorter. A remainder may be empty, as in `people:`.
 - A made-up label is the first word that begins with three letters in the last segment that has one, or else the nearest word that begins with a letter, or else `web` or `ns`. Words are runs of plain letters and digits, in lower case, read as README.md says. One of more than 8 is cut to 4, and fillers such as `www`, `api` and `com` are skipped.
 - In a made-up label, `ı` counts as `i`, and `þ` and `Þ` as `th`. The other Latin letters with neither an accent nor a stroke, such as `ə`, `ŋ`, `ɓ` and `ﬁ`, end a word, apart from those that README.md lists. That's final.

@@ -46,6 +46,46 @@ test "two labels may share a namespace, and the shorter is written" {
   expect legend.expand("dcterms:title") == "/dc/terms/title"
 }
 
+test "of two namespaces whose forms tie, the one whose size was declared first is written" {
+  root = "/srv/" + "-".repeat(each(0, 120, 300))
+  (outer, inner) = ("{root}/", "{root}/2027/")
+  short = ("srv", outer[..])
+  long = ("srv_2027", inner[..])
+  expect legend_of([short, long]).shorten("{inner}a") == "srv:2027/a"
+  expect legend_of([long, short]).shorten("{inner}a") == "srv_2027:a"
+  expect legend_of([("x", "{root}/2026/"), short, long]).shorten("{inner}a") == "srv_2027:a"
+}
+
+// Some pieces are long, so that namespaces of very different sizes match, and many forms tie.
+table Piece | text: Str | count: Size {
+  letter    | "a"       | 1
+  slash     | "/"       | 1
+  accent    | "é"       | 1
+  long      | "a"       | 63
+}
+
+test "the shortest form is written, however long the namespaces" (drawn: List<(u8, Piece, u8)>) {
+  var prefixes = List<Prefix>()
+  for i, (parent, piece, padding) in drawn {
+    root = prefixes.get(i - 1 - Int(parent) % 3)?.namespace else ""
+    label = "{i}" + "x".repeat(Int(padding) % 4)
+    prefixes.push(Prefix { label, namespace: root + piece.text.repeat(piece.count) })
+  }
+
+  legend = Legend.of(prefixes)
+  sizes = prefixes.map(prefix => prefix.namespace.size)
+  by_size = prefixes.sorted_by(prefix => sizes.find(prefix.namespace.size) else 0)
+  for identifier in prefixes.flat_map(prefix => [prefix.namespace, "{prefix.namespace}a/é"]) {
+    var shortest = identifier
+    for prefix in by_size {
+      form = "{prefix.label}:{identifier.strip_prefix(prefix.namespace) else continue}"
+      if form.size < shortest.size { shortest = form }
+    }
+
+    expect legend.shorten(identifier) == shortest
+  }
+}
+
 test "a short form never looks like a web address" {
   scheme = each("http", "https")
   legend = legend_of([(scheme, "/srv/mirror/")])
