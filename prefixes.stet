@@ -130,11 +130,7 @@ pub fn compact(
   var all = Legend.of(agreed)
   added =
     new_prefixes(identifiers, limit, all, Catalogue.of(catalogue), options, proof_only(agreed))
-  for at, prefix in added {
-    invariant all.declares_exactly(agreed + added[..at])
-
-    all.declare(prefix) catch _ { never }
-  }
+  legend.declare_all(edit all, added, proof_only(agreed)) catch _ { never }
 
   forms = identifiers.map(identifier => all.shorten(identifier))
   prove every i, form in forms { form.size == shortest_size(identifiers[i], agreed + added) } by {

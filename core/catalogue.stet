@@ -2,19 +2,19 @@
 
 import ./legend { Legend, Prefix, PrefixError, are_declarable, has_namespace }
 import ./tree { Branch, ends_at_boundary }
+import ./trie { Trie }
 
 // An ordered list of prefixes in which each label has one meaning.
 pub type Catalogue {
   pub readonly entries: List<Prefix>,
   namespaces: Set<Text>,
-  // The sizes of the namespaces, so that a long text isn't looked up at each of its boundaries.
-  sizes: Set<Size>,
+  // The namespaces again, so that a long text isn't looked up at each of its boundaries.
+  trie: Trie,
 }
   claim are_declarable(@entries)
   claim every namespace: Text {
     @namespaces.has(namespace) == has_namespace(@entries, namespace)
   }
-  claim every entry in @entries { @sizes.has(entry.namespace.size) }
 
 // Refuses just what a legend would, whether or not anything would use the entry.
 pub fn Catalogue.of(entries: [Prefix]) -> Catalogue fails PrefixError {
@@ -22,11 +22,9 @@ pub fn Catalogue.of(entries: [Prefix]) -> Catalogue fails PrefixError {
   claim if succeeds { result.entries == entries }
 
   _ = Legend.of(entries)
-  Catalogue {
-    entries,
-    namespaces: Set.of(entries.map(entry => entry.namespace)),
-    sizes: Set.of(entries.map(entry => entry.namespace.size)),
-  }
+  var trie = Trie.new()
+  trie.add_all(entries.map(entry => entry.namespace[..]))
+  Catalogue { entries, namespaces: Set.of(entries.map(entry => entry.namespace)), trie }
 }
 
 pub fn Catalogue.has_namespace(self, namespace: Str) -> Bool {
@@ -44,9 +42,9 @@ pub fn Catalogue.encloses(self, text: Str, boundaries: AsciiSet) -> Bool {
     can_be_kept_whole(entry.namespace, boundaries) and text.starts_with(entry.namespace)
   }
 
-  for at, byte in text.bytes {
-    if boundaries.has(byte) and @sizes.has(at + 1) {
-      beginning = text[..at + 1]
+  for size in @trie.sizes_in(text) {
+    if size > 0 and boundaries.has(text[size - 1]) {
+      beginning = text[..size]
       if @namespaces.has(beginning) and not never_whole.has(beginning) { return true }
     }
   }

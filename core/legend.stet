@@ -6,6 +6,11 @@
 //   label:remainder  if it otherwise has a colon
 //   identifier       if it's none of those
 
+import ./trie { Trie }
+
+// Up to about this size, it's quicker to look up a beginning of each size than to search a trie.
+const longest_short_namespace = 128
+
 // A label, and the beginning of an identifier that it stands for.
 pub data Prefix { label: Text, namespace: Text }
 
@@ -47,13 +52,16 @@ pub type Legend {
   // The shortest of a namespace's other labels, apart from "http" and "https". It's written where
   // one of those would make the form look like a web address.
   spare_labels: Map<Text, Text>,
-  // The sizes of the namespaces. A search tries each size, and not each prefix.
-  sizes: Set<Size>,
+  // A search tries each size of short namespace, and only the long namespaces that match.
+  short_sizes: List<Size>,
+  long_namespaces: Trie,
+  // The order in which each size of namespace was first declared, which settles ties.
+  ranks: Map<Size, Size>,
 }
   claim every label, _ in @namespaces { not looks_like_markup(label) }
   claim every namespace, label in @labels { @namespaces.get(label) == namespace }
   claim every label, namespace in @namespaces {
-    @sizes.has(namespace.size) and @labels.get(namespace) is some(best) and best.size <= label.size
+    @ranks.has(namespace.size) and @labels.get(namespace) is some(best) and best.size <= label.size
   }
   claim every namespace, label in @spare_labels {
     @namespaces.get(label) == namespace and not is_web_scheme(label)
@@ -69,14 +77,35 @@ pub fn Legend.of(prefixes: [Prefix]) -> Legend fails PrefixError {
   claim succeeds == are_declarable(prefixes)
   claim if succeeds { result.declares_exactly(prefixes) }
 
-  var legend = Legend { namespaces: Map(), labels: Map(), spare_labels: Map(), sizes: Set() }
+  var legend = Legend {
+    namespaces: Map(),
+    labels: Map(),
+    spare_labels: Map(),
+    short_sizes: [],
+    long_namespaces: Trie.new(),
+    ranks: Map(),
+  }
+
+  declare_all(edit legend, prefixes, proof_only([]))
+  legend
+}
+
+// Declares the prefixes in order, and leaves the legend quicker to search than one at a time can.
+pub fn declare_all(edit legend: Legend, prefixes: [Prefix], earlier: ProofOnly<List<Prefix>>)
+    fails PrefixError {
+  proved require legend.declares_exactly(earlier)
+  claim succeeds == are_declarable(earlier + prefixes)
+  claim if succeeds { legend.declares_exactly(earlier + prefixes) }
+
+  namespaces = prefixes.map(prefix => prefix.namespace[..])
+  legend.long_namespaces.add_all(
+    namespaces.filter(namespace => namespace.size > longest_short_namespace)
+  )
   for at, prefix in prefixes {
-    invariant legend.declares_exactly(prefixes[..at])
+    invariant legend.declares_exactly(earlier + prefixes[..at])
 
     legend.declare(prefix)
   }
-
-  legend
 }
 
 pub fn Legend.declare(edit self, prefix: Prefix) fails PrefixError {
@@ -100,7 +129,14 @@ pub fn Legend.declare(edit self, prefix: Prefix) fails PrefixError {
   }
 
   @namespaces[label] = namespace
-  @sizes.add(namespace.size)
+  _ = @ranks.get_or_insert(namespace.size, @ranks.size)
+  if namespace.size > longest_short_namespace {
+    @long_namespaces.add(namespace)
+  } else if not @short_sizes.has(namespace.size) {
+    @short_sizes.push(namespace.size)
+    @short_sizes.sort()
+  }
+
   best = @labels.get(namespace) else {
     @labels[namespace] = label
     return
@@ -141,31 +177,35 @@ pub fn Legend.shorten(self, identifier: Str) -> Text {
     utf8_match(identifier, namespace, 0)
   }
 
-  var best = unshortened(identifier)
-  for size in @sizes {
-    invariant @reads_as(best, identifier)
-    invariant best.bytes == plain_form(identifier)
-      or (best.size < plain_form(identifier).size and any label, namespace in @namespaces {
-        can_write(identifier, label, namespace)
-          and best.size == label.size + 1 + identifier.size - namespace.size
-      })
+  sizes: [Size] = if identifier.size <= longest_short_namespace {
+    @short_sizes
+  } else {
+    @short_sizes + @long_namespaces.sizes_in(identifier)
+  }
 
-    invariant every label, namespace in @namespaces {
-      if can_write(identifier, label, namespace) and not _rest.has(namespace.size) {
-        best.size <= label.size + 1 + identifier.size - namespace.size
-      }
-    }
+  // The best form so far has this size, and any label stands for the first `cut` bytes.
+  var best_size = identifier.size + if needs_brackets(identifier) { "<>".size } else { 0 }
+  var best_label: Str? = none, cut = 0
 
+  // The longest go first, so that few of the namespaces around them need to be looked up.
+  for size in reverse sizes {
+    if identifier.size - size >= best_size { continue }
     namespace = identifier.slice(0, size) else continue
     remainder = identifier[size..]
     label = @label_for(namespace, remainder) else continue
-    if label.size + 1 + remainder.size < best.size {
-      best = "{label}:{remainder}"
-      proof only_a_scheme_begins_an_address(label, remainder, best)
+    form_size = label.size + 1 + remainder.size
+    if form_size < best_size
+        or (form_size == best_size and best_label is not none and @ranks[size] < @ranks[cut]) {
+      best_size = form_size
+      best_label = label
+      cut = size
     }
   }
 
-  best
+  label = best_label else return unshortened(identifier)
+  form = "{label}:{identifier[cut..]}"
+  proof only_a_scheme_begins_an_address(label, identifier[cut..], form)
+  form
 }
 
 // Returns the namespace's shortest label that can be written before this remainder.
@@ -198,8 +238,11 @@ pub fn Legend.expand(self, form: Str) -> Text fails ExpandError {
 pub fn unshortened(identifier: Str) -> Text {
   claim result.bytes == plain_form(identifier)
 
-  needs_brackets = not is_web_address(identifier) and looks_like_markup(identifier)
-  if needs_brackets { "<{identifier}>" } else { identifier }
+  if needs_brackets(identifier) { "<{identifier}>" } else { identifier }
+}
+
+fn needs_brackets(identifier: Str) -> Bool {
+  not is_web_address(identifier) and looks_like_markup(identifier)
 }
 
 fn is_web_address(text: Str) -> Bool { text.starts_with("http://") or text.starts_with("https://") }
@@ -224,8 +267,8 @@ pub spec fn Legend.reads_as(self, form: Str, identifier: Str) -> Bool {
 // How an identifier is written with no prefix.
 pub spec fn plain_form(identifier: Str) -> [u8] {
   if begins_like_the_web(identifier) { return identifier.bytes }
-  needs_brackets = identifier.starts_with("<") or identifier.has(':')
-  if needs_brackets { ['<'] + identifier.bytes + ['>'] } else { identifier.bytes }
+  is_bracketed = identifier.starts_with("<") or identifier.has(':')
+  if is_bracketed { ['<'] + identifier.bytes + ['>'] } else { identifier.bytes }
 }
 
 pub spec fn begins_like_the_web(text: Str) -> Bool {

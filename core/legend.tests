@@ -72,7 +72,10 @@ test "the shortest form is written, however long the namespaces" (drawn: List<(u
     prefixes.push(Prefix { label, namespace: root + piece.text.repeat(piece.count) })
   }
 
-  legend = Legend.of(prefixes)
+  half = prefixes.size / 2
+  var legend = Legend.of(prefixes[..half])
+  for prefix in prefixes[half..] { legend.declare(prefix) }
+
   sizes = prefixes.map(prefix => prefix.namespace.size)
   by_size = prefixes.sorted_by(prefix => sizes.find(prefix.namespace.size) else 0)
   for identifier in prefixes.flat_map(prefix => [prefix.namespace, "{prefix.namespace}a/é"]) {

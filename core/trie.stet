@@ -4,6 +4,9 @@
 // earlier path at the first byte where the two differ. A key that's the beginning of a path needs
 // none of its own, so adding a key never splits or copies what's there.
 
+// Its multiples, taken as fractions of 2^64, are spread as evenly as can be.
+const golden_ratio: u64 = 0x9e37_79b9_7f4a_7c15
+
 data Path {
   text: Text,
   // The sizes of the keys that end along it, in ascending order.
@@ -29,6 +32,14 @@ pub fn Trie.add(edit self, key: Str) {
       return
     }
   }
+}
+
+// Keys that are added in order can each fork from the one before, and a search is slow through a
+// long chain of forks. So this scatters them, which keeps the chains short.
+pub fn Trie.add_all(edit self, keys: [Str]) {
+  var order = List.filled_by(keys.size, at => at)
+  order.sort_by(at => u64(at) *% golden_ratio)
+  for at in order { @add(keys[at]) }
 }
 
 // Returns the sizes of the keys that the text begins with, in ascending order.

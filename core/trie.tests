@@ -23,9 +23,11 @@ table Letter | text: Str {
 test "exactly the keys that begin a text are found" (words: List<List<Letter>>, held_back: u8) {
   texts = words.map(word => word.map(letter => letter.text).join(""))
   keys = texts.last_items(max(texts.size - Int(held_back) % 4, 0))
-  trie = trie_of(keys)
+  one_by_one = trie_of(keys)
+  var together = Trie.new()
+  together.add_all(keys.map(key => key[..]))
   for text in texts + texts.map(text => text + text) {
-    sizes = Set.of(keys.filter(key => text.starts_with(key)).map(key => key.size))
-    expect trie.sizes_in(text) == sizes.keys().sorted()
+    sizes = Set.of(keys.filter(key => text.starts_with(key)).map(key => key.size)).keys().sorted()
+    expect one_by_one.sizes_in(text) == sizes and together.sizes_in(text) == sizes
   }
 }

@@ -85,7 +85,14 @@ fn Job.run(self, namespaces: [Text]) fails prefixes.PrefixError {
     }
     :agree => _ = prefixes.compact(identifiers, 0, declared)
     :keep_whole => {
-      options = Options { boundaries: ascii_set("/A"), keep_namespaces_whole: true }
+      // With so many boundaries, candidates nest deeply, which slows the search whatever their
+      // lengths. The overhead stops any of them from paying, so only the matching is timed.
+      options = Options {
+        boundaries: ascii_set("/A"),
+        declaration_overhead: 1 << 40,
+        keep_namespaces_whole: true,
+      }
+
       _ = prefixes.compact(identifiers, 0, [], options, declared)
     }
   }
