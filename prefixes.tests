@@ -172,6 +172,26 @@ test "a label is made from whole words in plain letters" {
   expect declared(compact(one_to_nine(namespace), 1)) == ["{label} = {namespace}"]
 }
 
+test "a word that four letters would make rude is cut to eight" {
+  (folder, label) = each(
+    ("analytics/", "analytic"),
+    ("%41nalytics/", "analytic"),
+    ("Cocktails/", "cocktail"),
+    ("nazionale/", "nazional"),
+    ("documents/", "docu"),
+    ("analysis/", "analysis"),
+    ("dick/", "dick"),
+  )
+  namespace = "https://example.org/{folder}"
+  expect declared(compact(one_to_nine(namespace), 5)) == ["{label} = {namespace}"]
+}
+
+test "a label's second word isn't cut to a rude one either" {
+  agreed = [Prefix { label: "reports", namespace: "/other/" }]
+  expect declared(compact(one_to_nine("https://example.org/analytics/reports/"), 5, agreed))
+    == ["reports = /other/", "reports_analytic = https://example.org/analytics/reports/"]
+}
+
 test "a stray percent sign or another script just ends a word" {
   (folder, label) = each(
     ("100%cotton/", "cotton"),
