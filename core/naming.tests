@@ -204,3 +204,34 @@ test "a bad escape leaves its whole segment as it stands, and no other" {
 test "a letter with a separate accent isn't a hex digit" {
   expect words_of(each("100%2ème", "100%2e\u{300}me")) == ["100", "2eme"]
 }
+
+// README.md's list, written out again so that a slip in the code's isn't shared.
+type Rude = anal | arse | cock | crap | dick | nazi | piss | rape | shit | turd
+
+// A folder that begins with a rude word, and has up to nine more pieces.
+data Awkward { start: Rude, is_upper: Bool, rest: List<Piece>, spelling: Spelling }
+
+test "no part of a label is rude, unless it's a whole word of the namespace" (
+  folders: [Awkward; 3],
+) {
+  var namespace = "/", whole_words = List<Text>()
+  for folder in folders {
+    start = if folder.is_upper { folder.start.name.upper_ascii() } else { folder.start.name }
+    rest = folder.rest.first_items(9)
+    namespace.add(folder.spelling.write(start + rest.map(piece => piece.text).join("")) + "/")
+    plain = folder.start.name + rest.map(piece => piece.plain).join("")
+    whole_words.extend(plain.split('-').map(word => copy word))
+  }
+
+  // Its namesakes use up each of its words, and then numbers.
+  for label in labels_for(List.filled(12, namespace[..])) {
+    for part in label.split('_') { expect Rude.from_name(part) is none or whole_words.has(part) }
+  }
+}
+
+test "only a word that begins with a rude one is cut to eight" {
+  (rude, size) = (each(Rude.all).name, each(4..=12))
+  word = "{rude}efghijkl".first_bytes(size)
+  expect words_of(word) == [word.first_bytes(8)]
+  for other in ["x{rude}fghijkl", "{rude[..3]}xefghijkl"] { expect words_of(other) == [other[..4]] }
+}
