@@ -33,7 +33,7 @@ Each has the answer that the package gives today.
 - An agreed label may be empty. Two may share a namespace, and then the shorter is written, or the first if they tie. An agreed prefix that's repeated exactly is declared once.
 - If two namespaces give equally short forms, the one that's written is the one whose size was declared first, by any prefix.
 - A prefix is only used where it makes the form strictly shorter. A remainder may be empty, as in `people:`.
-- A made-up label is the first word that begins with three letters in the last segment that has one, or else the nearest word that begins with a letter, or else `web` or `ns`. Words are runs of plain letters and digits, in lower case, read as README.md says. One of more than 8 is cut to 4, and fillers such as `www`, `api` and `com` are skipped.
+- A made-up label is the first word that begins with three letters in the last segment that has one, or else the nearest word that begins with a letter, or else `web` or `ns`. Words are runs of plain letters and digits, in lower case, read as README.md says. One of more than 8 is cut to 4, or to 8 if those 4 are in README.md's list of rude words, which is final. Fillers such as `www`, `api` and `com` are skipped.
 - In a made-up label, `ı` counts as `i`, and `þ` and `Þ` as `th`. The other Latin letters with neither an accent nor a stroke, such as `ə`, `ŋ`, `ɓ` and `ﬁ`, end a word, apart from those that README.md lists. That's final.
 - A letter with a separate accent isn't a hex digit, just as the joined letter isn't. So `100%2ème` has no escape in either spelling, which keeps rule 8.
 - If candidates want the same made-up label, the one that would save the most with it, as the only new prefix, gets it, even if it isn't then picked. The others add another of their words, or as a last resort a number.

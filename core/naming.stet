@@ -6,6 +6,11 @@ import ./spelling { is_plainly_spelled, plain_spelling }
 const longest_whole_word = 8
 const abbreviation_size = 4
 
+// A word that would be abbreviated to one of these keeps as much as a whole word may have.
+const rude_words: List<Text> = [
+  "anal", "arse", "cock", "crap", "dick", "nazi", "piss", "rape", "shit", "turd",
+]
+
 // A word, an underscore and a number of up to ten digits.
 pub const max_label_size = 19
 
@@ -112,7 +117,10 @@ fn words_nearest_first(namespace: Str, boundaries: AsciiSet) -> List<Text> {
 }
 
 fn abbreviated(word: Str) -> Str {
-  if word.size <= longest_whole_word { word } else { word.first_bytes(abbreviation_size) }
+  if word.size <= longest_whole_word { return word }
+  short = word.first_bytes(abbreviation_size)
+  is_rude = rude_words.any(rude => short.equals_no_case_ascii(rude))
+  if is_rude { word.first_bytes(longest_whole_word) } else { short }
 }
 
 // This passes over versions, language codes, numbers and most hashes.

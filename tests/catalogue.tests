@@ -23,6 +23,11 @@ test "a made-up label is never in the catalogue, in any case, even if that entry
     == ["people_3 = {people}"]
 }
 
+test "a label can be ruled out by an entry with an empty namespace" {
+  documents = "https://example.org/documents/"
+  expect added(nine_in(documents), [entry("docu", "")]) == ["docu_example = {documents}"]
+}
+
 test "a catalogue is refused as agreed prefixes are, even if nothing would use it" {
   expect prefixes.compact([], 0, catalogue: [
     entry("a", "/x/"),
