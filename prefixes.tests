@@ -123,6 +123,33 @@ test "the plain name goes to the one that saves more alone, even if it isn't pic
   expect compact(identifiers, 2).added.map(prefix => prefix.label) == ["users_2026", "users_2027"]
 }
 
+test "an invoice folder's label never has the number of another month or year" {
+  var identifiers = List<Text>()
+  for year in [2026, 2027] {
+    for month in 1..=12 {
+      identifiers.append(List.filled_by(40, i => "/invoices/{year}/{month}/{i + 1}"))
+    }
+  }
+
+  for prefix in compact(identifiers, 40).added {
+    if prefix.label.strip_prefix("invoices_") is some(rest) and rest.to_u64() is not none {
+      expect prefix.namespace.contains("/{rest}/")
+    }
+  }
+}
+
+test "a last-resort number comes after _alt, and an earlier report's label is used as it is" {
+  site = "https://www.example.org/"
+  agreed: List<Prefix> = [Prefix { label: "example", namespace: "/other/" }]
+  report = compact(one_to_nine(site), 5, agreed)
+  expect declared(report) == ["example = /other/", "example_alt2 = {site}"]
+  expect declared(report).sum(line => line.size + 1) + report.forms.sum(form => form.size) == 184
+
+  earlier = Prefix { label: "example_2", namespace: site }
+  expect compact(one_to_nine(site), 5, each(agreed, []), catalogue: [earlier]).added == [earlier]
+  expect compact(one_to_nine(site), 5, agreed + [earlier]).forms == one_to_nine("example_2:")
+}
+
 test "a prefix isn't lost because a useless one has the same name" {
   // "users:" is no shorter than "users/", and "users_v2:" is too long to pay.
   identifiers = numbered("users/", 99) + numbered("/v2/users/", 20)
