@@ -53,6 +53,27 @@ test "numbers carry on past those that are taken" {
     == ["ns", "ns_2", "ns_5", "ns_6"]
 }
 
+// With so few folders, namesakes soon run out of words. One is spelled like a last resort.
+table Folder | text: Str {
+  invoices   | "invoices"
+  year       | "2027"
+  february   | "2"
+  march      | "3"
+  lookalike  | "alt2"
+  wordless   | "-"
+}
+
+test "a bare number in a label is one of its namespace's folders" (paths: List<[Folder; 3]>) {
+  namespaces = (paths + paths).map(path => "/{path.map(folder => folder.text).join("/")}/")
+  labels = labels_for(namespaces.map(namespace => namespace[..]))
+  expect Set.of(labels).size == labels.size
+  for i, label in labels {
+    if label.cut('_') is (_, some(rest)) and rest.to_u64() is not none {
+      expect namespaces[i].contains("/{rest}/")
+    }
+  }
+}
+
 test "words follow the caller's boundaries" {
   var namer = Namer.new(ascii_set("."), Set())
   expect namer.label("com.example.billing.") == "billing"
