@@ -36,8 +36,8 @@ Each has the answer that the package gives today.
 - A made-up label is the first word that begins with three letters in the last segment that has one, or else the nearest word that begins with a letter, or else `web` or `ns`. Words are runs of plain letters and digits, in lower case, read as README.md says. One of more than 8 is cut to 4, or to 8 if those 4 are in README.md's list of rude words, which is final. Fillers such as `www`, `api` and `com` are skipped.
 - In a made-up label, `ı` counts as `i`, and `þ` and `Þ` as `th`. The other Latin letters with neither an accent nor a stroke, such as `ə`, `ŋ`, `ɓ` and `ﬁ`, end a word, apart from those that README.md lists. That's final.
 - A letter with a separate accent isn't a hex digit, just as the joined letter isn't. So `100%2ème` has no escape in either spelling, which keeps rule 8.
-- If candidates want the same made-up label, the one that would save the most with it, as the only new prefix, gets it, even if it isn't then picked. The others add another of their words, or as a last resort a number.
+- If candidates want the same made-up label, the one that would save the most with it, as the only new prefix, gets it, even if it isn't then picked. The others add another of their words, or as a last resort `_alt` and a number.
 - A made-up label never equals a label in the catalogue, ignoring ASCII case, whether or not that entry is used. Such a name counts as taken.
-- A made-up label has at most 19 bytes: a lower-case letter, and then letters, digits and underscores.
+- A made-up label has at most 22 bytes: a lower-case letter, and then letters, digits and underscores.
 - A new label is never the scheme of one of the identifiers, in any case. A scheme is whatever comes before the first colon, so `:a` rules out the empty label. Any other scheme, such as `file` or `data`, may be a label.
 - The order of the identifiers doesn't affect which prefixes are chosen. New prefixes are listed in order of their namespaces.

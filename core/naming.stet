@@ -11,8 +11,8 @@ const rude_words: List<Text> = [
   "anal", "arse", "cock", "crap", "dick", "nazi", "piss", "rape", "shit", "turd",
 ]
 
-// A word, an underscore and a number of up to ten digits.
-pub const max_label_size = 19
+// A word, "_alt" and a number of up to ten digits.
+pub const max_label_size = 22
 
 const word_characters = ascii_set_where(c => c.is_letter() or c.is_digit())
 
@@ -35,7 +35,8 @@ pub fn Namer.new(boundaries: AsciiSet, take reserved: Set<Text>) -> Namer {
 }
 
 // Returns the namespace's name if that's free, as in "users". Otherwise it adds another of its
-// words, as in "users_v2", or as a last resort a number.
+// words, as in "users_v2", or as a last resort a number. That's written as in "users_alt2", so that
+// it isn't taken for one of those words.
 pub fn Namer.label(edit self, namespace: Str) -> Text {
   claim terminates
   claim is_plain_label(result) and not (old self).has_taken(result)
@@ -65,10 +66,10 @@ pub fn Namer.label(edit self, namespace: Str) -> Text {
   for number in (@last_numbers.get(name) else 1) + 1..last_needed + 1 {
     invariant are_numbered_up_to(@taken, name, number - 1) and identical(self, old self)
 
-    if @taken.add("{name}_{number}") {
+    if @taken.add("{name}_alt{number}") {
       proof few_digits(number, 10)
       @last_numbers[name] = number
-      return "{name}_{number}"
+      return "{name}_alt{number}"
     }
   }
 
@@ -139,7 +140,7 @@ pub spec fn has_plain_bytes(text: [u8]) -> Bool {
   every byte in text { byte is 'a'..='z' | '0'..='9' | '_' }
 }
 
-spec fn numbered(name: [u8], number: Int) -> [u8] { name + ['_'] + signed_decimal(number) }
+spec fn numbered(name: [u8], number: Int) -> [u8] { name + "_alt".bytes + signed_decimal(number) }
 
 spec fn are_numbered_up_to(taken: Set<Text>, name: Str, last: Int) -> Bool {
   last >= 1 and every number in 2..=last {

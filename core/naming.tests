@@ -35,7 +35,7 @@ test "a long word is abbreviated" {
 
 test "a namespace with no good word still gets a label" {
   expect labels_for(["http://www.w3.org/", "https://", "/2027/01/", "/日本語/"])
-    == ["w3", "web", "ns", "ns_2"]
+    == ["w3", "web", "ns", "ns_alt2"]
   expect labels_for(["http://10.0.0.1/"]) == ["web"]
 }
 
@@ -45,12 +45,12 @@ test "namesakes are told apart by a word of their own" {
 }
 
 test "a reserved label is passed over" {
-  expect labels_for(["/docs/", "/ann/docs/"], ["docs", "docs_2"]) == ["docs_3", "docs_ann"]
+  expect labels_for(["/docs/", "/ann/docs/"], ["docs", "docs_alt2"]) == ["docs_alt3", "docs_ann"]
 }
 
 test "numbers carry on past those that are taken" {
-  expect labels_for(["/-/", "/+/", "/=/", "/~/"], ["ns_3", "ns_4"])
-    == ["ns", "ns_2", "ns_5", "ns_6"]
+  expect labels_for(["/-/", "/+/", "/=/", "/~/"], ["ns_alt3", "ns_alt4"])
+    == ["ns", "ns_alt2", "ns_alt5", "ns_alt6"]
 }
 
 // With so few folders, namesakes soon run out of words. One is spelled like a last resort.

@@ -19,8 +19,10 @@ test "a made-up label is never in the catalogue, in any case, even if that entry
   people = "https://example.org/people/"
   catalogue = [entry(each("PEOPLE", "people", "People"), each("/staff/", "no-boundary"))]
   expect added(nine_in(people), catalogue) == ["people_example = {people}"]
-  expect added(nine_in(people), catalogue + [entry("People_Example", "/a/"), entry("PEOPLE_2", "")])
-    == ["people_3 = {people}"]
+  expect added(
+    nine_in(people),
+    catalogue + [entry("People_Example", "/a/"), entry("PEOPLE_ALT2", "")],
+  ) == ["people_alt3 = {people}"]
 }
 
 test "a label can be ruled out by an entry with an empty namespace" {
@@ -68,7 +70,7 @@ test "a catalogued prefix has to pay with its first free label, and no other is 
 }
 
 test "a catalogued label is written exactly as it was given" {
-  label = each("", "FOAF", "www", "2é -", "a_label_of_more_than_19_bytes")
+  label = each("", "FOAF", "www", "2é -", "a_label_of_more_than_22_bytes")
   namespace = "https://example.org/a/rather/long/namespace/"
   report = prefixes.compact(nine_in(namespace), 5, catalogue: [entry(label, namespace)])
   expect report.added == [entry(label, namespace)] and report.forms == nine_in("{label}:")
@@ -176,7 +178,8 @@ test "a catalogued namespace can be kept whole, even if its label isn't free" {
   papers = nine_in("https://doi.org/10.1038/")
   report = prefixes.compact(papers, 5, [], whole, well_known)
   expect report.added == [entry("doi", "https://doi.org/")] and report.forms[0] == "doi:10.1038/1"
-  expect added(papers + ["DOI:10.1000/182"], well_known, [], whole) == ["doi_2 = https://doi.org/"]
+  expect added(papers + ["DOI:10.1000/182"], well_known, [], whole)
+    == ["doi_alt2 = https://doi.org/"]
 }
 
 test "a namespace is kept whole if it's agreed too, but not if it's only agreed" {

@@ -297,7 +297,7 @@ test "a lone folder is declared exactly if it pays with its name, however short 
 // These clash with agreed labels, schemes and made-up labels, exactly or in another case.
 const catalogue_labels: List<Text> = [
   "docs", "DOCS", "", "HTTP", "Example", "inte", "rather_a_long_label", "v1",
-  "a_label_of_more_than_19_bytes", "é",
+  "a_label_of_more_than_22_bytes", "é",
 ]
 
 // Returns where the text may be cut, from its start to its end.
@@ -409,7 +409,7 @@ fn expect_best_choice(
   choices = candidates.map(namespace => Prefix {
     label: added.first_where(prefix => prefix.namespace == namespace)?.label
       else first_free_label(namespace, identifiers, agreed, catalogue)
-      else "x".repeat(19),
+      else "x".repeat(22),
     namespace,
   })
 
