@@ -93,6 +93,27 @@ test "an agreed label isn't given to a new prefix" {
     == ["people = /elsewhere/", "people_v2 = https://example.org/v2/people/"]
 }
 
+test "a made-up label doesn't differ from an agreed one only in case" {
+  agreed = [Prefix { label: "Users", namespace: "/srv/2026/users/" }]
+  identifiers = one_to_nine("/srv/2027/users/")
+  report = compact(identifiers, 5, agreed)
+  expect declared(report) == ["Users = /srv/2026/users/", "users_2027 = /srv/2027/users/"]
+  expect report.legend.expand("Users:1") == "/srv/2026/users/1"
+
+  // A catalogued label still may.
+  entry = Prefix { label: "users", namespace: "/srv/2027/users/" }
+  expect compact(identifiers, 5, agreed, catalogue: [entry]).added == [entry]
+}
+
+test "a numbered label doesn't differ from an agreed one only in case" {
+  agreed = [
+    Prefix { label: "example", namespace: "/other/" },
+    Prefix { label: "Example_Alt2", namespace: "/third/" },
+  ]
+  expect compact(one_to_nine("https://www.example.org/"), 5, agreed).added
+    == [Prefix { label: "example_alt3", namespace: "https://www.example.org/" }]
+}
+
 test "an agreed namespace isn't given a second label, even a shorter one" {
   agreed = [Prefix { label: "schema_dot_org", namespace: "https://schema.org/" }]
   compaction = compact(numbered("https://schema.org/", 99), 5, agreed)
