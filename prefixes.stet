@@ -636,7 +636,7 @@ spec fn is_rightly_labeled(
     and if known_label(prefix.namespace, identifiers, agreed, catalogue) is some(label) {
       prefix.label == label
     } else {
-      is_made_up(prefix.label, catalogue) and not is_web_scheme(prefix.label)
+      is_made_up(prefix.label, agreed, catalogue) and not is_web_scheme(prefix.label)
     }
 }
 
@@ -652,8 +652,11 @@ spec fn known_label(
   )?.label
 }
 
-spec fn is_made_up(label: Str, catalogue: [Prefix]) -> Bool {
-  is_plain_label(label) and every entry in catalogue { not entry.label.equals_no_case_ascii(label) }
+// It's plain, and no reader could take it for a label that they know.
+spec fn is_made_up(label: Str, agreed: [Prefix], catalogue: [Prefix]) -> Bool {
+  is_plain_label(label)
+    and (every prefix in agreed { not prefix.label.equals_no_case_ascii(label) })
+    and every entry in catalogue { not entry.label.equals_no_case_ascii(label) }
 }
 
 spec fn is_free(label: Str, identifiers: [Text], agreed: [Prefix]) -> Bool {

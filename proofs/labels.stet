@@ -9,7 +9,7 @@ spec fn Setting.known_label(self, namespace: Str) -> Text? {
 }
 
 spec fn Setting.may_make_up(self, label: Str) -> Bool {
-  is_free(label, @sorted, @declared) and is_made_up(label, @catalogue)
+  is_free(label, @sorted, @declared) and is_made_up(label, @declared, @catalogue)
 }
 
 spec fn Setting.has_labels(self, schemes: Set<Text>, agreed: Legend, catalogue: Catalogue) -> Bool {

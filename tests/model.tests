@@ -167,6 +167,19 @@ test "a new label is never an identifier's scheme" (drawn: [Drawn; 8], settings:
   }
 }
 
+// Each round agrees on the labels that the last one chose, in another case and for another meaning.
+test "a made-up label is never an agreed one, in any case" (drawn: [Drawn; 8], settings: Settings) {
+  var agreed = List<Prefix>()
+  for round in 0..6 {
+    for prefix in prefixes.compact(identifiers_of(drawn), 8, agreed, settings.options()).added {
+      expect agreed.all(other => other.label.lower_ascii() != prefix.label.lower_ascii())
+      capitals = if round % 2 == 0 { prefix.label.size } else { 1 }
+      label = prefix.label[..capitals].upper_ascii() + prefix.label[capitals..]
+      agreed.push(Prefix { label, namespace: "/elsewhere/" })
+    }
+  }
+}
+
 test "the order of the identifiers doesn't change the prefixes" (
   drawn: [Drawn; 8],
   limit: Few,
@@ -401,7 +414,9 @@ fn expect_best_choice(
     if first_free_label(prefix.namespace, identifiers, agreed, catalogue) is some(label) {
       expect prefix.label == label
     } else {
-      expect catalogue.all(entry => entry.label.lower_ascii() != prefix.label.lower_ascii())
+      expect (agreed + catalogue).all(
+        known => known.label.lower_ascii() != prefix.label.lower_ascii()
+      )
     }
   }
 
