@@ -17,6 +17,7 @@ Each has the answer that the package gives today.
 9. A label from my catalogue never means anything else in a report, unless I agreed on that other meaning myself.
 10. A catalogue followed by its report's new prefixes is a valid catalogue.
 11. An address in brackets, from one of my earlier reports, still expands as it did.
+12. A made-up label never equals an agreed or catalogued one, in any ASCII case.
 
 ## Other rules
 - The total length is the UTF-8 bytes of every form, repeats included, plus those of the declarations. An agreed prefix is declared whether or not it's used, so using it costs nothing.
@@ -37,7 +38,7 @@ Each has the answer that the package gives today.
 - In a made-up label, `ı` counts as `i`, and `þ` and `Þ` as `th`. The other Latin letters with neither an accent nor a stroke, such as `ə`, `ŋ`, `ɓ` and `ﬁ`, end a word, apart from those that README.md lists. That's final.
 - A letter with a separate accent isn't a hex digit, just as the joined letter isn't. So `100%2ème` has no escape in either spelling, which keeps rule 8.
 - If candidates want the same made-up label, the one that would save the most with it, as the only new prefix, gets it, even if it isn't then picked. The others add another of their words, or as a last resort `_alt` and a number.
-- A made-up label never equals a label in the catalogue, ignoring ASCII case, whether or not that entry is used. Such a name counts as taken.
+- A name that rule 12 forbids counts as taken, whether or not that agreed prefix or catalogue entry is used.
 - A made-up label has at most 22 bytes: a lower-case letter, and then letters, digits and underscores.
 - A new label is never the scheme of one of the identifiers, in any case. A scheme is whatever comes before the first colon, so `:a` rules out the empty label. Any other scheme, such as `file` or `data`, may be a label.
 - The order of the identifiers doesn't affect which prefixes are chosen. New prefixes are listed in order of their namespaces.

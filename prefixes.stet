@@ -540,7 +540,7 @@ fn reserved_labels(
   }
 
   var reserved = schemes
-  reserved.extend(agreed.prefixes().map(prefix => prefix.label))
+  reserved.extend(agreed.prefixes().map(prefix => prefix.label.lower_ascii()))
   reserved.extend(catalogue.entries.map(entry => entry.label.lower_ascii()))
   reserved
 }
