@@ -152,10 +152,11 @@ test "an invoice folder's label never has the number of another month or year" {
     }
   }
 
-  for prefix in compact(identifiers, 40).added {
-    if prefix.label.strip_prefix("invoices_") is some(rest) and rest.to_u64() is not none {
-      expect prefix.namespace.contains("/{rest}/")
-    }
+  added = compact(identifiers, 40).added
+  expect added.has(Prefix { label: "invoices_alt3", namespace: "/invoices/2027/10/" })
+  for prefix in added {
+    suffix = prefix.label.trim_prefix("invoices_")
+    expect suffix.to_u64() is none or prefix.namespace.contains("/{suffix}/")
   }
 }
 
