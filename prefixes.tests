@@ -252,6 +252,18 @@ test "a stray percent sign or another script just ends a word" {
     == ["{label} = /srv/share/{folder}"]
 }
 
+test "a letter isn't read as part of an escape if its accent has no joined form" {
+  (folder, label) = each(
+    ("100%2e\u{329}ment/", "reports"),
+    ("100%252e%CC%A9ment/", "reports"),
+    ("100%2ement/", "ment"),
+  )
+  identifiers = one_to_nine("/srv/reports/{folder}")
+  report = compact(identifiers, 5)
+  expect declared(report) == ["{label} = /srv/reports/{folder}"]
+  expect report.forms.map(form => report.legend.expand(form)) == identifiers
+}
+
 test "an accented name doesn't take the agreed label that has its plain letters" {
   agreed = [Prefix { label: "muller", namespace: "/other/" }]
   compaction = compact(one_to_nine("/srv/share/projects/Müller/"), 1, agreed)
