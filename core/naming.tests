@@ -162,6 +162,38 @@ test "joined and separate accents give the same words beside any percent signs" 
   expect words_of(unicode.nfc(segment)) == words_of(unicode.nfd(segment))
 }
 
+// An accent is whatever a word carries on through, and adds nothing to.
+fn every_accent() -> List<Char> {
+  List
+    .filled_by(0x20000, code => u32(code))
+    .filter_map(code => Char.of(code))
+    .filter(character => words_of("ab{character}cd") == ["abcd"])
+}
+
+// The other marks here aren't accents, and Unicode sorts them before most of those, or after.
+test "no accent leaves its letter a hex digit, in any spelling and beside any other mark" {
+  accents = every_accent()
+  expect accents.size >= 0x70
+  for accent in accents {
+    for marks in ["{accent}", "{accent}\u{5b0}", "\u{5b0}{accent}", "{accent}\u{e48}\u{301}"] {
+      for letter in "abcdefABCDEF".chars {
+        for segment in ["100%2{letter}{marks}ment", "100%{letter}{marks}2ment"] {
+          words = words_of(segment.replace("%", "-"))
+          expect words_of(segment) == words
+          for spelling in Spelling.all { expect words_of(spelling.write(segment)) == words }
+        }
+      }
+    }
+  }
+}
+
+test "an escape is still read before an accent that's on a digit, or a mark that isn't one" {
+  expect words_of("caf%65\u{301}s") == ["cafes"]
+  expect words_of("ab%2e\u{e34}cd") == ["ab", "cd"]
+  expect words_of("ab%2ee\u{329}cd") == ["ab", "ecd"]
+  expect words_of("pi%6e%CC%83a") == ["pina"]
+}
+
 test "a letter of another script ends a word, and gives none" {
   for code in 128..0x20000 {
     character = Char.of(u32(code)) else continue
