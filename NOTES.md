@@ -13,7 +13,7 @@ Each has the answer that the package gives today.
 5. Every new prefix pays for its declaration: without it, the total would be longer. A total counts each form as it's really written.
 6. No other choice of candidates within my limit would save more text, with the labels that they were given. A candidate is a longest beginning that some identifiers share, cut back to a boundary, or a catalogued namespace that ends at one.
 7. No input makes a call panic or run forever.
-8. A segment gives the same words whether its accents are joined, separate or validly escaped.
+8. A segment gives the same words whether its accents are joined, separate or validly escaped, for every accent.
 9. A label from my catalogue never means anything else in a report, unless I agreed on that other meaning myself.
 10. A catalogue followed by its report's new prefixes is a valid catalogue.
 11. An address in brackets, from one of my earlier reports, still expands as it did.
@@ -36,7 +36,7 @@ Each has the answer that the package gives today.
 - A prefix is only used where it makes the form strictly shorter. A remainder may be empty, as in `people:`.
 - A made-up label is the first word that begins with three letters in the last segment that has one, or else the nearest word that begins with a letter, or else `web` or `ns`. Words are runs of plain letters and digits, in lower case, read as README.md says. One of more than 8 is cut to 4, or to 8 if those 4 are in README.md's list of rude words, which is final. Fillers such as `www`, `api` and `com` are skipped.
 - In a made-up label, `ı` counts as `i`, and `þ` and `Þ` as `th`. The other Latin letters with neither an accent nor a stroke, such as `ə`, `ŋ`, `ɓ` and `ﬁ`, end a word, apart from those that README.md lists. That's final.
-- A letter with a separate accent isn't a hex digit, just as the joined letter isn't. So `100%2ème` has no escape in either spelling, which keeps rule 8.
+- A letter with a separate accent isn't a hex digit, whether or not the two have a joined form, and whatever other marks it has. So `100%2ème` has no escape in either spelling, which keeps rule 8.
 - If candidates want the same made-up label, the one that would save the most with it, as the only new prefix, gets it, even if it isn't then picked. The others add another of their words, or as a last resort `_alt` and a number.
 - A name that rule 12 forbids counts as taken, whether or not that agreed prefix or catalogue entry is used.
 - A made-up label has at most 22 bytes: a lower-case letter, and then letters, digits and underscores.

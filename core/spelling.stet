@@ -8,9 +8,7 @@ pub fn is_plainly_spelled(text: Str) -> Bool { text.bytes.is_ascii() and not tex
 // Returns the segment with its Latin letters in ASCII, as "Muller" for "M%C3%BCller". Any other
 // character that isn't ASCII becomes a space.
 pub fn plain_spelling(segment: Str) -> Text {
-  // Accents are joined first, or the "e" of a separate "è" would be a hex digit in "100%2ème".
-  joined = unicode.nfc(segment)
-  decoded = joined.percent_decode() else joined
+  decoded = if has_false_escape(segment) { segment } else { segment.percent_decode() else segment }
 
   var plain = ""
   for character in unicode.nfd(decoded).chars {
@@ -22,6 +20,30 @@ pub fn plain_spelling(segment: Str) -> Text {
   }
 
   plain
+}
+
+// Whether an escape would end with a letter that has a separate accent, as in "100%2ème". That
+// letter isn't a hex digit, though percent_decode would take it for one.
+fn has_false_escape(segment: Str) -> Bool {
+  for at, byte in segment.bytes {
+    if byte == '%' and segment.get(at + 2) is some(last) and last.is_letter() {
+      if has_accent_first(segment[at + 3..]) { return true }
+    }
+  }
+
+  false
+}
+
+// Whether the marks that it begins with include an accent. They can be written in any order.
+fn has_accent_first(text: Str) -> Bool {
+  for character in text.chars {
+    if is_accent(character) { return true }
+    if unicode.category(character) is not :nonspacing_mark | :spacing_mark | :enclosing_mark {
+      break
+    }
+  }
+
+  false
 }
 
 fn ends_with_letter(text: Str) -> Bool { text.bytes.last() is some(byte) and byte.is_letter() }
