@@ -3,7 +3,7 @@
 ## Open questions
 Each has the answer that the package gives today.
 
-- **What should `https://a` mean if `https` is one of my labels?** It's the web address, since rule 2 holds whatever labels are declared. The label keeps its meaning in every other form, so with `https = /m/`, `https:a` is still `/m/a`. But `/m///a` can no longer be written with it. An earlier report that did write that as `https://a` now expands to the address, with no error. The same goes for the label `http`, and for no other.
+- **Should a long number be cut like any other word?** It is. So if `orders` is taken, `/orders/100000123/` gets `orders_1000`. That number is the start of one in the path, but a reader could take it for order 1000.
 
 ## Rules that must always hold
 1. Every form that I get back expands to exactly the identifier that I gave, with its accents and escapes as I wrote them.
@@ -18,6 +18,7 @@ Each has the answer that the package gives today.
 10. A catalogue followed by its report's new prefixes is a valid catalogue.
 11. An address in brackets, from one of my earlier reports, still expands as it did.
 12. A made-up label never equals an agreed or catalogued one, in any ASCII case.
+13. A form that begins with `http://` or `https://` is always that address, whatever labels are declared, even if an earlier report meant it as a short form.
 
 ## Other rules
 - The total length is the UTF-8 bytes of every form, repeats included, plus those of the declarations. An agreed prefix is declared whether or not it's used, so using it costs nothing.
