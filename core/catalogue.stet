@@ -15,6 +15,7 @@ pub type Catalogue {
   claim every namespace: Text {
     @namespaces.has(namespace) == has_namespace(@entries, namespace)
   }
+  claim every entry in @entries { @trie.has(entry.namespace) }
 
 // Refuses just what a legend would, whether or not anything would use the entry.
 pub fn Catalogue.of(entries: [Prefix]) -> Catalogue fails PrefixError {

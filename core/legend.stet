@@ -63,6 +63,13 @@ pub type Legend {
   claim every label, namespace in @namespaces {
     @ranks.has(namespace.size) and @labels.get(namespace) is some(best) and best.size <= label.size
   }
+  claim every _, namespace in @namespaces {
+    if namespace.size > longest_short_namespace {
+      @long_namespaces.has(namespace)
+    } else {
+      @short_sizes.has(namespace.size)
+    }
+  }
   claim every namespace, label in @spare_labels {
     @namespaces.get(label) == namespace and not is_web_scheme(label)
   }
@@ -183,12 +190,32 @@ pub fn Legend.shorten(self, identifier: Str) -> Text {
     @short_sizes + @long_namespaces.sizes_in(identifier)
   }
 
+  prove every _, namespace in @namespaces {
+    if identifier.starts_with(namespace) { sizes.has(namespace.size) }
+  }
+
   // The best form so far has this size, and any label stands for the first `cut` bytes.
   var best_size = identifier.size + if needs_brackets(identifier) { "<>".size } else { 0 }
   var best_label: Str? = none, cut = 0
 
   // The longest go first, so that few of the namespaces around them need to be looked up.
-  for size in reverse sizes {
+  for at, size in reverse sizes {
+    invariant if best_label is some(label) {
+      @namespaces.get(label) is some(namespace)
+        and namespace.size == cut
+        and can_write(identifier, label, namespace)
+        and best_size == label.size + 1 + identifier.size - cut
+        and best_size < plain_form(identifier).size
+    } else {
+      best_size == plain_form(identifier).size
+    }
+
+    invariant every label, namespace in @namespaces {
+      if can_write(identifier, label, namespace) and sizes[at..].has(namespace.size) {
+        best_size <= label.size + 1 + identifier.size - namespace.size
+      }
+    }
+
     if identifier.size - size >= best_size { continue }
     namespace = identifier.slice(0, size) else continue
     remainder = identifier[size..]
