@@ -132,6 +132,11 @@ pub fn compact(
     new_prefixes(identifiers, limit, all, Catalogue.of(catalogue), options, proof_only(agreed))
   legend.declare_all(edit all, added, proof_only(agreed)) catch _ { never }
 
+  // Without this step, the claim on catalogued labels takes a long search to prove.
+  prove every entry in catalogue {
+    every prefix in added { prefix.label != entry.label or prefix.namespace == entry.namespace }
+  }
+
   forms = identifiers.map(identifier => all.shorten(identifier))
   prove every i, form in forms { form.size == shortest_size(identifiers[i], agreed + added) } by {
     legend.shortest_by_declarations(all, agreed + added, identifiers[i], form.size)

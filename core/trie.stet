@@ -60,7 +60,7 @@ pub fn Trie.add_all(edit self, keys: [Str]) {
     if (old self).has(other) { @has(other) }
   }
 
-  var order = List.filled_by(keys.size, at => at)
+  var order: List<Size> = List.filled_by(keys.size, at => at)
   order.sort_by(at => u64(at) *% golden_ratio)
   for done, at in order {
     invariant every earlier in order[..done] { @has(keys[earlier]) }
