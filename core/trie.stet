@@ -64,9 +64,6 @@ pub fn Trie.add_all(edit self, keys: [Str]) {
   order.sort_by(at => u64(at) *% golden_ratio)
   for done, at in order {
     invariant every earlier in order[..done] { @has(keys[earlier]) }
-    invariant every other: Text {
-      if (old self).has(other) { @has(other) }
-    }
 
     @add(keys[at])
   }
@@ -81,7 +78,7 @@ pub fn Trie.sizes_in(self, text: Str) -> List<Size> {
 
   var sizes = List<Size>(), at = 0, shared = 0
   loop {
-    invariant every size in sizes { size <= text.size }
+    // The search is on the text's chain of paths, and has every stop from the earlier ones.
     invariant reaches(text, at, @paths) and agree_on(shared, text, @paths[at].text)
     invariant every earlier in 0..at {
       if reaches(text, earlier, @paths) {

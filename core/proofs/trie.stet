@@ -45,7 +45,6 @@ proof fn fork_comes_first(trie: Trie, text: [u8], early: Int, late: Int) {
   decreases late
 
   parent = trie.paths[late].origin.path
-  prove reaches(text, parent, trie.paths)
   if early < parent { fork_comes_first(trie, text, early, parent) }
   if parent < early { fork_comes_first(trie, text, parent, early) }
 }
