@@ -134,7 +134,9 @@ pub fn compact(
 
   // Without this step, the claim on catalogued labels takes a long search to prove.
   prove every entry in catalogue {
-    every prefix in added { prefix.label != entry.label or prefix.namespace == entry.namespace }
+    every prefix in added {
+      prefix.label != entry.label or prefix.namespace == entry.namespace
+    }
   }
 
   forms = identifiers.map(identifier => all.shorten(identifier))

@@ -1,31 +1,31 @@
 // The labels that readers know already. Unlike agreed prefixes, they're only declared if they pay.
 
-import ./legend { Legend, Prefix, PrefixError, are_declarable, has_namespace }
+import ./legend { Legend, Prefix, PrefixError, are_declarable, has_namespace, sizes_to_try }
 import ./tree { Branch, ends_at_boundary }
-import ./trie { Trie }
 
 // An ordered list of prefixes in which each label has one meaning.
 pub type Catalogue {
   pub readonly entries: List<Prefix>,
   namespaces: Set<Text>,
-  // The namespaces again, so that a long text isn't looked up at each of its boundaries.
-  trie: Trie,
+  // The entries again, so that a long text isn't looked up at each of its boundaries.
+  legend: Legend,
 }
   claim are_declarable(@entries)
   claim every namespace: Text {
     @namespaces.has(namespace) == has_namespace(@entries, namespace)
   }
-  claim every entry in @entries { @trie.has(entry.namespace) }
+  claim @legend.declares_exactly(@entries)
 
 // Refuses just what a legend would, whether or not anything would use the entry.
 pub fn Catalogue.of(entries: [Prefix]) -> Catalogue fails PrefixError {
   claim succeeds == are_declarable(entries)
   claim if succeeds { result.entries == entries }
 
-  _ = Legend.of(entries)
-  var trie = Trie.new()
-  trie.add_all(entries.map(entry => entry.namespace[..]))
-  Catalogue { entries, namespaces: Set.of(entries.map(entry => entry.namespace)), trie }
+  Catalogue {
+    entries,
+    legend: Legend.of(entries),
+    namespaces: Set.of(entries.map(entry => entry.namespace)),
+  }
 }
 
 pub fn Catalogue.has_namespace(self, namespace: Str) -> Bool {
@@ -43,8 +43,8 @@ pub fn Catalogue.encloses(self, text: Str, boundaries: AsciiSet) -> Bool {
     can_be_kept_whole(entry.namespace, boundaries) and text.starts_with(entry.namespace)
   }
 
-  for size in @trie.sizes_in(text) {
-    if size > 0 and boundaries.has(text[size - 1]) {
+  for size in sizes_to_try(@legend, text) {
+    if 0 < size <= text.size and boundaries.has(text[size - 1]) {
       beginning = text[..size]
       if @namespaces.has(beginning) and not never_whole.has(beginning) { return true }
     }

@@ -184,11 +184,9 @@ pub fn Legend.shorten(self, identifier: Str) -> Text {
     utf8_match(identifier, namespace, 0)
   }
 
-  sizes: [Size] = if identifier.size <= longest_short_namespace {
-    @short_sizes
-  } else {
-    @short_sizes + @long_namespaces.sizes_in(identifier)
-  }
+  // Most identifiers are too short for a long namespace, and needn't have the sizes copied.
+  is_short = identifier.size <= longest_short_namespace
+  sizes: [Size] = if is_short { @short_sizes } else { sizes_to_try(self, identifier) }
 
   prove every _, namespace in @namespaces {
     if identifier.starts_with(namespace) { sizes.has(namespace.size) }
@@ -233,6 +231,18 @@ pub fn Legend.shorten(self, identifier: Str) -> Text {
   form = "{label}:{identifier[cut..]}"
   proof only_a_scheme_begins_an_address(label, identifier[cut..], form)
   form
+}
+
+// Returns the size of each namespace that the text begins with, and of other short ones, in
+// ascending order.
+pub fn sizes_to_try(legend: Legend, text: Str) -> List<Size> {
+  claim every label: Text {
+    if legend.namespace(label) is some(namespace) and text.starts_with(namespace) {
+      result.has(namespace.size)
+    }
+  }
+
+  legend.short_sizes + legend.long_namespaces.sizes_in(text)
 }
 
 // Returns the namespace's shortest label that can be written before this remainder.

@@ -71,7 +71,6 @@ pub fn Trie.add_all(edit self, keys: [Str]) {
 
 // Returns the sizes of the keys that the text begins with, in ascending order.
 pub fn Trie.sizes_in(self, text: Str) -> List<Size> {
-  claim every size in result { size <= text.size }
   claim every key: Text {
     if @has(key) and text.starts_with(key) { result.has(key.size) }
   }

@@ -197,6 +197,13 @@ test "a catalogued beginning may be inside a namespace that's kept whole" {
   expect added(nine_in(nature.namespace), well_known + [nature], [], whole) == ["{nature}"]
 }
 
+test "a namespace of any size is kept whole, and one that's only like it isn't" {
+  folder = "/" + "-".repeat(each(9, 125, 126, 127, 300))
+  catalogue = [entry("K", "{folder}/"), entry("L", "{folder}-/a/")]
+  expect added(nine_in("{folder}/some/users/") + nine_in("{folder}-/users/"), catalogue, [], whole)
+    == ["users = {folder}-/users/", "K = {folder}/"]
+}
+
 test "a namespace that doesn't end at a boundary isn't kept whole" {
   catalogue = [entry("x", each("https://doi.org/10.", ""))]
   expect added(nine_in("https://doi.org/10.1038/"), catalogue, [], whole)
