@@ -1,4 +1,5 @@
 # Reviews
+Each review describes the commit that it names. The second one's two bugs, and gaps 8, 9 and 11, have since been fixed. The owner has accepted gap 1, which is rule 13 in NOTES.md.
 
 ## 2027-01-09, at b3a2893
 **No bug found.** There are seven gaps below for the owner to decide.
