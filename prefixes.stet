@@ -549,6 +549,13 @@ fn reserved_labels(
   var reserved = schemes
   reserved.extend(agreed.prefixes().map(prefix => prefix.label.lower_ascii()))
   reserved.extend(catalogue.entries.map(entry => entry.label.lower_ascii()))
+
+  // Without these steps, the claim takes a long search to prove.
+  prove every prefix in setting.declared { reserved.has(prefix.label.lower_ascii()) }
+  prove every label: Text {
+    if is_plain_label(label) { label.lower_ascii() == label }
+  }
+
   reserved
 }
 
