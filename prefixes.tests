@@ -1,12 +1,4 @@
-fn numbered(namespace: Str, count: Size) -> List<Text> {
-  List.filled_by(count, i => "{namespace}{i}")
-}
-
-fn one_to_nine(namespace: Str) -> List<Text> { List.filled_by(9, i => "{namespace}{i + 1}") }
-
-fn declared(compaction: Compaction) -> List<Text> {
-  compaction.legend.prefixes().map(prefix => "{prefix}")
-}
+import ./tests/helpers { declared, numbered, total_of }
 
 test "shared beginnings are declared, and the forms keep their order" {
   identifiers: List<Text> = [
@@ -72,7 +64,7 @@ test "a new prefix ends at one of the caller's boundaries" {
   identifiers = numbered("com.example.billing.Invoice", 9)
   expect compact(identifiers, 5).added == []
   expect compact(identifiers, 5, options: Options { boundaries: "." }).forms[0]
-    == "billing:Invoice0"
+    == "billing:Invoice1"
 }
 
 test "agreed prefixes are all kept, may end anywhere, and don't count toward the limit" {
@@ -84,7 +76,7 @@ test "agreed prefixes are all kept, may end anywhere, and don't count toward the
     compact(numbered("http://obo.org/GO_", 9) + numbered("/var/log/nginx/", 9), 1, agreed)
   expect declared(compaction)
     == ["go = http://obo.org/GO_", "unused = /x/", "nginx = /var/log/nginx/"]
-  expect compaction.forms[0] == "go:0"
+  expect compaction.forms[0] == "go:1"
 }
 
 test "an agreed label isn't given to a new prefix" {
@@ -95,7 +87,7 @@ test "an agreed label isn't given to a new prefix" {
 
 test "a made-up label doesn't differ from an agreed one only in case" {
   agreed = [Prefix { label: "Users", namespace: "/srv/2026/users/" }]
-  identifiers = one_to_nine("/srv/2027/users/")
+  identifiers = numbered("/srv/2027/users/", 9)
   report = compact(identifiers, 5, agreed)
   expect declared(report) == ["Users = /srv/2026/users/", "users_2027 = /srv/2027/users/"]
   expect report.legend.expand("Users:1") == "/srv/2026/users/1"
@@ -110,14 +102,14 @@ test "a numbered label doesn't differ from an agreed one only in case" {
     Prefix { label: "example", namespace: "/other/" },
     Prefix { label: "Example_Alt2", namespace: "/third/" },
   ]
-  expect compact(one_to_nine("https://www.example.org/"), 5, agreed).added
+  expect compact(numbered("https://www.example.org/", 9), 5, agreed).added
     == [Prefix { label: "example_alt3", namespace: "https://www.example.org/" }]
 }
 
 test "an agreed namespace isn't given a second label, even a shorter one" {
   agreed = [Prefix { label: "schema_dot_org", namespace: "https://schema.org/" }]
   compaction = compact(numbered("https://schema.org/", 99), 5, agreed)
-  expect compaction.added == [] and compaction.forms[0] == "schema_dot_org:0"
+  expect compaction.added == [] and compaction.forms[0] == "schema_dot_org:1"
 }
 
 test "agreed prefixes that conflict are refused" {
@@ -127,7 +119,7 @@ test "agreed prefixes that conflict are refused" {
 
 test "a new label is never an identifier's scheme" {
   compaction = compact(numbered("https://example.org/tel/", 9) + ["TEL:1"], 1)
-  expect compaction.forms[1] == "tel_example:1" and compaction.forms[9] == "<TEL:1>"
+  expect compaction.forms[0] == "tel_example:1" and compaction.forms[9] == "<TEL:1>"
 }
 
 test "the plain name goes to the prefix that saves more" {
@@ -148,7 +140,7 @@ test "an invoice folder's label never has the number of another month or year" {
   var identifiers = List<Text>()
   for year in [2026, 2027] {
     for month in 1..=12 {
-      identifiers.append(List.filled_by(40, i => "/invoices/{year}/{month}/{i + 1}"))
+      identifiers.append(numbered("/invoices/{year}/{month}/", 40))
     }
   }
 
@@ -163,13 +155,13 @@ test "an invoice folder's label never has the number of another month or year" {
 test "a last-resort number comes after _alt, and an earlier report's label is used as it is" {
   site = "https://www.example.org/"
   agreed: List<Prefix> = [Prefix { label: "example", namespace: "/other/" }]
-  report = compact(one_to_nine(site), 5, agreed)
+  report = compact(numbered(site, 9), 5, agreed)
   expect declared(report) == ["example = /other/", "example_alt2 = {site}"]
-  expect declared(report).sum(line => line.size + 1) + report.forms.sum(form => form.size) == 184
+  expect total_of(report) == 184
 
   earlier = Prefix { label: "example_2", namespace: site }
-  expect compact(one_to_nine(site), 5, each(agreed, []), catalogue: [earlier]).added == [earlier]
-  expect compact(one_to_nine(site), 5, agreed + [earlier]).forms == one_to_nine("example_2:")
+  expect compact(numbered(site, 9), 5, each(agreed, []), catalogue: [earlier]).added == [earlier]
+  expect compact(numbered(site, 9), 5, agreed + [earlier]).forms == numbered("example_2:", 9)
 }
 
 test "a prefix isn't lost because a useless one has the same name" {
@@ -185,11 +177,11 @@ test "a folder isn't crowded out by a parent that saves less with the same name"
 }
 
 test "a namespace of a few bytes is declared if it pays" {
-  identifiers = one_to_nine("/a/b/")
+  identifiers = numbered("/a/b/", 9)
   compaction = compact(identifiers, 1)
   expect declared(compaction) == ["b = /a/b/"]
   expect identifiers.sum(identifier => identifier.size) == 54
-  expect "b = /a/b/\n".size + compaction.forms.sum(form => form.size) == 37
+  expect total_of(compaction) == 37
 }
 
 test "an accent or an escape is kept in the namespace, and left out of its label" {
@@ -199,10 +191,10 @@ test "an accent or an escape is kept in the namespace, and left out of its label
     "https://example.org/wiki/M%C3%BCller/",
     "https://example.org/wiki/M%c3%bcller/",
   )
-  compaction = compact(one_to_nine(namespace), 1)
+  compaction = compact(numbered(namespace, 9), 1)
   expect declared(compaction) == ["muller = {namespace}"]
-  expect compaction.forms == one_to_nine("muller:")
-  expect compaction.forms.map(form => compaction.legend.expand(form)) == one_to_nine(namespace)
+  expect compaction.forms == numbered("muller:", 9)
+  expect compaction.forms.map(form => compaction.legend.expand(form)) == numbered(namespace, 9)
 }
 
 test "a label is made from whole words in plain letters" {
@@ -218,7 +210,7 @@ test "a label is made from whole words in plain letters" {
     ("https://example.org/docs/My%20Photos/", "photos"),
     ("https://example.org/pkg/%40babel/", "babel"),
   )
-  expect declared(compact(one_to_nine(namespace), 1)) == ["{label} = {namespace}"]
+  expect declared(compact(numbered(namespace, 9), 1)) == ["{label} = {namespace}"]
 }
 
 test "a word that four letters would make rude is cut to eight" {
@@ -232,12 +224,12 @@ test "a word that four letters would make rude is cut to eight" {
     ("dick/", "dick"),
   )
   namespace = "https://example.org/{folder}"
-  expect declared(compact(one_to_nine(namespace), 5)) == ["{label} = {namespace}"]
+  expect declared(compact(numbered(namespace, 9), 5)) == ["{label} = {namespace}"]
 }
 
 test "a label's second word isn't cut to a rude one either" {
   agreed = [Prefix { label: "reports", namespace: "/other/" }]
-  expect declared(compact(one_to_nine("https://example.org/analytics/reports/"), 5, agreed))
+  expect declared(compact(numbered("https://example.org/analytics/reports/", 9), 5, agreed))
     == ["reports = /other/", "reports_analytic = https://example.org/analytics/reports/"]
 }
 
@@ -248,7 +240,7 @@ test "a stray percent sign or another script just ends a word" {
     ("Python入門/", "python"),
     ("写真/", "share"),
   )
-  expect declared(compact(one_to_nine("/srv/share/{folder}"), 1))
+  expect declared(compact(numbered("/srv/share/{folder}", 9), 1))
     == ["{label} = /srv/share/{folder}"]
 }
 
@@ -258,7 +250,7 @@ test "a letter isn't read as part of an escape if its accent has no joined form"
     ("100%252e%CC%A9ment/", "reports"),
     ("100%2ement/", "ment"),
   )
-  identifiers = one_to_nine("/srv/reports/{folder}")
+  identifiers = numbered("/srv/reports/{folder}", 9)
   report = compact(identifiers, 5)
   expect declared(report) == ["{label} = /srv/reports/{folder}"]
   expect report.forms.map(form => report.legend.expand(form)) == identifiers
@@ -266,7 +258,7 @@ test "a letter isn't read as part of an escape if its accent has no joined form"
 
 test "an accented name doesn't take the agreed label that has its plain letters" {
   agreed = [Prefix { label: "muller", namespace: "/other/" }]
-  compaction = compact(one_to_nine("/srv/share/projects/Müller/"), 1, agreed)
+  compaction = compact(numbered("/srv/share/projects/Müller/", 9), 1, agreed)
   expect declared(compaction)
     == ["muller = /other/", "muller_projects = /srv/share/projects/Müller/"]
   expect compaction.legend.expand("muller:1") == "/other/1"

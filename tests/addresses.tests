@@ -1,9 +1,6 @@
 // Examples of how web addresses are written and read, as a caller sees it.
-import prefixes { Compaction, Legend, Prefix }
-
-fn total_of(report: Compaction) -> Int {
-  report.legend.prefixes().sum(prefix => "{prefix}\n".size) + report.forms.sum(form => form.size)
-}
+import prefixes { Legend, Prefix }
+import ./helpers { numbered, total_of }
 
 test "an unshortened web address is written as it is, whatever follows" {
   identifiers: List<Text> = [
@@ -58,7 +55,7 @@ test "a web address is read as itself even if its scheme is a label, now or late
 }
 
 test "a prefix that only paid by saving the brackets isn't declared" {
-  pages = List.filled_by(3, i => "https://www.example.org/{i + 1}")
+  pages = numbered("https://www.example.org/", 3)
   two = prefixes.compact(pages[..2], 5)
   expect two.added == [] and total_of(two) == 50
 

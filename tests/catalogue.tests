@@ -1,33 +1,20 @@
 // Examples of what a catalogue does, as a caller sees it.
 import prefixes { Options, Prefix, well_known }
-
-fn nine_in(namespace: Str) -> List<Text> { List.filled_by(9, i => "{namespace}{i + 1}") }
-
-fn entry(label: Str, namespace: Str) -> Prefix { Prefix { label, namespace } }
-
-// Returns the new prefixes, with a limit of 5.
-fn added(
-  identifiers: [Text],
-  catalogue: [Prefix],
-  agreed: [Prefix] = [],
-  options: Options = Options {},
-) -> List<Text> {
-  prefixes.compact(identifiers, 5, agreed, options, catalogue).added.map(prefix => "{prefix}")
-}
+import ./helpers { added, entry, numbered, total_of }
 
 test "a made-up label is never in the catalogue, in any case, even if that entry isn't used" {
   people = "https://example.org/people/"
   catalogue = [entry(each("PEOPLE", "people", "People"), each("/staff/", "no-boundary"))]
-  expect added(nine_in(people), catalogue) == ["people_example = {people}"]
+  expect added(numbered(people, 9), catalogue) == ["people_example = {people}"]
   expect added(
-    nine_in(people),
+    numbered(people, 9),
     catalogue + [entry("People_Example", "/a/"), entry("PEOPLE_ALT2", "")],
   ) == ["people_alt3 = {people}"]
 }
 
 test "a label can be ruled out by an entry with an empty namespace" {
   documents = "https://example.org/documents/"
-  expect added(nine_in(documents), [entry("docu", "")]) == ["docu_example = {documents}"]
+  expect added(numbered(documents, 9), [entry("docu", "")]) == ["docu_example = {documents}"]
 }
 
 test "a catalogue is refused as agreed prefixes are, even if nothing would use it" {
@@ -50,11 +37,11 @@ test "a catalogue may have repeats, synonyms and clashes with agreed prefixes" {
 }
 
 test "a catalogued namespace is a candidate even if it isn't a longest shared beginning" {
-  report = prefixes.compact(nine_in("https://example.org/v1/"), 5, catalogue: [
+  report = prefixes.compact(numbered("https://example.org/v1/", 9), 5, catalogue: [
     entry("ex", "https://example.org/"),
   ])
   expect report.added == [entry("ex", "https://example.org/")]
-  expect report.forms == nine_in("ex:v1/")
+  expect report.forms == numbered("ex:v1/", 9)
 }
 
 test "a catalogued namespace may pay with a single identifier" {
@@ -65,15 +52,15 @@ test "a catalogued namespace may pay with a single identifier" {
 }
 
 test "a catalogued prefix has to pay with its first free label, and no other is tried" {
-  expect added(nine_in("/a/b/"), [entry("a_long_label", "/a/b/")]) == []
-  expect added(nine_in("/a/b/"), [entry("a_long_label", "/a/b/"), entry("x", "/a/b/")]) == []
+  expect added(numbered("/a/b/", 9), [entry("a_long_label", "/a/b/")]) == []
+  expect added(numbered("/a/b/", 9), [entry("a_long_label", "/a/b/"), entry("x", "/a/b/")]) == []
 }
 
 test "a catalogued label is written exactly as it was given" {
   label = each("", "FOAF", "www", "2é -", "a_label_of_more_than_22_bytes")
   namespace = "https://example.org/a/rather/long/namespace/"
-  report = prefixes.compact(nine_in(namespace), 5, catalogue: [entry(label, namespace)])
-  expect report.added == [entry(label, namespace)] and report.forms == nine_in("{label}:")
+  report = prefixes.compact(numbered(namespace, 9), 5, catalogue: [entry(label, namespace)])
+  expect report.added == [entry(label, namespace)] and report.forms == numbered("{label}:", 9)
 }
 
 const terms = "http://purl.org/dc/terms/"
@@ -81,32 +68,33 @@ const terms = "http://purl.org/dc/terms/"
 fn dublin_core() -> List<Prefix> { [entry("dcterms", terms), entry("dc", terms)] }
 
 test "a namespace gets the first of its labels that isn't exactly an agreed one" {
-  expect added(nine_in(terms), dublin_core()) == ["dcterms = {terms}"]
-  expect added(nine_in(terms), dublin_core(), [entry("DCTERMS", "/other/")])
+  expect added(numbered(terms, 9), dublin_core()) == ["dcterms = {terms}"]
+  expect added(numbered(terms, 9), dublin_core(), [entry("DCTERMS", "/other/")])
     == ["dcterms = {terms}"]
 
   report =
-    prefixes.compact(nine_in(terms), 5, [entry("dcterms", "/other/")], catalogue: dublin_core())
+    prefixes.compact(numbered(terms, 9), 5, [entry("dcterms", "/other/")], catalogue: dublin_core())
   expect report.added == [entry("dc", terms)] and report.legend.namespace("dcterms") == "/other/"
 }
 
 test "a label that's a scheme in any case isn't free, and one is made up if none is" {
-  expect added(nine_in(terms) + ["DcTerms:1"], dublin_core()) == ["dc = {terms}"]
-  expect added(nine_in(terms) + ["dc:1"], [entry("DC", terms)]) == ["terms = {terms}"]
-  expect added(nine_in(terms) + [":1"], [entry("", terms)]) == ["terms = {terms}"]
-  expect added(nine_in(terms) + ["dcterms:1"], dublin_core(), [entry("dc", "/x/")])
+  expect added(numbered(terms, 9) + ["DcTerms:1"], dublin_core()) == ["dc = {terms}"]
+  expect added(numbered(terms, 9) + ["dc:1"], [entry("DC", terms)]) == ["terms = {terms}"]
+  expect added(numbered(terms, 9) + [":1"], [entry("", terms)]) == ["terms = {terms}"]
+  expect added(numbered(terms, 9) + ["dcterms:1"], dublin_core(), [entry("dc", "/x/")])
     == ["terms = {terms}"]
 }
 
 test "an agreed namespace doesn't get its catalogued label" {
-  report = prefixes.compact(nine_in(terms), 5, [entry("metadata", terms)], catalogue: dublin_core())
+  report =
+    prefixes.compact(numbered(terms, 9), 5, [entry("metadata", terms)], catalogue: dublin_core())
   expect report.added == [] and report.forms[0] == "metadata:1"
 }
 
 test "an entry is only added if it ends at an allowed boundary" {
   obo = "http://purl.obolibrary.org/obo/"
   (identifiers, catalogue) =
-    (nine_in("{obo}GO_000000"), [entry("GO", "{obo}GO_"), entry("all", "")])
+    (numbered("{obo}GO_000000", 9), [entry("GO", "{obo}GO_"), entry("all", "")])
   expect added(identifiers, catalogue) == ["obo = {obo}"]
 
   report =
@@ -115,7 +103,8 @@ test "an entry is only added if it ends at an allowed boundary" {
 }
 
 test "catalogued and made-up prefixes share the limit, and are listed together" {
-  identifiers = nine_in("/srv/alpha/") + nine_in("/srv/beta/") + nine_in("/srv/gamma/long/")
+  identifiers =
+    numbered("/srv/alpha/", 9) + numbered("/srv/beta/", 9) + numbered("/srv/gamma/long/", 9)
   catalogue = [entry("B", "/srv/beta/")]
   expect added(identifiers, catalogue)
     == ["alpha = /srv/alpha/", "B = /srv/beta/", "long = /srv/gamma/long/"]
@@ -126,7 +115,7 @@ test "catalogued and made-up prefixes share the limit, and are listed together" 
 test "a series keeps its labels, and each report declares only what it uses" {
   var catalogue = List<Prefix>()
   for (year, label) in [(2026, "users"), (2027, "users_2027"), (2026, "users")] {
-    report = prefixes.compact(nine_in("/srv/{year}/users/"), 5, catalogue: catalogue)
+    report = prefixes.compact(numbered("/srv/{year}/users/", 9), 5, catalogue: catalogue)
     expect report.legend.prefixes() == [entry(label, "/srv/{year}/users/")]
     catalogue += report.added
   }
@@ -145,19 +134,17 @@ test "the ready-made catalogue has nine entries, and can be extended" {
     "doi = https://doi.org/",
   ]
 
-  expect added(nine_in(terms) + nine_in("/srv/staff/"), well_known + [entry("S", "/srv/staff/")])
-    == ["S = /srv/staff/", "dcterms = {terms}"]
-}
-
-fn total_of(report: prefixes.Compaction) -> Int {
-  report.legend.prefixes().sum(prefix => "{prefix}\n".size) + report.forms.sum(form => form.size)
+  expect added(
+    numbered(terms, 9) + numbered("/srv/staff/", 9),
+    well_known + [entry("S", "/srv/staff/")],
+  ) == ["S = /srv/staff/", "dcterms = {terms}"]
 }
 
 test "only the well-known prefixes that pay are declared" {
   rdf = entry("rdf", "http://www.w3.org/1999/02/22-rdf-syntax-ns#")
   rdfs = entry("rdfs", "http://www.w3.org/2000/01/rdf-schema#")
   identifiers =
-    nine_in(rdf.namespace) + nine_in(rdfs.namespace) + ["http://xmlns.com/foaf/0.1/knows"]
+    numbered(rdf.namespace, 9) + numbered(rdfs.namespace, 9) + ["http://xmlns.com/foaf/0.1/knows"]
 
   report = prefixes.compact(identifiers, 5, catalogue: well_known)
   expect report.added == [rdf, rdfs] and total_of(report) == 225
@@ -168,14 +155,14 @@ test "only the well-known prefixes that pay are declared" {
 }
 
 test "a catalogued namespace loses to a longer beginning that saves more" {
-  expect added(nine_in("https://doi.org/10.1038/"), well_known)
+  expect added(numbered("https://doi.org/10.1038/", 9), well_known)
     == ["doi_10 = https://doi.org/10.1038/"]
 }
 
 const whole = Options { keep_namespaces_whole: true }
 
 test "a catalogued namespace can be kept whole, even if its label isn't free" {
-  papers = nine_in("https://doi.org/10.1038/")
+  papers = numbered("https://doi.org/10.1038/", 9)
   report = prefixes.compact(papers, 5, [], whole, well_known)
   expect report.added == [entry("doi", "https://doi.org/")] and report.forms[0] == "doi:10.1038/1"
   expect added(papers + ["DOI:10.1000/182"], well_known, [], whole)
@@ -183,35 +170,39 @@ test "a catalogued namespace can be kept whole, even if its label isn't free" {
 }
 
 test "a namespace is kept whole if it's agreed too, but not if it's only agreed" {
-  (papers, agreed) = (nine_in("https://doi.org/10.1038/"), [entry("paper", "https://doi.org/")])
+  (papers, agreed) = (numbered("https://doi.org/10.1038/", 9), [entry("paper", "https://doi.org/")])
   expect added(papers, well_known, agreed, whole) == []
   expect added(papers, [], agreed, whole) == ["doi = https://doi.org/10.1038/"]
 }
 
 test "a namespace is kept whole even if its own label doesn't pay" {
-  expect added(nine_in("/a/some/long/folder/"), [entry("a_long_label", "/a/")], [], whole) == []
+  expect added(numbered("/a/some/long/folder/", 9), [entry("a_long_label", "/a/")], [], whole) == []
 }
 
 test "a catalogued beginning may be inside a namespace that's kept whole" {
   nature = entry("nature", "https://doi.org/10.1038/")
-  expect added(nine_in(nature.namespace), well_known + [nature], [], whole) == ["{nature}"]
+  expect added(numbered(nature.namespace, 9), well_known + [nature], [], whole) == ["{nature}"]
 }
 
 test "a namespace of any size is kept whole, and one that's only like it isn't" {
   folder = "/" + "-".repeat(each(9, 125, 126, 127, 300))
   catalogue = [entry("K", "{folder}/"), entry("L", "{folder}-/a/")]
-  expect added(nine_in("{folder}/some/users/") + nine_in("{folder}-/users/"), catalogue, [], whole)
-    == ["users = {folder}-/users/", "K = {folder}/"]
+  expect added(
+    numbered("{folder}/some/users/", 9) + numbered("{folder}-/users/", 9),
+    catalogue,
+    [],
+    whole,
+  ) == ["users = {folder}-/users/", "K = {folder}/"]
 }
 
 test "a namespace that doesn't end at a boundary isn't kept whole" {
   catalogue = [entry("x", each("https://doi.org/10.", ""))]
-  expect added(nine_in("https://doi.org/10.1038/"), catalogue, [], whole)
+  expect added(numbered("https://doi.org/10.1038/", 9), catalogue, [], whole)
     == ["doi = https://doi.org/10.1038/"]
 }
 
 test "a beginning that's ruled out doesn't take a name from one that isn't" {
-  identifiers = nine_in("/kept/whole/for/readers/users/") + nine_in("/other/users/")
+  identifiers = numbered("/kept/whole/for/readers/users/", 9) + numbered("/other/users/", 9)
   expect added(identifiers, [entry("K", "/kept/")], [], whole)
     == ["K = /kept/", "users = /other/users/"]
 }
@@ -219,42 +210,43 @@ test "a beginning that's ruled out doesn't take a name from one that isn't" {
 test "http:// and https:// themselves aren't kept whole, but what's catalogued inside them is" {
   web = entry("web", each("http://", "https://"))
   (people, ex) = ("{web.namespace}example.org/people/", entry("ex", "{web.namespace}example.org/"))
-  expect added(nine_in(people), [web], [], whole) == ["people = {people}"]
+  expect added(numbered(people, 9), [web], [], whole) == ["people = {people}"]
 
-  report = prefixes.compact(nine_in(people), 5, [], whole, [web, ex])
+  report = prefixes.compact(numbered(people, 9), 5, [], whole, [web, ex])
   expect report.added == [ex] and report.forms[0] == "ex:people/1"
 }
 
 test "http:// and https:// are still candidates, with their catalogue labels" {
   web = entry("W", each("http://", "https://"))
-  expect added(nine_in(web.namespace), [web], [], whole) == ["{web}"]
+  expect added(numbered(web.namespace, 9), [web], [], whole) == ["{web}"]
 }
 
 test "every other broad namespace is kept whole" {
   (namespace, rest) =
     each(("/srv/", ""), ("ftp://", ""), ("HTTPS://", ""), ("https:/", "/"), ("https:", "//"))
   broad = entry("B", namespace)
-  expect added(nine_in("{namespace}{rest}example.org/people/"), [broad], [], whole) == ["{broad}"]
+  expect added(numbered("{namespace}{rest}example.org/people/", 9), [broad], [], whole)
+    == ["{broad}"]
 }
 
 test "http and https don't pay by forms that would look like web addresses" {
   mirror = entry(each("http", "https"), "/srv/big/mirror/")
-  expect added(nine_in("{mirror.namespace}//"), [mirror], [], whole) == []
+  expect added(numbered("{mirror.namespace}//", 9), [mirror], [], whole) == []
 
   // Each other use saves 15 bytes less the label, so three of them just break even here.
-  identifiers = nine_in("{mirror.namespace}//") + nine_in(mirror.namespace)[..3]
+  identifiers = numbered("{mirror.namespace}//", 9) + numbered(mirror.namespace, 3)
   even = 3 * (15 - mirror.label.size) - mirror.label.size - mirror.namespace.size
   expect added(identifiers, [mirror], [], Options { ..whole, declaration_overhead: even }) == []
 
   options = Options { ..whole, declaration_overhead: even - 1 }
   report = prefixes.compact(identifiers, 5, [], options, [mirror])
   expect report.added == [mirror]
-  expect report.forms == identifiers[..9] + nine_in("{mirror.label}:")[..3]
+  expect report.forms == identifiers[..9] + numbered("{mirror.label}:", 3)
 }
 
 test "a shorter or a longer beginning takes the identifiers that http can't write" {
   mirror = entry("http", "/srv/big/mirror/")
-  identifiers = nine_in(mirror.namespace) + nine_in("{mirror.namespace}//")
+  identifiers = numbered(mirror.namespace, 9) + numbered("{mirror.namespace}//", 9)
   expect added(identifiers, [mirror]) == ["{mirror}", "mirror = /srv/big/mirror///"]
 
   big = entry("B", "/srv/big/")
