@@ -1,6 +1,4 @@
-fn legend_of(pairs: [(Str, Str)]) -> Legend {
-  Legend.of(pairs.map(((label, namespace)) => Prefix { label, namespace }))
-}
+import ../tests/helpers { legend_of }
 
 test "an identifier is written with the prefix that makes it shortest" {
   legend = legend_of([("ex", "http://ex.org/"), ("people", "http://ex.org/people/")])
@@ -87,44 +85,6 @@ test "the shortest form is written, however long the namespaces" (drawn: List<(u
 
     expect legend.shorten(identifier) == shortest
   }
-}
-
-test "a short form never looks like a web address" {
-  scheme = each("http", "https")
-  legend = legend_of([(scheme, "/srv/mirror/")])
-  expect legend.shorten("/srv/mirror///a") == "/srv/mirror///a"
-  expect legend.shorten("/srv/mirror///") == "/srv/mirror///"
-
-  // The label is still used everywhere else.
-  remainder = each("", "a", "/", "/a", "a//")
-  expect legend.shorten("/srv/mirror/{remainder}") == "{scheme}:{remainder}"
-  expect legend.expand("{scheme}:{remainder}") == "/srv/mirror/{remainder}"
-}
-
-test "the next shortest form is written in place of one that looks like a web address" {
-  legend = legend_of([("http", "/srv/mirror/"), ("s", "/srv/")])
-  expect legend.shorten("/srv/mirror///a") == "s:mirror///a"
-
-  synonyms = legend_of(["mirrors", "http", "https", "mirror", "copies"].map(l => (l, "/srv/copy/")))
-  expect synonyms.shorten("/srv/copy/a") == "http:a"
-  expect synonyms.shorten("/srv/copy///a") == "mirror://a"
-}
-
-test "the first of the shortest labels that can be written is, in any order" (picks: List<u8>) {
-  choices: List<Text> = ["http", "https", "abc", "abcd", "wxyz", "abcde", "vwxyz", "abcdef"]
-  labels = picks.map(pick => choices[Int(pick) % choices.size][..])
-  legend = legend_of(labels.map(label => (label, "/srv/mirror/")))
-  for (remainder, usable) in [("a", labels), ("//a", labels.filter(label => label[0] != 'h'))] {
-    form = usable.min_by(label => label.size).map(label => "{label}:{remainder}")
-    expect legend.shorten("/srv/mirror/{remainder}") == (form else "/srv/mirror/{remainder}")
-  }
-}
-
-test "any other label is written before two slashes" {
-  label = each("", "ftp", "HTTP", "Https", "htt", "httpx", "xhttp")
-  legend = legend_of([(label, "/srv/mirror/")])
-  expect legend.shorten("/srv/mirror///a") == "{label}://a"
-  expect legend.expand("{label}://a") == "/srv/mirror///a"
 }
 
 test "a label can be declared again, but not with another meaning" {

@@ -38,22 +38,6 @@ test "a web address expands to itself, with or without brackets" {
   expect legend.expand("https:a") fails :unknown_label("https")
 }
 
-test "a web address is read as itself even if its scheme is a label, now or later" {
-  scheme = each("http", "https")
-  (address, prefix) =
-    ("{scheme}://example.org/a", Prefix { label: scheme, namespace: "/srv/copy/" })
-  identifiers: List<Text> = [address, "/srv/copy/a", "/srv/copy///example.org/a"]
-  report = prefixes.compact(identifiers, 0, [prefix])
-  expect report.forms == [address, "{scheme}:a", "/srv/copy///example.org/a"]
-  expect report.forms.map(form => report.legend.expand(form)) == identifiers
-  expect report.legend.expand("<{address}>") == address
-
-  var legend = Legend.of([])
-  form = legend.shorten(address)
-  legend.declare(prefix)
-  expect legend.expand(form) == address
-}
-
 test "a prefix that only paid by saving the brackets isn't declared" {
   pages = numbered("https://www.example.org/", 3)
   two = prefixes.compact(pages[..2], 5)

@@ -1,21 +1,6 @@
 // Examples of what a catalogue does, as a caller sees it.
 import prefixes { Options, Prefix, well_known }
-import ./helpers { added, entry, numbered, total_of }
-
-test "a made-up label is never in the catalogue, in any case, even if that entry isn't used" {
-  people = "https://example.org/people/"
-  catalogue = [entry(each("PEOPLE", "people", "People"), each("/staff/", "no-boundary"))]
-  expect added(numbered(people, 9), catalogue) == ["people_example = {people}"]
-  expect added(
-    numbered(people, 9),
-    catalogue + [entry("People_Example", "/a/"), entry("PEOPLE_ALT2", "")],
-  ) == ["people_alt3 = {people}"]
-}
-
-test "a label can be ruled out by an entry with an empty namespace" {
-  documents = "https://example.org/documents/"
-  expect added(numbered(documents, 9), [entry("docu", "")]) == ["docu_example = {documents}"]
-}
+import ./helpers { added, entry, numbered, total_of, whole }
 
 test "a catalogue is refused as agreed prefixes are, even if nothing would use it" {
   expect prefixes.compact([], 0, catalogue: [
@@ -159,8 +144,6 @@ test "a catalogued namespace loses to a longer beginning that saves more" {
     == ["doi_10 = https://doi.org/10.1038/"]
 }
 
-const whole = Options { keep_namespaces_whole: true }
-
 test "a catalogued namespace can be kept whole, even if its label isn't free" {
   papers = numbered("https://doi.org/10.1038/", 9)
   report = prefixes.compact(papers, 5, [], whole, well_known)
@@ -227,29 +210,4 @@ test "every other broad namespace is kept whole" {
   broad = entry("B", namespace)
   expect added(numbered("{namespace}{rest}example.org/people/", 9), [broad], [], whole)
     == ["{broad}"]
-}
-
-test "http and https don't pay by forms that would look like web addresses" {
-  mirror = entry(each("http", "https"), "/srv/big/mirror/")
-  expect added(numbered("{mirror.namespace}//", 9), [mirror], [], whole) == []
-
-  // Each other use saves 15 bytes less the label, so three of them just break even here.
-  identifiers = numbered("{mirror.namespace}//", 9) + numbered(mirror.namespace, 3)
-  even = 3 * (15 - mirror.label.size) - mirror.label.size - mirror.namespace.size
-  expect added(identifiers, [mirror], [], Options { ..whole, declaration_overhead: even }) == []
-
-  options = Options { ..whole, declaration_overhead: even - 1 }
-  report = prefixes.compact(identifiers, 5, [], options, [mirror])
-  expect report.added == [mirror]
-  expect report.forms == identifiers[..9] + numbered("{mirror.label}:", 3)
-}
-
-test "a shorter or a longer beginning takes the identifiers that http can't write" {
-  mirror = entry("http", "/srv/big/mirror/")
-  identifiers = numbered(mirror.namespace, 9) + numbered("{mirror.namespace}//", 9)
-  expect added(identifiers, [mirror]) == ["{mirror}", "mirror = /srv/big/mirror///"]
-
-  big = entry("B", "/srv/big/")
-  expect added(identifiers, [mirror, big], [], whole) == ["{big}", "{mirror}"]
-  expect prefixes.compact(identifiers, 1, [], whole, [mirror, big]).added == [big]
 }

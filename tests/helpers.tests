@@ -1,5 +1,7 @@
 // What the examples share.
-import prefixes { Compaction, Options, Prefix }
+import prefixes { Compaction, Legend, Options, Prefix }
+
+pub const whole = Options { keep_namespaces_whole: true }
 
 // Returns the namespace followed by each of the numbers from 1 to count.
 pub fn numbered(namespace: Str, count: Size) -> List<Text> {
@@ -7,6 +9,10 @@ pub fn numbered(namespace: Str, count: Size) -> List<Text> {
 }
 
 pub fn entry(label: Str, namespace: Str) -> Prefix { Prefix { label, namespace } }
+
+pub fn legend_of(pairs: [(Str, Str)]) -> Legend {
+  Legend.of(pairs.map(((label, namespace)) => Prefix { label, namespace }))
+}
 
 // Returns all of a report's declarations, as they're printed.
 pub fn declared(report: Compaction) -> List<Text> {
