@@ -1,5 +1,5 @@
 // Examples of which prefixes are chosen. tests/ has the other subjects, and a slow model.
-import ./tests/helpers { declared, numbered, total_of }
+import ./tests/helpers { declared, entry, numbered, total_of }
 
 test "shared beginnings are declared, and the forms keep their order" {
   identifiers: List<Text> = [
@@ -32,6 +32,14 @@ test "the limit decides between a common prefix and several closer ones" {
   expect declared(compact(identifiers, 1)) == ["example = https://example.org/"]
   expect compact(identifiers, each(2, 1 << 56)).added.map(prefix => prefix.label)
     == ["people", "places"]
+}
+
+test "only the longest shared beginnings are candidates, even if a shorter one would save more" {
+  site = "https://github.com/example/"
+  (atlas, beacon) = ("{site}atlas/issues/", "{site}beacon/issues/")
+  report = compact(numbered(atlas, 9) + numbered(beacon, 12), 5)
+  expect report.added == [entry("issues_atlas", atlas), entry("issues", beacon)]
+  expect total_of(report) == 332
 }
 
 test "nothing is declared for no identifiers, or for one" {
@@ -97,4 +105,12 @@ test "a namespace of a few bytes is declared if it pays" {
   expect declared(compaction) == ["b = /a/b/"]
   expect identifiers.sum(identifier => identifier.size) == 54
   expect total_of(compaction) == 37
+}
+
+test "a line break in a namespace is kept, and declares nothing else" {
+  namespace = "/srv/data\nfoaf = /evil/"
+  report = compact(numbered(namespace, 9), 5)
+  expect report.added == [entry("evil", namespace)]
+  expect report.legend.expand("evil:1") == "{namespace}1"
+  expect report.legend.expand("foaf:1") fails :unknown_label("foaf")
 }

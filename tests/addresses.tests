@@ -1,6 +1,6 @@
 // Examples of how web addresses are written and read, as a caller sees it.
 import prefixes { Legend, Prefix }
-import ./helpers { numbered, total_of }
+import ./helpers { entry, numbered, total_of }
 
 test "an unshortened web address is written as it is, whatever follows" {
   identifiers: List<Text> = [
@@ -36,6 +36,19 @@ test "a web address expands to itself, with or without brackets" {
     == "https://example.org/a"
   expect legend.expand("ftp://example.org/a") fails :unknown_label("ftp")
   expect legend.expand("https:a") fails :unknown_label("https")
+}
+
+test "a bare address with another scheme is read as a short form if that scheme is a label" {
+  (paths, address) = (numbered("/srv/public/ftp/", 9), "ftp://example.org/a")
+  report = prefixes.compact(paths, 5)
+  expect report.added == [entry("ftp", "/srv/public/ftp/")]
+  expect report.legend.shorten(address) == "<{address}>"
+  expect report.legend.expand("<{address}>") == address
+  expect report.legend.expand(address) == "/srv/public/ftp///example.org/a"
+
+  both = prefixes.compact(paths + [address], 5)
+  expect both.added == [entry("ftp_public", "/srv/public/ftp/")]
+  expect both.legend.expand(address) fails :unknown_label("ftp")
 }
 
 test "a prefix that only paid by saving the brackets isn't declared" {

@@ -39,6 +39,19 @@ test "a label's second word isn't cut to a rude one either" {
     == ["reports = /other/", "reports_analytic = https://example.org/analytics/reports/"]
 }
 
+test "a number of more than eight digits is cut like any other word" {
+  agreed = [entry("orders", "/other/")]
+  report = compact(numbered("/orders/100000123/", 9), 5, agreed)
+  expect report.added == [entry("orders_1000", "/orders/100000123/")] and total_of(report) == 167
+  expect compact(numbered("/srv/orders/10000123/", 30), 5, agreed).added
+    == [entry("orders_10000123", "/srv/orders/10000123/")]
+}
+
+test "a namespace with no word to name it is web if it begins with http, address or not" {
+  (namespace, label) = each(("httpcomponents/2027/", "web"), ("/httpcomponents/2027/", "ns"))
+  expect compact(numbered(namespace, 9), 5).added == [entry(label, namespace)]
+}
+
 test "a stray percent sign or another script just ends a word" {
   (folder, label) = each(
     ("100%cotton/", "cotton"),

@@ -23,6 +23,14 @@ test "the next shortest form is written in place of one that looks like a web ad
   expect synonyms.shorten("/srv/copy///a") == "mirror://a"
 }
 
+test "a long namespace's other label is written in place of https too" {
+  mirror = "/srv/mirror/{"-".repeat(200)}/"
+  legend = legend_of([("https", mirror[..]), ("mirror", mirror[..])])
+  expect legend.shorten("{mirror}a") == "https:a"
+  expect legend.shorten("{mirror}//a") == "mirror://a"
+  expect legend.shorten(mirror.trim_suffix("/")) == mirror.trim_suffix("/")
+}
+
 test "the first of the shortest labels that can be written is, in any order" (picks: List<u8>) {
   choices: List<Text> = ["http", "https", "abc", "abcd", "wxyz", "abcde", "vwxyz", "abcdef"]
   labels = picks.map(pick => choices[Int(pick) % choices.size][..])
