@@ -1,4 +1,4 @@
-// Checks the package from outside, against a slow model that's written from SPEC.md and NOTES.md.
+// Checks the package from outside, against a slow model that's written from its documents.
 import prefixes { Options, Prefix }
 
 // So few pieces that identifiers often share beginnings, labels clash and brackets are needed.
@@ -34,20 +34,24 @@ fn Settings.options(self) -> Options {
   }
 }
 
-// An identifier that begins like the one before it, and how many extra times it appears.
-data Drawn { kept: Few, first: Piece, second: Piece?, repeats: Few }
+// A text that begins like the one before it, and how many extra times it appears.
+data Walk<Part> { kept: Few, first: Part, second: Part?, repeats: Few }
 
-fn identifiers_of(drawn: [Drawn]) -> List<Text> {
-  var identifiers = List<Text>(), pieces = List<Str>()
-  for each in drawn {
-    pieces.truncate(each.kept)
-    pieces.push(each.first.text)
-    if each.second is some(second) { pieces.push(second.text) }
-    identifiers.grow_by(each.repeats + 1, pieces.join(""))
+fn texts_of<Part>(walks: [Walk<Part>], text_of: fn(Part) -> Text) -> List<Text> {
+  var texts = List<Text>(), parts = List<Text>()
+  for walk in walks {
+    parts.truncate(walk.kept)
+    parts.push(text_of(walk.first))
+    if walk.second is some(second) { parts.push(text_of(second)) }
+    texts.grow_by(walk.repeats + 1, parts.join(""))
   }
 
-  identifiers
+  texts
 }
+
+type Drawn = Walk<Piece>
+
+fn identifiers_of(drawn: [Drawn]) -> List<Text> { texts_of(drawn, piece => piece.text) }
 
 // An agreed prefix, which is cut from one of the identifiers at any character.
 data Cut { identifier: u8, size: u8 }
@@ -86,6 +90,24 @@ fn total_length(identifiers: [Text], declared: [Prefix], options: Options) -> In
   }
 
   total
+}
+
+// Tries every set of the choices, and returns the shortest total for each limit from 0 to `most`.
+fn shortest_totals(
+  identifiers: [Text],
+  declared: [Prefix],
+  choices: [Prefix],
+  most: Size,
+  options: Options,
+) -> List<Int> {
+  var shortest = List.filled(most + 1, total_length(identifiers, declared, options))
+  if most == 0 { return shortest }
+  for i, choice in choices {
+    totals = shortest_totals(identifiers, declared + [choice], choices[..i], most - 1, options)
+    for others, total in totals { shortest[others + 1] = min(shortest[others + 1], total) }
+  }
+
+  shortest
 }
 
 fn expect_every_rule(
@@ -234,19 +256,7 @@ test "no other choice of shared beginnings is shorter" (
   agreed = agreed_of(cuts, identifiers)
   folders.retain(folder => agreed.all(prefix => prefix.namespace != folder.namespace))
 
-  // The shortest total for each limit.
-  var shortest = [total_length(identifiers, agreed, options); 8]
-  for subset in 0..1 << folders.size {
-    var chosen = List<Prefix>()
-    for i, folder in folders {
-      if (subset >> i) & 1 == 1 { chosen.push(folder) }
-    }
-
-    total = total_length(identifiers, agreed + chosen, options)
-    for limit in chosen.size..8 { shortest[limit] = min(shortest[limit], total) }
-  }
-
-  for limit, total in shortest {
+  for limit, total in shortest_totals(identifiers, agreed, folders, drawn.size, options) {
     declared = prefixes.compact(identifiers, limit, agreed, options).legend.prefixes()
     expect total_length(identifiers, declared, options) == total
   }
@@ -375,26 +385,6 @@ fn candidates_of(
   candidates.keys().filter(namespace => agreed.all(prefix => prefix.namespace != namespace))
 }
 
-// The shortest total with at most `limit` of the choices.
-fn shortest_total(
-  identifiers: [Text],
-  declared: [Prefix],
-  choices: [Prefix],
-  limit: Int,
-  options: Options,
-) -> Int {
-  var shortest = total_length(identifiers, declared, options)
-  if limit == 0 { return shortest }
-  for i, choice in choices {
-    shortest = min(
-      shortest,
-      shortest_total(identifiers, declared + [choice], choices[..i], limit - 1, options),
-    )
-  }
-
-  shortest
-}
-
 fn expect_best_choice(
   identifiers: [Text],
   limit: Size,
@@ -429,7 +419,7 @@ fn expect_best_choice(
   })
 
   expect total_length(identifiers, agreed + added, options)
-    == shortest_total(identifiers, agreed, choices, limit, options)
+    == shortest_totals(identifiers, agreed, choices, limit, options)[limit]
 }
 
 test "every rule holds with a catalogue" (
@@ -454,27 +444,17 @@ table Step | text: Str {
   slashes  | "//"
 }
 
-// A path that begins like the one before it, and how many extra times it appears.
-data Walk { kept: Few, first: Step, second: Step?, repeats: Few }
-
 // One of the folders that a path is in, which is given a label.
 data Labeled { path: u8, depth: u8, is_agreed: Bool }
 
 test "every rule holds with the labels http and https" (
-  walks: [Walk; 7],
+  walks: [Walk<Step>; 7],
   labeled: [Labeled; 3],
   overhead: u8,
   limit: Few,
   keep_namespaces_whole: Bool,
 ) {
-  var identifiers = List<Text>(), steps = List<Str>()
-  for walk in walks {
-    steps.truncate(walk.kept)
-    steps.push(walk.first.text)
-    if walk.second is some(second) { steps.push(second.text) }
-    identifiers.grow_by(walk.repeats + 1, "/srv/shared/{steps.join("")}file")
-  }
-
+  identifiers = texts_of(walks, step => step.text).map(path => "/srv/shared/{path}file")
   options = Options { declaration_overhead: Int(overhead) % 20, keep_namespaces_whole }
   var agreed = List<Prefix>(), catalogue = List<Prefix>()
   for i, label in ["http", "https", "copies"] {
