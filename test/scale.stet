@@ -2,42 +2,14 @@
 // It fails if one takes far longer than it should.
 import prefixes { Options, Prefix }
 import random
-import tasks
-
-// This is some ten times what the slowest call takes.
-const cpu_limit = 30s
-
-fn run(
-  name: Str,
-  identifiers: [Text],
-  limit: Size,
-  agreed: [Prefix] = [],
-  options: Options = Options {},
-  catalogue: [Prefix] = [],
-) -> Size {
-  start = Clock.monotonic()
-  compaction = tasks.isolated(
-    limits: tasks.Limits { cpu: :total(cpu_limit) },
-    () => prefixes.compact(identifiers, limit, agreed, options, catalogue),
-  )
-  elapsed = Clock.monotonic() - start
-
-  for i, form in compaction.forms {
-    if compaction.legend.expand(form) != identifiers[i] { panic("{name}: {form} is wrong") }
-  }
-
-  before = identifiers.sum(identifier => identifier.size)
-  after = compaction.forms.sum(form => form.size)
-  Console.print("{name}: {before} bytes to {after}, {compaction.added.size} added, in {elapsed}")
-  compaction.added.size
-}
+import ./timed { run }
 
 // The search is at its slowest when the limit is large, and yet too small for every prefix that's
 // worth having. So this tries limits all the way up to that number.
 fn sweep(name: Str, identifiers: [Text]) -> Bool {
-  needed = run("{name}, no limit", identifiers, identifiers.size)
+  needed = run("{name}, no limit", identifiers, identifiers.size).size
   [needed / 100, needed / 10, needed / 2, needed - 1].all(
-    limit => 0 < run("{name}, limit {limit}", identifiers, limit) <= limit
+    limit => 0 < run("{name}, limit {limit}", identifiers, limit).size <= limit
   )
 }
 
@@ -77,9 +49,9 @@ fn large_catalogue() -> List<Prefix> {
 // Runs the same call without a catalogue, with one, and with its namespaces kept whole.
 fn compare(name: Str, identifiers: [Text], limit: Size, catalogue: [Prefix]) -> Bool {
   whole = Options { keep_namespaces_whole: true }
-  run("{name}, no catalogue", identifiers, limit) > 0
-    and run("{name}, catalogue", identifiers, limit, catalogue: catalogue) > 0
-    and run("{name}, kept whole", identifiers, limit, [], whole, catalogue) > 0
+  run("{name}, no catalogue", identifiers, limit).size > 0
+    and run("{name}, catalogue", identifiers, limit, catalogue: catalogue).size > 0
+    and run("{name}, kept whole", identifiers, limit, [], whole, catalogue).size > 0
 }
 
 fn main() -> u8 {
@@ -118,17 +90,17 @@ fn main() -> u8 {
     and compare("some web, limit 2000", web[..300_000], 2_000, catalogue)
     and compare("deep", deep, 10, nested)
     and compare("long", long, 10, catalogue)
-    and run("web", web, 20) == 20
-    and run("web, many prefixes", web, 500) == 500
-    and run("web, many agreed", web, 20, agreed) == 20
-    and run("wide", wide, 100) == 100
-    and run("wide, no limit", wide, wide.size) == 100_000
-    and run("nameless", nameless, nameless.size) == 100_000
-    and run("deep", deep, 10) == 10
-    and run("long", long, 10) == 1
-    and run("accented", accented, accented.size) == 100_000
-    and run("marked", marked, 10) == 1
-    and run("invoices", invoices(50_000), 20_000) == 20_000
+    and run("web", web, 20).size == 20
+    and run("web, many prefixes", web, 500).size == 500
+    and run("web, many agreed", web, 20, agreed).size == 20
+    and run("wide", wide, 100).size == 100
+    and run("wide, no limit", wide, wide.size).size == 100_000
+    and run("nameless", nameless, nameless.size).size == 100_000
+    and run("deep", deep, 10).size == 10
+    and run("long", long, 10).size == 1
+    and run("accented", accented, accented.size).size == 100_000
+    and run("marked", marked, 10).size == 1
+    and run("invoices", invoices(50_000), 20_000).size == 20_000
 
   if is_right { 0 } else { 1 }
 }
