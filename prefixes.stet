@@ -11,10 +11,11 @@ must terminate
 part proofs/gaps, proofs/labels, proofs/offers, proofs/rivals
 
 import ./core/catalogue { Catalogue, can_be_kept_whole }
-import ./core/legend { can_write, has_namespace, is_web_scheme, plain_form, shortest_size }
+import ./core/legend { can_write, has_namespace, plain_form, shortest_size }
 import ./core/naming { Namer, is_plain_label, max_label_size }
 import ./core/selection { Candidate, Choice, Length }
 import ./core/tree { Branch, ends_at_boundary }
+import ./core/web_schemes { is_web_scheme }
 
 pub type Prefix = legend.Prefix
 pub type Legend = legend.Legend

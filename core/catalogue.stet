@@ -2,6 +2,7 @@
 
 import ./legend { Legend, Prefix, PrefixError, are_declarable, has_namespace, sizes_to_try }
 import ./tree { Branch, ends_at_boundary }
+import ./web_schemes { is_empty_web_address }
 
 // An ordered list of prefixes in which each label has one meaning.
 pub type Catalogue {
@@ -34,10 +35,8 @@ pub fn Catalogue.has_namespace(self, namespace: Str) -> Bool {
   @namespaces.has(namespace)
 }
 
-// These begin so many identifiers that keeping them whole would rule out most new prefixes.
-const never_whole: List<Text> = ["http://", "https://"]
-
-// Whether the text begins with a catalogued namespace that can be kept whole.
+// Whether the text begins with a catalogued namespace that can be kept whole. An empty web address
+// can't, as it begins so many identifiers that it would rule out most new prefixes.
 pub fn Catalogue.encloses(self, text: Str, boundaries: AsciiSet) -> Bool {
   claim result == any entry in @entries {
     can_be_kept_whole(entry.namespace, boundaries) and text.starts_with(entry.namespace)
@@ -46,7 +45,7 @@ pub fn Catalogue.encloses(self, text: Str, boundaries: AsciiSet) -> Bool {
   for size in sizes_to_try(@legend, text) {
     if 0 < size <= text.size and boundaries.has(text[size - 1]) {
       beginning = text[..size]
-      if @namespaces.has(beginning) and not never_whole.has(beginning) { return true }
+      if @namespaces.has(beginning) and not is_empty_web_address(beginning) { return true }
     }
   }
 

@@ -7,6 +7,7 @@
 //   identifier       if it's none of those
 
 import ./trie { Trie }
+import ./web_schemes { is_web_address, is_web_scheme }
 
 // Up to about this size, it's quicker to look up a beginning of each size than to search a trie.
 const longest_short_namespace = 128
@@ -282,13 +283,8 @@ fn needs_brackets(identifier: Str) -> Bool {
   not is_web_address(identifier) and looks_like_markup(identifier)
 }
 
-fn is_web_address(text: Str) -> Bool { text.starts_with("http://") or text.starts_with("https://") }
-
 // Whether some of this text could be taken for a bracket, or for the colon after a label.
 fn looks_like_markup(text: Str) -> Bool { text.starts_with("<") or text.has(':') }
-
-// Whether a short form with this label could look like a web address.
-pub fn is_web_scheme(label: Str) -> Bool { label == "http" or label == "https" }
 
 // The claims above are written in terms of these definitions.
 

@@ -1,6 +1,7 @@
 // Makes up a memorable label for a namespace, from the words in it.
 
 import ./spelling { is_plainly_spelled, plain_spelling }
+import ./web_schemes { is_web_scheme }
 
 // A longer word is abbreviated, as "wikipedia" is to "wiki".
 const longest_whole_word = 8
@@ -17,7 +18,7 @@ pub const max_label_size = 22
 const word_characters = ascii_set_where(c => c.is_letter() or c.is_digit())
 
 // These are in so many addresses that they say nothing about one.
-const filler_words: List<Text> = ["http", "https", "www", "api", "com", "org", "net", "edu", "gov"]
+const filler_words: List<Text> = ["www", "api", "com", "org", "net", "edu", "gov"]
 
 // Hands out labels, and never the same one twice.
 pub type Namer {
@@ -40,7 +41,7 @@ pub fn Namer.new(boundaries: AsciiSet, take reserved: Set<Text>) -> Namer {
 pub fn Namer.label(edit self, namespace: Str) -> Text {
   claim terminates
   claim is_plain_label(result) and not (old self).has_taken(result)
-  claim not filler_words.has(result)
+  claim not is_web_scheme(result) and not filler_words.has(result)
 
   // So a namespace that couldn't pay with its name couldn't pay with any label that it might get.
   spec plain_name = (old self).name(namespace)
@@ -86,6 +87,7 @@ pub fn Namer.name(self, namespace: Str) -> Text {
 fn name_among(words: [Text], namespace: Str) -> Text {
   proved require every word in words { word.size > 0 }
 
+  // The last rule is looser than is_web_address, so "httpcomponents/2027/" is "web" too.
   words.first_where(starts_like_a_name)
     else words.first_where(word => word[0].is_letter())
     else if namespace.starts_with("http") { "web" } else { "ns" }
@@ -95,7 +97,7 @@ fn name_among(words: [Text], namespace: Str) -> Text {
 // lower-case letters, and abbreviated.
 fn words_nearest_first(namespace: Str, boundaries: AsciiSet) -> List<Text> {
   claim every word in result {
-    0 < word.size <= longest_whole_word and has_plain_bytes(word) and not filler_words.has(word)
+    0 < word.size <= longest_whole_word and has_plain_bytes(word) and not is_skipped(word)
   }
 
   var words = List<Text>()
@@ -107,7 +109,7 @@ fn words_nearest_first(namespace: Str, boundaries: AsciiSet) -> List<Text> {
       if end > at {
         word = abbreviated(plain[at..end]).lower_ascii()
         prove has_plain_bytes(word)  // Without this step, the claim takes a long search to prove.
-        if not filler_words.has(word) { words.push(word) }
+        if not is_skipped(word) { words.push(word) }
       }
 
       at = end + 1
@@ -116,6 +118,10 @@ fn words_nearest_first(namespace: Str, boundaries: AsciiSet) -> List<Text> {
 
   words
 }
+
+// A web scheme says no more than a filler, but skipping it is also what keeps a made-up label from
+// being "http" or "https". The claims on compact need that, as those can't write every identifier.
+fn is_skipped(word: Str) -> Bool { is_web_scheme(word) or filler_words.has(word) }
 
 fn abbreviated(word: Str) -> Str {
   if word.size <= longest_whole_word { return word }
