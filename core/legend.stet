@@ -6,11 +6,8 @@
 //   label:remainder  if it otherwise has a colon
 //   identifier       if it's none of those
 
-import ./trie { Trie }
+import ./namespace_index { NamespaceIndex, Sizes }
 import ./web_schemes { is_web_address, is_web_scheme }
-
-// Up to about this size, it's quicker to look up a beginning of each size than to search a trie.
-const longest_short_namespace = 128
 
 // A label, and the beginning of an identifier that it stands for.
 pub data Prefix { label: Text, namespace: Text }
@@ -53,9 +50,7 @@ pub type Legend {
   // The shortest of a namespace's other labels, apart from "http" and "https". It's written where
   // one of those would make the form look like a web address.
   spare_labels: Map<Text, Text>,
-  // A search tries each size of short namespace, and only the long namespaces that match.
-  short_sizes: List<Size>,
-  long_namespaces: Trie,
+  index: NamespaceIndex,
   // The order in which each size of namespace was first declared, which settles ties.
   ranks: Map<Size, Size>,
 }
@@ -64,13 +59,7 @@ pub type Legend {
   claim every label, namespace in @namespaces {
     @ranks.has(namespace.size) and @labels.get(namespace) is some(best) and best.size <= label.size
   }
-  claim every _, namespace in @namespaces {
-    if namespace.size > longest_short_namespace {
-      @long_namespaces.has(namespace)
-    } else {
-      @short_sizes.has(namespace.size)
-    }
-  }
+  claim every _, namespace in @namespaces { @index.has(namespace) }
   claim every namespace, label in @spare_labels {
     @namespaces.get(label) == namespace and not is_web_scheme(label)
   }
@@ -89,8 +78,7 @@ pub fn Legend.of(prefixes: [Prefix]) -> Legend fails PrefixError {
     namespaces: Map(),
     labels: Map(),
     spare_labels: Map(),
-    short_sizes: [],
-    long_namespaces: Trie.new(),
+    index: NamespaceIndex.new(),
     ranks: Map(),
   }
 
@@ -105,14 +93,12 @@ pub fn declare_all(edit legend: Legend, prefixes: [Prefix], earlier: ProofOnly<L
   claim succeeds == are_declarable(earlier + prefixes)
   claim if succeeds { legend.declares_exactly(earlier + prefixes) }
 
-  namespaces = prefixes.map(prefix => prefix.namespace[..])
-  legend.long_namespaces.add_all(
-    namespaces.filter(namespace => namespace.size > longest_short_namespace)
-  )
+  legend.index.add_all(prefixes.map(prefix => prefix.namespace[..]))
   for at, prefix in prefixes {
     invariant legend.declares_exactly(earlier + prefixes[..at])
 
-    legend.declare(prefix)
+    legend.check(prefix)
+    legend.record(prefix)
   }
 }
 
@@ -130,20 +116,30 @@ pub fn Legend.declare(edit self, prefix: Prefix) fails PrefixError {
     other == prefix.label or @namespace(other) == (old self).namespace(other)
   }
 
-  Prefix { label, namespace } = prefix
-  if looks_like_markup(label) { fail :invalid_label(label) }
-  if @namespaces.get(label) is some(meaning) and meaning != namespace {
-    fail :conflicting_label(label)
+  @check(prefix)
+  @index.add_all([prefix.namespace])
+  @record(prefix)
+}
+
+fn Legend.check(self, prefix: Prefix) fails PrefixError {
+  claim succeeds == @can_declare(prefix)
+
+  if looks_like_markup(prefix.label) { fail :invalid_label(prefix.label) }
+  if @namespaces.get(prefix.label) is some(meaning) and meaning != prefix.namespace {
+    fail :conflicting_label(prefix.label)
+  }
+}
+
+fn Legend.record(edit self, prefix: Prefix) {
+  proved require @can_declare(prefix) and @index.has(prefix.namespace)
+  claim @namespace(prefix.label) == prefix.namespace and identical(@index, old @index)
+  claim every other: Text {
+    other == prefix.label or @namespace(other) == (old self).namespace(other)
   }
 
+  Prefix { label, namespace } = prefix
   @namespaces[label] = namespace
   _ = @ranks.get_or_insert(namespace.size, @ranks.size)
-  if namespace.size > longest_short_namespace {
-    @long_namespaces.add(namespace)
-  } else if not @short_sizes.has(namespace.size) {
-    @short_sizes.push(namespace.size)
-    @short_sizes.sort()
-  }
 
   best = @labels.get(namespace) else {
     @labels[namespace] = label
@@ -185,20 +181,12 @@ pub fn Legend.shorten(self, identifier: Str) -> Text {
     utf8_match(identifier, namespace, 0)
   }
 
-  // Most identifiers are too short for a long namespace, and needn't have the sizes copied.
-  is_short = identifier.size <= longest_short_namespace
-  sizes: [Size] = if is_short { @short_sizes } else { sizes_to_try(self, identifier) }
-
-  prove every _, namespace in @namespaces {
-    if identifier.starts_with(namespace) { sizes.has(namespace.size) }
-  }
-
   // The best form so far has this size, and any label stands for the first `cut` bytes.
   var best_size = identifier.size + if needs_brackets(identifier) { "<>".size } else { 0 }
   var best_label: Str? = none, cut = 0
 
   // The longest go first, so that few of the namespaces around them need to be looked up.
-  for at, size in reverse sizes {
+  for size in @index.sizes_to_try(identifier) {
     invariant if best_label is some(label) {
       @namespaces.get(label) is some(namespace)
         and namespace.size == cut
@@ -210,7 +198,7 @@ pub fn Legend.shorten(self, identifier: Str) -> Text {
     }
 
     invariant every label, namespace in @namespaces {
-      if can_write(identifier, label, namespace) and sizes[at..].has(namespace.size) {
+      if can_write(identifier, label, namespace) and not _rest.remaining().has(namespace.size) {
         best_size <= label.size + 1 + identifier.size - namespace.size
       }
     }
@@ -234,16 +222,15 @@ pub fn Legend.shorten(self, identifier: Str) -> Text {
   form
 }
 
-// Returns the size of each namespace that the text begins with, and of other short ones, in
-// ascending order.
-pub fn sizes_to_try(legend: Legend, text: Str) -> List<Size> {
+// Gives the size of each namespace that the text begins with, and some others.
+pub fn sizes_to_try(legend: Legend, text: Str) -> Sizes {
   claim every label: Text {
     if legend.namespace(label) is some(namespace) and text.starts_with(namespace) {
-      result.has(namespace.size)
+      result.remaining().has(namespace.size)
     }
   }
 
-  legend.short_sizes + legend.long_namespaces.sizes_in(text)
+  legend.index.sizes_to_try(text)
 }
 
 // Returns the namespace's shortest label that can be written before this remainder.
@@ -341,6 +328,11 @@ pub spec fn shortest_size(identifier: Str, prefixes: [Prefix]) -> Int {
   } else {
     others
   }
+}
+
+spec fn Legend.can_declare(self, prefix: Prefix) -> Bool {
+  not looks_like_markup(prefix.label)
+    and if @namespaces.get(prefix.label) is some(meaning) { meaning == prefix.namespace }
 }
 
 // Each of these labels has its meaning, and there are no other labels.
