@@ -45,28 +45,22 @@ pub ExpandError is Shown {
 pub type Legend {
   // The namespace of each label, in the order they were declared.
   namespaces: Map<Text, Text>,
-  // The shortest label of each namespace.
-  labels: Map<Text, Text>,
-  // The shortest of a namespace's other labels, apart from "http" and "https". It's written where
-  // one of those would make the form look like a web address.
-  spare_labels: Map<Text, Text>,
+  // The labels to write for each namespace.
+  labels: Map<Text, Labels>,
   index: NamespaceIndex,
   // The order in which each size of namespace was first declared, which settles ties.
   ranks: Map<Size, Size>,
 }
   claim every label, _ in @namespaces { not looks_like_markup(label) }
-  claim every namespace, label in @labels { @namespaces.get(label) == namespace }
+  claim every _, namespace in @namespaces { @index.has(namespace) and @ranks.has(namespace.size) }
   claim every label, namespace in @namespaces {
-    @ranks.has(namespace.size) and @labels.get(namespace) is some(best) and best.size <= label.size
+    @labels.get(namespace) is some(labels) and labels.do_as_well_as(label)
   }
-  claim every _, namespace in @namespaces { @index.has(namespace) }
-  claim every namespace, label in @spare_labels {
-    @namespaces.get(label) == namespace and not is_web_scheme(label)
-  }
-  claim every label, namespace in @namespaces {
-    is_web_scheme(label)
-      or @labels.get(namespace) == label
-      or (@spare_labels.get(namespace) is some(spare) and spare.size <= label.size)
+  claim every namespace, labels in @labels {
+    @namespaces.get(labels.best) == namespace
+      and if labels.spare is some(spare) {
+        @namespaces.get(spare) == namespace and not is_web_scheme(spare)
+      }
   }
 
 // Declares the prefixes in order. One that's repeated exactly is only declared once.
@@ -77,7 +71,6 @@ pub fn Legend.of(prefixes: [Prefix]) -> Legend fails PrefixError {
   var legend = Legend {
     namespaces: Map(),
     labels: Map(),
-    spare_labels: Map(),
     index: NamespaceIndex.new(),
     ranks: Map(),
   }
@@ -140,18 +133,10 @@ fn Legend.record(edit self, prefix: Prefix) {
   Prefix { label, namespace } = prefix
   @namespaces[label] = namespace
   _ = @ranks.get_or_insert(namespace.size, @ranks.size)
-
-  best = @labels.get(namespace) else {
-    @labels[namespace] = label
-    return
-  }
-
-  if label.size < best.size {
-    if not is_web_scheme(best) { @spare_labels[namespace] = best }
-    @labels[namespace] = label
-  } else if not is_web_scheme(label) {
-    if @spare_labels.get(namespace) is some(spare) and spare.size <= label.size { return }
-    @spare_labels[namespace] = label
+  if edit @labels.get(namespace) is some(labels) {
+    labels.add(label)
+  } else {
+    @labels[namespace] = Labels { best: label, spare: none }
   }
 }
 
@@ -206,7 +191,8 @@ pub fn Legend.shorten(self, identifier: Str) -> Text {
     if identifier.size - size >= best_size { continue }
     namespace = identifier.slice(0, size) else continue
     remainder = identifier[size..]
-    label = @label_for(namespace, remainder) else continue
+    labels = @labels.get(namespace) else continue
+    label = labels.before(remainder) else continue
     form_size = label.size + 1 + remainder.size
     if form_size < best_size
         or (form_size == best_size and best_label is not none and @ranks[size] < @ranks[cut]) {
@@ -233,16 +219,6 @@ pub fn sizes_to_try(legend: Legend, text: Str) -> Sizes {
   legend.index.sizes_to_try(text)
 }
 
-// Returns the namespace's shortest label that can be written before this remainder.
-fn Legend.label_for(self, namespace: Str, remainder: Str) -> Str? {
-  label = try @labels.get(namespace)
-  if is_web_scheme(label) and remainder.starts_with("//") {
-    return try @spare_labels.get(namespace)
-  }
-
-  label
-}
-
 // Returns the identifier that a form stands for.
 pub fn Legend.expand(self, form: Str) -> Text fails ExpandError {
   claim every identifier: Text {
@@ -258,6 +234,33 @@ pub fn Legend.expand(self, form: Str) -> Text fails ExpandError {
   remainder = after_colon else return form
   namespace = @namespace(label) else fail :unknown_label(label)
   namespace + remainder
+}
+
+// Of one namespace's labels, the two that may be written. A tie goes to the one that came first.
+data Labels {
+  // The shortest.
+  best: Text,
+  // The shortest of the others, apart from the web schemes. It's written where the best would make
+  // the form look like a web address.
+  spare: Text?,
+}
+
+fn Labels.add(edit self, label: Str) {
+  if label.size < @best.size {
+    if not is_web_scheme(@best) { @spare = @best }
+    @best = label
+  } else if not is_web_scheme(label) {
+    if @spare is some(spare) and spare.size <= label.size { return }
+    @spare = label
+  }
+}
+
+// Returns the shortest label that can be written before this remainder.
+fn Labels.before(self, remainder: Str) -> Str? {
+  from self
+
+  if is_web_scheme(@best) and remainder.starts_with("//") { return try @spare }
+  @best
 }
 
 pub fn unshortened(identifier: Str) -> Text {
@@ -328,6 +331,14 @@ pub spec fn shortest_size(identifier: Str, prefixes: [Prefix]) -> Int {
   } else {
     others
   }
+}
+
+// Wherever this label could be written, one of the two can, and is no longer.
+spec fn Labels.do_as_well_as(self, label: Str) -> Bool {
+  @best.size <= label.size
+    and (is_web_scheme(label)
+      or @best == label
+      or (@spare is some(spare) and spare.size <= label.size))
 }
 
 spec fn Legend.can_declare(self, prefix: Prefix) -> Bool {
