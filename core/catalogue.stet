@@ -1,38 +1,32 @@
 // The labels that readers know already. Unlike agreed prefixes, they're only declared if they pay.
 
-import ./legend { Legend, Prefix, PrefixError, are_declarable, has_namespace, sizes_to_try }
+import ./legend { Legend, Prefix, PrefixError, are_declarable, has_namespace }
 import ./tree { Branch, ends_at_boundary }
 import ./web_schemes { is_empty_web_address }
 
 // An ordered list of prefixes in which each label has one meaning.
 pub type Catalogue {
   pub readonly entries: List<Prefix>,
-  namespaces: Set<Text>,
-  // The entries again, so that a long text isn't looked up at each of its boundaries.
+  // The same prefixes, for looking namespaces up.
   legend: Legend,
 }
-  claim are_declarable(@entries)
+  claim are_declarable(@entries) and @legend.declares_exactly(@entries)
   claim every namespace: Text {
-    @namespaces.has(namespace) == has_namespace(@entries, namespace)
+    @legend.has_namespace(namespace) == has_namespace(@entries, namespace)
   }
-  claim @legend.declares_exactly(@entries)
 
 // Refuses just what a legend would, whether or not anything would use the entry.
 pub fn Catalogue.of(entries: [Prefix]) -> Catalogue fails PrefixError {
   claim succeeds == are_declarable(entries)
   claim if succeeds { result.entries == entries }
 
-  Catalogue {
-    entries,
-    legend: Legend.of(entries),
-    namespaces: Set.of(entries.map(entry => entry.namespace)),
-  }
+  Catalogue { entries, legend: Legend.of(entries) }
 }
 
 pub fn Catalogue.has_namespace(self, namespace: Str) -> Bool {
   claim result == has_namespace(@entries, namespace)
 
-  @namespaces.has(namespace)
+  @legend.has_namespace(namespace)
 }
 
 // Whether the text begins with a catalogued namespace that can be kept whole. An empty web address
@@ -42,14 +36,10 @@ pub fn Catalogue.encloses(self, text: Str, boundaries: AsciiSet) -> Bool {
     can_be_kept_whole(entry.namespace, boundaries) and text.starts_with(entry.namespace)
   }
 
-  for size in sizes_to_try(@legend, text) {
-    if 0 < size <= text.size and boundaries.has(text[size - 1]) {
-      beginning = text[..size]
-      if @namespaces.has(beginning) and not is_empty_web_address(beginning) { return true }
-    }
-  }
-
-  false
+  @legend.any_namespace_of(
+    text,
+    namespace => is_cut_at_boundary(namespace, boundaries) and not is_empty_web_address(namespace),
+  )
 }
 
 // Returns a branch for each namespace that ends at a boundary and begins some identifier.
@@ -68,26 +58,27 @@ pub fn Catalogue.branches(self, sorted: [Str], boundaries: AsciiSet) -> List<Bra
     }
   }
 
+  namespaces = @legend.all_namespaces()
   var found = List<Branch>()
-  for namespace in @namespaces {
+  for at, namespace in namespaces {
     invariant found.all_distinct(branch => branch.namespace)
-      and every branch in found { not _rest.has(branch.namespace) }
-    invariant every done in @namespaces {
-      if not _rest.has(done)
-          and ends_at_boundary(done, boundaries)
-          and tree.begins_any(done, sorted) {
+      and every branch in found { namespaces[..at].has(branch.namespace) }
+    invariant every done in namespaces[..at] {
+      if ends_at_boundary(done, boundaries) and tree.begins_any(done, sorted) {
         any branch in found { branch.namespace == done }
       }
     }
 
-    last = namespace.bytes.last() else continue
-    if boundaries.has(last) and tree.branch_for(namespace, sorted) is some(branch) {
-      found.push(branch)
-    }
+    if not is_cut_at_boundary(namespace, boundaries) { continue }
+    if tree.branch_for(namespace, sorted) is some(branch) { found.push(branch) }
   }
 
-  prove every entry in @entries { @namespaces.has(entry.namespace) }
+  prove every entry in @entries { namespaces.has(entry.namespace) }
   found
+}
+
+fn is_cut_at_boundary(namespace: Str, boundaries: AsciiSet) -> Bool {
+  namespace.bytes.last() is some(last) and boundaries.has(last)
 }
 
 pub spec fn can_be_kept_whole(namespace: Str, boundaries: AsciiSet) -> Bool {

@@ -6,7 +6,7 @@
 //   label:remainder  if it otherwise has a colon
 //   identifier       if it's none of those
 
-import ./namespace_index { NamespaceIndex, Sizes }
+import ./namespace_index { NamespaceIndex }
 import ./web_schemes { is_web_address, is_web_scheme }
 
 // A label, and the beginning of an identifier that it stands for.
@@ -153,6 +153,39 @@ pub fn Legend.prefixes(self) -> List<Prefix> {
 // Whether any label stands for exactly this namespace.
 pub fn Legend.has_namespace(self, namespace: Str) -> Bool { @labels.has(namespace) }
 
+// Returns each namespace once.
+internal fn Legend.all_namespaces(self) -> List<Str> {
+  claim result.all_distinct(namespace => namespace)
+  claim every namespace: Text { result.has(namespace) == @has_namespace(namespace) }
+
+  @labels.map((namespace, _) => namespace[..])
+}
+
+// Whether the text begins with a namespace that passes the test.
+internal fn Legend.any_namespace_of(self, text: Str, passes: pure fn(Str) -> Bool) -> Bool {
+  claim result == any namespace, _ in @labels { text.starts_with(namespace) and passes(namespace) }
+
+  // Without this step, the claim takes a long search to prove.
+  prove every namespace, _ in @labels {
+    if text.starts_with(namespace) {
+      text.slice(0, namespace.size) == namespace and @index.has(namespace)
+    }
+  } by {
+    utf8_match(text, namespace, 0)
+  }
+
+  for size in @index.sizes_to_try(text) {
+    invariant every namespace, _ in @labels {
+      if text.starts_with(namespace) and passes(namespace) { _rest.remaining().has(namespace.size) }
+    }
+
+    beginning = text.slice(0, size) else continue
+    if passes(beginning) and @has_namespace(beginning) { return true }
+  }
+
+  false
+}
+
 // Returns the shortest form of an identifier. It's left unshortened if no prefix saves anything.
 pub fn Legend.shorten(self, identifier: Str) -> Text {
   claim @reads_as(result, identifier)
@@ -206,17 +239,6 @@ pub fn Legend.shorten(self, identifier: Str) -> Text {
   form = "{label}:{identifier[cut..]}"
   proof only_a_scheme_begins_an_address(label, identifier[cut..], form)
   form
-}
-
-// Gives the size of each namespace that the text begins with, and some others.
-pub fn sizes_to_try(legend: Legend, text: Str) -> Sizes {
-  claim every label: Text {
-    if legend.namespace(label) is some(namespace) and text.starts_with(namespace) {
-      result.remaining().has(namespace.size)
-    }
-  }
-
-  legend.index.sizes_to_try(text)
 }
 
 // Returns the identifier that a form stands for.
