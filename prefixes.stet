@@ -13,7 +13,7 @@ part proofs/gaps, proofs/labels, proofs/offers, proofs/rivals
 import ./core/catalogue { Catalogue, can_be_kept_whole }
 import ./core/legend { can_write, has_namespace, plain_form, shortest_size }
 import ./core/naming { Namer, is_plain_label, max_label_size }
-import ./core/selection { Candidate, Choice, Length }
+import ./core/selection { Choice, Length, PricedRange }
 import ./core/tree { Branch, ends_at_boundary }
 import ./core/web_schemes { is_web_scheme }
 
@@ -149,7 +149,7 @@ pub fn compact(
 }
 
 // A prefix that could be added, and what the selection needs to know about it.
-data Offer { prefix: Prefix, candidate: Candidate }
+data Offer { prefix: Prefix, range: PricedRange }
 
 fn new_prefixes(
   identifiers: [Text],
@@ -314,9 +314,9 @@ fn best_without_gaps(
   claim setting.is_unbeaten(result, offers, limit)
   claim setting.total_with(result) <= setting.total_with([])
 
-  candidates = offers.map(offer => offer.candidate)
-  picks = selection.select(candidates, saved, limit)
-  proof selection.paying_picks_differ(candidates, saved, picks)
+  ranges = offers.map(offer => offer.range)
+  picks = selection.select(ranges, saved, limit)
+  proof selection.paying_picks_differ(ranges, saved, picks)
   picked = picks.map(pick => copy offers[pick].prefix)
   added = picked.sorted_by(prefix => prefix.namespace[..])
   proof picks_carry_over(setting, offers, saved, picks, limit, added)
@@ -479,17 +479,17 @@ fn paying_offers(
     }
 
     label = labels[at] else continue
-    candidate = priced(branch, label.size, options)
-    if candidate.gain_alone(saved) > 0 {
-      offers.push(Offer { prefix: Prefix { label, namespace: branch.namespace }, candidate })
+    range = priced(branch, label.size, options)
+    if range.gain_alone(saved) > 0 {
+      offers.push(Offer { prefix: Prefix { label, namespace: branch.namespace }, range })
     }
   }
 
   offers
 }
 
-fn priced(branch: Branch, label_size: Size, options: Options) -> Candidate {
-  Candidate {
+fn priced(branch: Branch, label_size: Size, options: Options) -> PricedRange {
+  PricedRange {
     start: branch.start,
     end: branch.end,
     saving: branch.namespace.size - label_size - ":".size,

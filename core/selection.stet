@@ -1,4 +1,4 @@
-// Picks the candidates that save the most text, by dynamic programming over their tree.
+// Picks the priced ranges that save the most text, by dynamic programming over their tree.
 //
 // Picking the best one at a time wouldn't do, since a prefix that's the best alone can be a waste
 // once those under it are picked. But what a subtree can gain depends on just two things: how many
@@ -12,12 +12,12 @@ pub type Length = Int where -max_length <= it <= max_length
 
 const max_length = 1 << 58
 
-// A prefix that could be declared. It applies to the identifiers in start..end, each of which it
-// makes `saving` bytes shorter than its plain text, and its declaration takes `cost` bytes.
-pub data Candidate { start: Size, end: Size, saving: Length, cost: Length }
+// What the selection knows of a prefix. It applies to the identifiers in start..end, each of which
+// it makes `saving` bytes shorter than its plain text, and its declaration takes `cost` bytes.
+pub data PricedRange { start: Size, end: Size, saving: Length, cost: Length }
 
 // How much shorter the total is if this is the only pick. saved is as in select.
-pub fn Candidate.gain_alone(self, saved: [Length]) -> i128 {
+pub fn PricedRange.gain_alone(self, saved: [Length]) -> i128 {
   proved require @start <= @end <= saved.size
   claim result == @gain_over(saved, no_saving) and is_bounded(result)
 
@@ -30,32 +30,31 @@ pub fn Candidate.gain_alone(self, saved: [Length]) -> i128 {
   saved[@start..@end].sum(already => i128(max(@saving - already, 0))) - @cost
 }
 
-// Returns the positions of at most `limit` candidates that together save the most. None of them
-// could be dropped without a loss. saved has what each identifier saves with no picks.
+// Returns the positions of at most `limit` ranges that together save the most. None of them could
+// be dropped without a loss. saved has what each identifier saves with no picks.
 //
-// Any two candidates' ranges are nested or apart, and each comes straight after those inside it.
-pub fn select(candidates: [Candidate], saved: [Length], limit: Size) -> List<Size> {
-  proved require is_forest(candidates, saved.size)
+// Any two ranges are nested or apart, and each comes straight after those inside it.
+pub fn select(ranges: [PricedRange], saved: [Length], limit: Size) -> List<Size> {
+  proved require is_forest(ranges, saved.size)
   claim result.size <= limit
-  claim every pick in result { pick < candidates.size }
-  claim all_pay(candidates, saved, result, no_saving)
+  claim every pick in result { pick < ranges.size }
+  claim all_pay(ranges, saved, result, no_saving)
   claim every rival: Choice {
-    if rival.is_among(candidates.size) and rival.picks.size <= limit {
-      gain_of(candidates, saved, rival.picks, no_saving)
-        <= gain_of(candidates, saved, result, no_saving)
+    if rival.is_among(ranges.size) and rival.picks.size <= limit {
+      gain_of(ranges, saved, rival.picks, no_saving) <= gain_of(ranges, saved, result, no_saving)
     }
   }
 
   // The search with no limit is much quicker, so a generous limit shouldn't have to pay for more.
-  unlimited = search(candidates, saved, Budget { slots: 0, slots_per_pick: 0 })
+  unlimited = search(ranges, saved, Budget { slots: 0, slots_per_pick: 0 })
   if unlimited.size <= limit { return unlimited }
-  search(candidates, saved, Budget { slots: limit, slots_per_pick: 1 })
+  search(ranges, saved, Budget { slots: limit, slots_per_pick: 1 })
 }
 
 // How many picks there's room for. If a pick takes no slots, there's room for all.
 data Budget { slots: Size, slots_per_pick: Int } where 0 <= slots_per_pick <= 1
 
-// A set of candidates' positions. Its parts are shared, so joining two sets copies neither.
+// A set of ranges' positions. Its parts are shared, so joining two sets copies neither.
 type Picks = nothing | one(Size) | both(Frozen<Picks>, Frozen<Picks>)
 
 type Plan { gain: i128, picks: Frozen<Picks> }
@@ -65,7 +64,7 @@ type Plan { gain: i128, picks: Frozen<Picks> }
 // stands for any larger number.
 type Plans = List<Plan>
 
-// The plans for some neighboring subtrees. The pool is the candidates in them.
+// The plans for some neighboring subtrees. The pool is the ranges in them.
 type Group { plans: Plans, pool: ProofOnly<List<Int>> }
 
 // Siblings' plans, from left to right, that haven't all been merged yet. A merge makes a new plan
@@ -73,30 +72,29 @@ type Group { plans: Plans, pool: ProofOnly<List<Int>> }
 // and their picks would fill the memory. A pile waits until two groups are of about the same size.
 type Pile = List<Group>
 
-fn search(candidates: [Candidate], saved: [Length], budget: Budget) -> List<Size> {
-  proved require is_forest(candidates, saved.size)
+fn search(ranges: [PricedRange], saved: [Length], budget: Budget) -> List<Size> {
+  proved require is_forest(ranges, saved.size)
   claim budget.slots_for(result.size) <= budget.slots
-  claim every pick in result { pick < candidates.size }
-  claim all_pay(candidates, saved, result, no_saving)
+  claim every pick in result { pick < ranges.size }
+  claim all_pay(ranges, saved, result, no_saving)
   claim every rival: Choice {
-    if rival.is_among(candidates.size) and budget.slots_for(rival.picks.size) <= budget.slots {
-      gain_of(candidates, saved, rival.picks, no_saving)
-        <= gain_of(candidates, saved, result, no_saving)
+    if rival.is_among(ranges.size) and budget.slots_for(rival.picks.size) <= budget.slots {
+      gain_of(ranges, saved, rival.picks, no_saving) <= gain_of(ranges, saved, result, no_saving)
     }
   }
 
-  spec problem = Problem { candidates, saved, budget }
+  spec problem = Problem { ranges, saved, budget }
 
-  parents = parents_of(candidates)
+  parents = parents_of(ranges)
 
   // For each parent, the plans for its children so far. There's one pile for each possible nearest
   // pick: the parent itself, then each of its ancestors in turn, and lastly none.
   var finished = Map<Size, List<Pile>>()
-  for index, _ in candidates {
+  for index, _ in ranges {
     invariant problem.are_finished(finished, index)
 
-    spec parent = parent_of(candidates, index)
-    gains = gains_under_ancestors(candidates, parents, index, saved)
+    spec parent = parent_of(ranges, index)
+    gains = gains_under_ancestors(ranges, parents, index, saved)
     piles = finished.swap_remove(index) else List.filled(gains.size + 1, Pile())
     children = plans_for_children(piles, budget, proof_only(problem), proof_only(index))
     edit siblings = finished.get_or_insert_by(parents[index], () => List.filled(gains.size, Pile()))
@@ -105,7 +103,7 @@ fn search(candidates: [Candidate], saved: [Length], budget: Budget) -> List<Size
     for nearest, gain in gains {
       invariant problem.are_partly_piled(siblings, index, nearest)
 
-      spec floor = floors_at(candidates, parent)[nearest]
+      spec floor = floors_at(ranges, parent)[nearest]
       top = Plan { gain, picks }
       plans = pick_or_skip(top, children[0], children[nearest + 1], budget)
       spec fork = Fork {
@@ -117,94 +115,92 @@ fn search(candidates: [Candidate], saved: [Length], budget: Budget) -> List<Size
 
       proof subtree_is_solved(problem, fork, floor, plans)
       proof subtree_is_apart(problem, index)
-      subtree = Group { plans, pool: proof_only(subtree_of(candidates, index)) }
+      subtree = Group { plans, pool: proof_only(subtree_of(ranges, index)) }
       add_to_pile(edit siblings[nearest], subtree, budget, proof_only(problem), proof_only(floor))
     }
 
     prove problem.are_piled(siblings, parent, index + 1)
   }
 
-  prove every position in 0..candidates.size {
-    under(candidates, candidates.size, candidates.size).has(position)
+  prove every position in 0..ranges.size {
+    under(ranges, ranges.size, ranges.size).has(position)
   } by {
-    root_has_subtree(candidates, position, position)
+    root_has_subtree(ranges, position, position)
   }
 
-  piles = finished.swap_remove(candidates.size) else return []
-  plans = plans_for_children(piles, budget, proof_only(problem), proof_only(candidates.size))[0]
+  piles = finished.swap_remove(ranges.size) else return []
+  plans = plans_for_children(piles, budget, proof_only(problem), proof_only(ranges.size))[0]
   proof last_is_best(problem, plans)
   positions(plans[plans.size - 1].picks)
 }
 
-// Returns the position of each candidate's parent. Those that have none get the root, which is the
+// Returns the position of each range's parent. Those that have none get the root, which is the
 // position after the last.
-fn parents_of(candidates: [Candidate]) -> List<Size> {
-  claim are_parents(result, candidates)
+fn parents_of(ranges: [PricedRange]) -> List<Size> {
+  claim are_parents(result, ranges)
 
   var parents = List<Size>(), orphans = List<Size>()
-  for index, candidate in candidates {
-    invariant parents.size == index and are_orphans(orphans, parents, candidates, index)
+  for index, range in ranges {
+    invariant parents.size == index and are_orphans(orphans, parents, ranges, index)
 
-    while orphans.last() is some(child) and candidates[child].start >= candidate.start {
-      invariant parents.size == index and are_orphans(orphans, parents, candidates, index)
+    while orphans.last() is some(child) and ranges[child].start >= range.start {
+      invariant parents.size == index and are_orphans(orphans, parents, ranges, index)
 
       parents[child] = index
       _ = orphans.pop()
     }
 
-    parents.push(candidates.size)
+    parents.push(ranges.size)
     orphans.push(index)
   }
 
   parents
 }
 
-// Returns what picking a candidate gains if the nearest pick above it is its parent, its
+// Returns what picking a range gains if the nearest pick above it is its parent, its
 // grandparent and so on, and lastly if there's none.
 //
 // Its identifiers are counted as using it even if that ancestor would save more. Such a pick is a
 // loss that's never chosen, and counting it in full keeps the gains under it from being overstated.
 fn gains_under_ancestors(
-  candidates: [Candidate],
+  ranges: [PricedRange],
   parents: [Size],
   index: Size,
   saved: [Length],
 ) -> List<i128> {
-  proved require index < candidates.size and are_parents(parents, candidates)
-  proved require is_forest(candidates, saved.size)
-  spec floors = floors_at(candidates, parent_of(candidates, index))
+  proved require index < ranges.size and are_parents(parents, ranges)
+  proved require is_forest(ranges, saved.size)
+  spec floors = floors_at(ranges, parent_of(ranges, index))
 
   claim terminates
   claim result.size == floors.size and every gain in result { is_bounded(gain) }
-  claim every nearest, gain in result {
-    gain == candidates[index].gain_over(saved, floors[nearest])
-  }
+  claim every nearest, gain in result { gain == ranges[index].gain_over(saved, floors[nearest]) }
 
-  candidate = candidates[index]
-  covered = saved[candidate.start..candidate.end]
-  counts = counts_of(covered, proof_only(candidate))
+  range = ranges[index]
+  covered = saved[range.start..range.end]
+  counts = counts_of(covered, proof_only(range))
 
   var gains = List<i128>(), ancestor = parents[index]
-  while ancestor < candidates.size {
-    invariant floors[gains.size..] == floors_at(candidates, ancestor)
+  while ancestor < ranges.size {
+    invariant floors[gains.size..] == floors_at(ranges, ancestor)
 
-    decreases candidates.size - ancestor
+    decreases ranges.size - ancestor
 
-    floor = candidates[ancestor].saving
-    gains.push(candidate.gain_by_counts(counts, floor))
+    floor = ranges[ancestor].saving
+    gains.push(range.gain_by_counts(counts, floor))
     ancestor = parents[ancestor]
   }
 
-  gains.push(candidate.gain_alone(saved))
+  gains.push(range.gain_alone(saved))
   gains
 }
 
 // Returns how many identifiers save each amount. There are few amounts, so each ancestor is quick.
-fn counts_of(saved: [Length], candidate: ProofOnly<Candidate>) -> Map<Length, Int> {
+fn counts_of(saved: [Length], range: ProofOnly<PricedRange>) -> Map<Length, Int> {
   claim total_count(result.entry_list()) == saved.size and every _, count in result { count >= 0 }
   claim every floor: Length {
-    candidate.steps_over(result.entry_list(), floor)
-      == saved.sum(already => candidate.step_over(already, floor))
+    range.steps_over(result.entry_list(), floor)
+      == saved.sum(already => range.step_over(already, floor))
   }
 
   var counts = Map<Length, Int>()
@@ -212,8 +208,8 @@ fn counts_of(saved: [Length], candidate: ProofOnly<Candidate>) -> Map<Length, In
     invariant total_count(counts.entry_list()) == at
       and every _, count in counts { 0 <= count <= at }
     invariant every floor: Length {
-      candidate.steps_over(counts.entry_list(), floor)
-        == saved[..at].sum(each => candidate.step_over(each, floor))
+      range.steps_over(counts.entry_list(), floor)
+        == saved[..at].sum(each => range.step_over(each, floor))
     }
 
     counts.increment(already)
@@ -222,7 +218,7 @@ fn counts_of(saved: [Length], candidate: ProofOnly<Candidate>) -> Map<Length, In
   counts
 }
 
-fn Candidate.gain_by_counts(self, counts: Map<Length, Int>, floor: Length) -> i128 {
+fn PricedRange.gain_by_counts(self, counts: Map<Length, Int>, floor: Length) -> i128 {
   spec total = total_count(counts.entry_list())
 
   proved require total <= 1 << 56 and every _, count in counts { count >= 0 }
@@ -302,14 +298,14 @@ fn plans_for_children(
   node: ProofOnly<Int>,
 ) -> List<Plans> {
   proved require problem.has_budget(budget)
-  proved require 0 <= node <= problem.candidates.size and problem.are_piled(piles, node, node)
+  proved require 0 <= node <= problem.ranges.size and problem.are_piled(piles, node, node)
   claim problem.are_solved(result, node)
 
-  spec floors = floors_at(problem.candidates, node)
+  spec floors = floors_at(problem.ranges, node)
   var lists = List<Plans>()
   for nearest, pile in take piles {
     invariant lists.size == nearest and every at, plans in lists {
-      problem.is_solved(plans, under(problem.candidates, node, node), floors[at])
+      problem.is_solved(plans, under(problem.ranges, node, node), floors[at])
     }
 
     lists.push(merge_pile(pile, budget, problem, proof_only(floors[nearest])))
@@ -425,20 +421,20 @@ fn positions(picks: Frozen<Picks>) -> List<Size> {
   found
 }
 
-// Each candidate applies to some of the identifiers. It comes after those that are inside it, and
+// Each range applies to some of the identifiers. It comes after those that are inside it, and
 // after those that are wholly before it.
-pub spec fn is_forest(candidates: [Candidate], identifier_count: Int) -> Bool {
-  (every candidate in candidates {
-    candidate.start < candidate.end <= identifier_count and candidate.cost >= 0
+pub spec fn is_forest(ranges: [PricedRange], identifier_count: Int) -> Bool {
+  (every range in ranges {
+    range.start < range.end <= identifier_count and range.cost >= 0
   })
-    and every j in 0..candidates.size {
+    and every j in 0..ranges.size {
       every i in 0..j {
-        candidates[i].end <= candidates[j].start or candidates[i].is_inside(candidates[j])
+        ranges[i].end <= ranges[j].start or ranges[i].is_inside(ranges[j])
       }
     }
 }
 
-pub spec fn Candidate.is_inside(self, outer: Candidate) -> Bool {
+pub spec fn PricedRange.is_inside(self, outer: PricedRange) -> Bool {
   outer.start <= @start and @end <= outer.end
 }
 
@@ -446,45 +442,44 @@ pub spec fn Candidate.is_inside(self, outer: Candidate) -> Bool {
 pub const no_saving = -max_length
 
 // The most that identifier `at` saves: by one of the picks, or else `least`.
-pub spec fn saving_with(candidates: [Candidate], picks: [Int], at: Int, least: Int) -> Int {
+pub spec fn saving_with(ranges: [PricedRange], picks: [Int], at: Int, least: Int) -> Int {
   opaque
 
   claim result >= least
   claim every pick in picks {
-    if applies(candidates, pick, at) { result >= candidates[pick].saving }
+    if applies(ranges, pick, at) { result >= ranges[pick].saving }
   }
 
-  claim result == least or any pick in picks {
-    applies(candidates, pick, at) and result == candidates[pick].saving
-  }
+  claim result == least
+    or any pick in picks { applies(ranges, pick, at) and result == ranges[pick].saving }
 
   last = picks.last() else return least
-  others = saving_with(candidates, picks[..picks.size - 1], at, least)
-  if applies(candidates, last, at) { max(others, candidates[last].saving) } else { others }
+  others = saving_with(ranges, picks[..picks.size - 1], at, least)
+  if applies(ranges, last, at) { max(others, ranges[last].saving) } else { others }
 }
 
-pub spec fn applies(candidates: [Candidate], pick: Int, at: Int) -> Bool {
-  0 <= pick < candidates.size and candidates[pick].start <= at < candidates[pick].end
+pub spec fn applies(ranges: [PricedRange], pick: Int, at: Int) -> Bool {
+  0 <= pick < ranges.size and ranges[pick].start <= at < ranges[pick].end
 }
 
 // What the picks add to the savings, if a pick above them already saves `floor` on each identifier.
-pub spec fn benefit_of(candidates: [Candidate], saved: [Length], picks: [Int], floor: Int) -> Int {
+pub spec fn benefit_of(ranges: [PricedRange], saved: [Length], picks: [Int], floor: Int) -> Int {
   range_list(0, saved.size)
-    .sum(at => saving_with(candidates, picks, at, max(saved[at], floor)) - max(saved[at], floor))
+    .sum(at => saving_with(ranges, picks, at, max(saved[at], floor)) - max(saved[at], floor))
 }
 
-pub spec fn cost_of(candidates: [Candidate], picks: [Int]) -> Int {
-  picks.sum(pick => if 0 <= pick < candidates.size { candidates[pick].cost } else { 0 })
+pub spec fn cost_of(ranges: [PricedRange], picks: [Int]) -> Int {
+  picks.sum(pick => if 0 <= pick < ranges.size { ranges[pick].cost } else { 0 })
 }
 
-pub spec fn gain_of(candidates: [Candidate], saved: [Length], picks: [Int], floor: Int) -> Int {
-  benefit_of(candidates, saved, picks, floor) - cost_of(candidates, picks)
+pub spec fn gain_of(ranges: [PricedRange], saved: [Length], picks: [Int], floor: Int) -> Int {
+  benefit_of(ranges, saved, picks, floor) - cost_of(ranges, picks)
 }
 
 // Without any one of the picks, the gain would be less.
-pub spec fn all_pay(candidates: [Candidate], saved: [Length], picks: [Int], floor: Int) -> Bool {
+pub spec fn all_pay(ranges: [PricedRange], saved: [Length], picks: [Int], floor: Int) -> Bool {
   every at in 0..picks.size {
-    gain_of(candidates, saved, picks.without(at), floor) < gain_of(candidates, saved, picks, floor)
+    gain_of(ranges, saved, picks.without(at), floor) < gain_of(ranges, saved, picks, floor)
   }
 }
 

@@ -5,7 +5,7 @@ part of prefixes
 spec fn prefixes_of(offers: [Offer]) -> [Prefix] { offers.map(offer => offer.prefix) }
 
 spec fn Offer.branch(self) -> Branch {
-  Branch { namespace: @prefix.namespace, start: @candidate.start, end: @candidate.end }
+  Branch { namespace: @prefix.namespace, start: @range.start, end: @range.end }
 }
 
 spec fn Offer.is_fair(self, setting: Setting) -> Bool {
@@ -14,15 +14,15 @@ spec fn Offer.is_fair(self, setting: Setting) -> Bool {
     and @is_priced(setting.sorted, setting.options)
 }
 
-// The candidate says truly what the prefix applies to, saves and costs.
+// The range says truly what the prefix applies to, saves and costs.
 spec fn Offer.is_priced(self, sorted: [Str], options: Options) -> Bool {
   @branch().is_range_in(sorted) and @has_true_sizes(options)
 }
 
 spec fn Offer.has_true_sizes(self, options: Options) -> Bool {
   Prefix { label, namespace } = @prefix
-  @candidate.saving == namespace.size - label.size - 1
-    and @candidate.cost == label.size + namespace.size + options.declaration_overhead
+  @range.saving == namespace.size - label.size - 1
+    and @range.cost == label.size + namespace.size + options.declaration_overhead
 }
 
 spec fn Offer.is_from(self, branches: [Branch], labels: [Text?], options: Options) -> Bool {
@@ -43,7 +43,7 @@ spec fn are_in_order(offers: [Offer]) -> Bool {
   }
 }
 
-spec fn candidates_of(offers: [Offer]) -> [Candidate] { offers.map(offer => offer.candidate) }
+spec fn ranges_of(offers: [Offer]) -> [PricedRange] { offers.map(offer => offer.range) }
 
 spec fn prefixes_at(offers: [Offer], picks: [Int]) -> [Prefix] {
   require every pick in picks { 0 <= pick < offers.size }
@@ -149,20 +149,20 @@ proof fn gain_is_true(setting: Setting, offers: [Offer], saved: [Length], picks:
   require every pick in picks { 0 <= pick < offers.size }
   claim setting.total_with(prefixes_at(offers, picks))
     == setting.total_with([])
-      - selection.gain_of(candidates_of(offers), saved, picks, selection.no_saving)
+      - selection.gain_of(ranges_of(offers), saved, picks, selection.no_saving)
 
   Setting { sorted, declared, options, .. } = setting
   added = prefixes_at(offers, picks)
-  candidates = candidates_of(offers)
+  ranges = ranges_of(offers)
   prove every at in 0..saved.size {
     shortest_size(sorted[at], declared) - shortest_size(sorted[at], declared + added)
-      == selection.saving_with(candidates, picks, at, max(saved[at], selection.no_saving))
+      == selection.saving_with(ranges, picks, at, max(saved[at], selection.no_saving))
         - max(saved[at], selection.no_saving)
   }
 
   prove added.sum(
     prefix => prefix.label.size + prefix.namespace.size + options.declaration_overhead
-  ) == selection.cost_of(candidates, picks)
+  ) == selection.cost_of(ranges, picks)
 }
 
 proof fn prefix_order_is_ignored(setting: Setting, a: [Prefix], b: [Prefix]) {
@@ -208,11 +208,11 @@ proof fn picks_carry_over(
     limit >= 0,
     every pick in picks { 0 <= pick < offers.size }
   require is_permutation(added, prefixes_at(offers, picks))
-  require selection.all_pay(candidates_of(offers), saved, picks, selection.no_saving)
+  require selection.all_pay(ranges_of(offers), saved, picks, selection.no_saving)
   require every rival: Choice {
     if rival.is_among(offers.size) and rival.picks.size <= limit {
-      selection.gain_of(candidates_of(offers), saved, rival.picks, selection.no_saving)
-        <= selection.gain_of(candidates_of(offers), saved, picks, selection.no_saving)
+      selection.gain_of(ranges_of(offers), saved, rival.picks, selection.no_saving)
+        <= selection.gain_of(ranges_of(offers), saved, picks, selection.no_saving)
     }
   }
 

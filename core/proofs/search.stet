@@ -1,20 +1,20 @@
 // Why the search finds the best picks, and why each of them pays.
 //
-// A pool is the candidates in some part of the tree, and a floor is what the nearest pick above
+// A pool is the ranges in some part of the tree, and a floor is what the nearest pick above
 // them saves. Each list of plans that the search makes is solved for its pool and floor.
 
 part of selection
 
-spec data Problem { candidates: List<Candidate>, saved: List<Length>, budget: Budget }
+spec data Problem { ranges: List<PricedRange>, saved: List<Length>, budget: Budget }
 
 spec fn Problem.is_valid(self) -> Bool {
-  is_forest(@candidates, @saved.size) and @saved.size <= 1 << 56
+  is_forest(@ranges, @saved.size) and @saved.size <= 1 << 56
 }
 
 spec fn Problem.has_budget(self, budget: Budget) -> Bool { @is_valid() and @budget == budget }
 
 spec fn Problem.gain(self, picks: [Int], floor: Int) -> Int {
-  gain_of(@candidates, @saved, picks, floor)
+  gain_of(@ranges, @saved, picks, floor)
 }
 
 spec fn Problem.allows(self, picks: [Int], pool: [Int], slots: Int) -> Bool {
@@ -26,7 +26,7 @@ spec fn Problem.is_sound(self, plan: Plan, pool: [Int], floor: Int, slots: Int) 
   picks = listed(plan.picks)
   @allows(picks, pool, slots)
     and plan.gain == @gain(picks, floor)
-    and all_pay(@candidates, @saved, picks, floor)
+    and all_pay(@ranges, @saved, picks, floor)
 }
 
 spec fn Problem.is_unbeaten(self, gain: Int, pool: [Int], floor: Int, slots: Int) -> Bool {
@@ -52,11 +52,11 @@ spec fn Problem.is_solved(self, plans: [Plan], pool: [Int], floor: Int) -> Bool 
 
 // There are solved plans for the node's children, under each possible nearest pick.
 spec fn Problem.are_solved(self, lists: [Plans], node: Int) -> Bool {
-  require 0 <= node <= @candidates.size
+  require 0 <= node <= @ranges.size
 
-  floors = floors_at(@candidates, node)
+  floors = floors_at(@ranges, node)
   lists.size == floors.size and every nearest, plans in lists {
-    @is_solved(plans, under(@candidates, node, node), floors[nearest])
+    @is_solved(plans, under(@ranges, node, node), floors[nearest])
   }
 }
 
@@ -67,7 +67,7 @@ spec fn pool_of(pile: [Group]) -> [Int] {
 
 // The group is solved, and comes after everything in the pile.
 spec fn Problem.fits_on(self, pile: [Group], group: Group, floor: Int) -> Bool {
-  @is_solved(group.plans, group.pool, floor) and are_apart(@candidates, pool_of(pile), group.pool)
+  @is_solved(group.plans, group.pool, floor) and are_apart(@ranges, pool_of(pile), group.pool)
 }
 
 // Each group fits on those before it.
@@ -78,35 +78,35 @@ spec fn Problem.is_pile(self, pile: [Group], floor: Int) -> Bool {
 
 // There's a pile of the node's children before `until`, under each possible nearest pick.
 spec fn Problem.are_piled(self, piles: [Pile], node: Int, until: Int) -> Bool {
-  require 0 <= until <= node <= @candidates.size
+  require 0 <= until <= node <= @ranges.size
 
-  floors = floors_at(@candidates, node)
+  floors = floors_at(@ranges, node)
   piles.size == floors.size and every nearest, pile in piles {
-    @is_pile(pile, floors[nearest]) and pool_of(pile) == under(@candidates, node, until)
+    @is_pile(pile, floors[nearest]) and pool_of(pile) == under(@ranges, node, until)
   }
 }
 
 // The first `done` piles for the top's parent take in the top's subtree, and the others don't yet.
 spec fn Problem.are_partly_piled(self, piles: [Pile], top: Int, done: Int) -> Bool {
-  require 0 <= top < @candidates.size
+  require 0 <= top < @ranges.size
 
-  parent = parent_of(@candidates, top)
-  floors = floors_at(@candidates, parent)
+  parent = parent_of(@ranges, top)
+  floors = floors_at(@ranges, parent)
   piles.size == floors.size and every nearest, pile in piles {
     @is_pile(pile, floors[nearest])
-      and pool_of(pile) == under(@candidates, parent, if nearest < done { top + 1 } else { top })
+      and pool_of(pile) == under(@ranges, parent, if nearest < done { top + 1 } else { top })
   }
 }
 
 // Each node from `until` on has its piles, unless none of its children comes before that.
 spec fn Problem.are_finished(self, finished: Map<Size, List<Pile>>, until: Int) -> Bool {
-  require 0 <= until and @candidates.size <= 1 << 56
+  require 0 <= until and @ranges.size <= 1 << 56
 
-  every node in until..=@candidates.size {
+  every node in until..=@ranges.size {
     if finished.get(node) is some(piles) {
       @are_piled(piles, node, until)
     } else {
-      under(@candidates, node, until).is_empty()
+      under(@ranges, node, until).is_empty()
     }
   }
 }
@@ -145,7 +145,7 @@ proof fn nothing_is_solved(problem: Problem, plans: [Plan], pool: [Int], floor: 
     problem.is_solved(plans, pool, floor)
   }
 
-  benefit_of_nothing(problem.candidates, problem.saved, floor)
+  benefit_of_nothing(problem.ranges, problem.saved, floor)
 }
 
 // Such plans are bounded too, since each gains no less than picking nothing, and no more than the
@@ -159,28 +159,28 @@ proof fn best_are_solved(problem: Problem, plans: [Plan], pool: [Int], floor: In
 
   claim problem.is_solved(plans, pool, floor)
 
-  Problem { candidates, saved, .. } = problem
-  benefit_of_nothing(candidates, saved, floor)
+  Problem { ranges, saved, .. } = problem
+  benefit_of_nothing(ranges, saved, floor)
   prove every slots, plan in plans { 0 <= plan.gain <= max_gain } by {
     use_unbeaten(problem, plan_within(plans, slots).gain, pool, floor, slots, Choice { picks: [] })
-    benefit_is_bounded(candidates, saved, listed(plan.picks), floor)
+    benefit_is_bounded(ranges, saved, listed(plan.picks), floor)
   }
 }
 
 // Two parts of the tree.
 
 proof fn gain_of_parts(problem: Problem, floor: Int, left: [Int], right: [Int]) {
-  require are_apart(problem.candidates, left, right)
+  require are_apart(problem.ranges, left, right)
   claim problem.gain(left + right, floor) == problem.gain(left, floor) + problem.gain(right, floor)
 
-  benefit_of_parts(problem.candidates, problem.saved, floor, left + right, left, right)
+  benefit_of_parts(problem.ranges, problem.saved, floor, left + right, left, right)
 }
 
 proof fn parts_all_pay(problem: Problem, floor: Int, left: [Int], right: [Int]) {
-  require are_apart(problem.candidates, left, right)
-  require all_pay(problem.candidates, problem.saved, left, floor),
-    all_pay(problem.candidates, problem.saved, right, floor)
-  claim all_pay(problem.candidates, problem.saved, left + right, floor)
+  require are_apart(problem.ranges, left, right)
+  require all_pay(problem.ranges, problem.saved, left, floor),
+    all_pay(problem.ranges, problem.saved, right, floor)
+  claim all_pay(problem.ranges, problem.saved, left + right, floor)
 
   prove every at in 0..left.size + right.size {
     problem.gain((left + right).without(at), floor) < problem.gain(left + right, floor)
@@ -197,7 +197,7 @@ proof fn parts_all_pay(problem: Problem, floor: Int, left: [Int], right: [Int]) 
 spec data Parts { left: List<Plan>, left_pool: List<Int>, right: List<Plan>, right_pool: List<Int> }
 
 spec fn Problem.are_parts(self, parts: Parts, floor: Int) -> Bool {
-  are_apart(@candidates, parts.left_pool, parts.right_pool)
+  are_apart(@ranges, parts.left_pool, parts.right_pool)
     and @is_solved(parts.left, parts.left_pool, floor)
     and @is_solved(parts.right, parts.right_pool, floor)
 }
@@ -240,9 +240,9 @@ proof fn share_is_unbeaten(
   on_left = rival.filter(pick => left_pool.has(pick))
   on_right = rival.filter(pick => not left_pool.has(pick))
   prove on_left.size + on_right.size == rival.size
-  prove cost_of(problem.candidates, rival)
-    == cost_of(problem.candidates, on_left) + cost_of(problem.candidates, on_right)
-  benefit_of_parts(problem.candidates, problem.saved, floor, rival, on_left, on_right)
+  prove cost_of(problem.ranges, rival)
+    == cost_of(problem.ranges, on_left) + cost_of(problem.ranges, on_right)
+  benefit_of_parts(problem.ranges, problem.saved, floor, rival, on_left, on_right)
 
   left_needs = problem.budget.slots_for(on_left.size)
   right_needs = problem.budget.slots_for(on_right.size)
@@ -253,18 +253,14 @@ proof fn share_is_unbeaten(
 
 // A subtree shares no identifier with its earlier siblings.
 proof fn subtree_is_apart(problem: Problem, top: Int) {
-  spec candidates = problem.candidates
+  spec ranges = problem.ranges
 
-  require problem.is_valid(), 0 <= top < candidates.size
+  require problem.is_valid(), 0 <= top < ranges.size
 
-  claim are_apart(
-    candidates,
-    under(candidates, parent_of(candidates, top), top),
-    subtree_of(candidates, top),
-  )
+  claim are_apart(ranges, under(ranges, parent_of(ranges, top), top), subtree_of(ranges, top))
 
-  earlier_siblings_are_before(candidates, problem.saved.size, top, top)
-  under_is_inside(candidates, problem.saved.size, top, top)
+  earlier_siblings_are_before(ranges, problem.saved.size, top, top)
+  under_is_inside(ranges, problem.saved.size, top, top)
 }
 
 proof fn parts_are_solved(problem: Problem, parts: Parts, floor: Int, plans: [Plan]) {
@@ -294,37 +290,37 @@ proof fn parts_are_solved(problem: Problem, parts: Parts, floor: Int, plans: [Pl
   best_are_solved(problem, plans, pool, floor)
 }
 
-// A candidate and those under it.
+// A range and those under it.
 
-// A candidate as a plan of its own, and its children's solved plans if it's picked and if it isn't.
+// A range as a plan of its own, and its children's solved plans if it's picked and if it isn't.
 spec data Fork { top: Int, alone: Plan, if_picked: List<Plan>, if_skipped: List<Plan> }
 
 spec fn Problem.is_fork(self, fork: Fork, floor: Int) -> Bool {
   top = fork.top
   @is_valid()
-    and 0 <= top < @candidates.size
+    and 0 <= top < @ranges.size
     and listed(fork.alone.picks) == [top]
-    and fork.alone.gain == @candidates[top].gain_over(@saved, floor)
-    and @is_solved(fork.if_picked, under(@candidates, top, top), @candidates[top].saving)
-    and @is_solved(fork.if_skipped, under(@candidates, top, top), floor)
+    and fork.alone.gain == @ranges[top].gain_over(@saved, floor)
+    and @is_solved(fork.if_picked, under(@ranges, top, top), @ranges[top].saving)
+    and @is_solved(fork.if_skipped, under(@ranges, top, top), floor)
 }
 
 proof fn gain_with_top(problem: Problem, floor: Int, top: Int, rest: [Int]) {
-  require problem.is_valid(), are_inside(problem.candidates, rest, top)
+  require problem.is_valid(), are_inside(problem.ranges, rest, top)
 
-  spec candidate = problem.candidates[top]
-  spec counted = candidate.gain_over(problem.saved, floor) + problem.gain(rest, candidate.saving)
+  spec range = problem.ranges[top]
+  spec counted = range.gain_over(problem.saved, floor) + problem.gain(rest, range.saving)
 
-  claim if floor <= candidate.saving {
+  claim if floor <= range.saving {
     counted == problem.gain([top] + rest, floor)
   } else {
     counted <= problem.gain(rest, floor)
   }
 
-  if floor <= candidate.saving {
-    benefit_with_top(problem.candidates, problem.saved, floor, [top] + rest, top, rest)
+  if floor <= range.saving {
+    benefit_with_top(problem.ranges, problem.saved, floor, [top] + rest, top, rest)
   } else {
-    benefit_with_useless_top(problem.candidates, problem.saved, floor, [top] + rest, top, rest)
+    benefit_with_useless_top(problem.ranges, problem.saved, floor, [top] + rest, top, rest)
   }
 }
 
@@ -332,19 +328,19 @@ proof fn gain_with_top(problem: Problem, floor: Int, top: Int, rest: [Int]) {
 proof fn choice_is_sound(problem: Problem, fork: Fork, floor: Int, plan: Plan, slots: Int) {
   require problem.is_fork(fork, floor), 0 <= slots <= problem.budget.slots
   require is_better_of(plan, fork.alone, fork.if_picked, fork.if_skipped, slots, problem.budget)
-  claim problem.is_sound(plan, subtree_of(problem.candidates, fork.top), floor, slots)
+  claim problem.is_sound(plan, subtree_of(problem.ranges, fork.top), floor, slots)
 
   Fork { top, alone, if_picked, if_skipped } = fork
-  pool = under(problem.candidates, top, top)
-  saving = problem.candidates[top].saving
+  pool = under(problem.ranges, top, top)
+  saving = problem.ranges[top].saving
   left = slots - problem.budget.slots_per_pick
   if left >= 0
       and alone.gain + plan_within(if_picked, left).gain > plan_within(if_skipped, slots).gain {
     rest = listed(plan_within(if_picked, left).picks)
     use_solved(problem, if_picked, pool, saving, left, [])
     use_solved(problem, if_skipped, pool, floor, slots, rest)
-    prove are_inside(problem.candidates, rest, top) by {
-      under_is_inside(problem.candidates, problem.saved.size, top, top)
+    prove are_inside(problem.ranges, rest, top) by {
+      under_is_inside(problem.ranges, problem.saved.size, top, top)
     }
 
     // A top that saved less than the floor would have lost to the rest by themselves.
@@ -361,7 +357,7 @@ proof fn choice_is_sound(problem: Problem, fork: Fork, floor: Int, plan: Plan, s
 
 proof fn choice_is_unbeaten(problem: Problem, fork: Fork, floor: Int, slots: Int, rival: [Int]) {
   require problem.is_fork(fork, floor), slots <= problem.budget.slots
-  require problem.allows(rival, subtree_of(problem.candidates, fork.top), slots)
+  require problem.allows(rival, subtree_of(problem.ranges, fork.top), slots)
 
   spec left = slots - problem.budget.slots_per_pick
 
@@ -370,21 +366,21 @@ proof fn choice_is_unbeaten(problem: Problem, fork: Fork, floor: Int, slots: Int
       and problem.gain(rival, floor) <= fork.alone.gain + plan_within(fork.if_picked, left).gain)
 
   Fork { top, if_picked, if_skipped, .. } = fork
-  pool = under(problem.candidates, top, top)
-  candidate = problem.candidates[top]
+  pool = under(problem.ranges, top, top)
+  range = problem.ranges[top]
   if rival.has(top) {
     rest = rival.filter(pick => pick != top)
     prove rest.size < rival.size and is_union(rival, [top], rest)
-    prove cost_of(problem.candidates, rival) >= candidate.cost + cost_of(problem.candidates, rest)
-    prove are_inside(problem.candidates, rest, top) by {
-      under_is_inside(problem.candidates, problem.saved.size, top, top)
+    prove cost_of(problem.ranges, rival) >= range.cost + cost_of(problem.ranges, rest)
+    prove are_inside(problem.ranges, rest, top) by {
+      under_is_inside(problem.ranges, problem.saved.size, top, top)
     }
 
-    if floor <= candidate.saving {
-      benefit_with_top(problem.candidates, problem.saved, floor, rival, top, rest)
-      use_solved(problem, if_picked, pool, candidate.saving, left, rest)
+    if floor <= range.saving {
+      benefit_with_top(problem.ranges, problem.saved, floor, rival, top, rest)
+      use_solved(problem, if_picked, pool, range.saving, left, rest)
     } else {
-      benefit_with_useless_top(problem.candidates, problem.saved, floor, rival, top, rest)
+      benefit_with_useless_top(problem.ranges, problem.saved, floor, rival, top, rest)
       use_solved(problem, if_skipped, pool, floor, slots, rest)
     }
   } else {
@@ -395,9 +391,9 @@ proof fn choice_is_unbeaten(problem: Problem, fork: Fork, floor: Int, slots: Int
 proof fn subtree_is_solved(problem: Problem, fork: Fork, floor: Int, plans: [Plan]) {
   require problem.is_fork(fork, floor), problem.budget.allows(plans)
   require is_pick_or_skip(plans, fork.alone, fork.if_picked, fork.if_skipped, problem.budget)
-  claim problem.is_solved(plans, subtree_of(problem.candidates, fork.top), floor)
+  claim problem.is_solved(plans, subtree_of(problem.ranges, fork.top), floor)
 
-  pool = subtree_of(problem.candidates, fork.top)
+  pool = subtree_of(problem.ranges, fork.top)
   prove every slots, plan in plans { problem.is_sound(plan, pool, floor, slots) } by {
     choice_is_sound(problem, fork, floor, plan, slots)
   }
@@ -420,8 +416,8 @@ proof fn subtree_is_solved(problem: Problem, fork: Fork, floor: Int, plans: [Pla
 // The whole tree.
 
 proof fn last_is_best(problem: Problem, plans: [Plan]) {
-  spec count = problem.candidates.size
-  spec pool = under(problem.candidates, count, count)
+  spec count = problem.ranges.size
+  spec pool = under(problem.ranges, count, count)
 
   require problem.is_solved(plans, pool, no_saving),
     every position in 0..count { pool.has(position) }
