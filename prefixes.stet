@@ -8,7 +8,7 @@ pub module
 must not panic
 must terminate
 
-part proofs/gaps, proofs/labels, proofs/offers, proofs/rivals
+part proofs/candidates, proofs/gaps, proofs/labels, proofs/offers
 
 import ./core/catalogue { Catalogue, can_be_kept_whole }
 import ./core/legend { can_write, has_namespace, plain_form, shortest_size }
@@ -154,44 +154,44 @@ data Offer { prefix: Prefix, range: PricedRange }
 fn new_prefixes(
   identifiers: [Text],
   limit: Size,
-  agreed: Legend,
+  agreed_legend: Legend,
   catalogue: Catalogue,
   options: Options,
-  declared: ProofOnly<List<Prefix>>,
+  agreed: ProofOnly<List<Prefix>>,
 ) -> List<Prefix> {
-  proved require agreed.declares_exactly(declared)
-  claim all_shorten(identifiers, declared, result, options)
-  claim total_length(identifiers, declared + result, options)
-    <= total_length(identifiers, declared, options)
+  proved require agreed_legend.declares_exactly(agreed)
+  claim all_shorten(identifiers, agreed, result, options)
+  claim total_length(identifiers, agreed + result, options)
+    <= total_length(identifiers, agreed, options)
   claim if limit > 0 {
-    beats_any_one(identifiers, declared, catalogue.entries, result, options)
+    beats_any_one(identifiers, agreed, catalogue.entries, result, options)
   }
 
   claim result.size <= limit
   claim are_distinct(result)
   claim every prefix in result {
     ends_at_boundary(prefix.namespace, options.boundaries)
-      and not has_namespace(declared, prefix.namespace)
+      and not has_namespace(agreed, prefix.namespace)
       and not splits_a_namespace(prefix.namespace, catalogue.entries, options)
-      and is_rightly_labeled(prefix, identifiers, declared, catalogue.entries)
+      and is_rightly_labeled(prefix, identifiers, agreed, catalogue.entries)
   }
 
   var sorted = identifiers.map(identifier => identifier[..])
   sorted.sort()
 
-  saved = savings_of(sorted, agreed, declared)
-  spec setting = Setting { sorted, declared, catalogue: catalogue.entries, options }
-  offers = offers_for(sorted, saved, agreed, catalogue, options, proof_only(setting))
+  saved = savings_of(sorted, agreed_legend, agreed)
+  spec setting = Setting { sorted, agreed, catalogue: catalogue.entries, options }
+  offers = offers_for(sorted, saved, agreed_legend, catalogue, options, proof_only(setting))
   added = best_of(offers, sorted, saved, limit, options, proof_only(setting))
-  proof order_is_ignored(identifiers, sorted, declared, options, added)
+  proof totals_ignore_identifier_order(identifiers, sorted, agreed, options, added)
   prove every prefix in added {
-    is_rightly_labeled(prefix, identifiers, declared, catalogue.entries)
+    is_rightly_labeled(prefix, identifiers, agreed, catalogue.entries)
   } by {
-    labels_ignore_order(setting, identifiers, prefix.namespace)
+    labels_ignore_identifier_order(setting, identifiers, prefix.namespace)
   }
 
   proof if limit > 0 {
-    rivals_are_beaten(setting, identifiers, offers, saved, limit, added)
+    no_one_candidate_is_better(setting, identifiers, offers, saved, limit, added)
   }
 
   added
@@ -227,7 +227,7 @@ fn best_of(
     and setting.options == options
   proved require setting.can_choose_from(offers, saved) and web_schemes_among(offers) <= most_gaps
   claim result.size <= limit and are_distinct(result) and are_among(result, offers)
-  claim all_shorten(setting.sorted, setting.declared, result, setting.options)
+  claim all_shorten(setting.sorted, setting.agreed, result, setting.options)
   claim setting.is_unbeaten(result, offers, limit)
   claim setting.total_with(result) <= setting.total_with([])
   decreases most_gaps
@@ -241,7 +241,7 @@ fn best_of(
   if limit == 0 { return if_skipped }
 
   spec after = setting.with_agreed(prefix)
-  saved_after = saved_with([prefix], sorted, saved, proof_only(setting.declared))
+  saved_after = saved_with([prefix], sorted, saved, proof_only(setting.agreed))
   rest = best_of(others, sorted, saved_after, limit - 1, options, proof_only(after), most_gaps - 1)
   var if_picked: List<Prefix> = [prefix]
   if_picked.extend(rest)
@@ -272,10 +272,10 @@ fn saved_with(
   added: [Prefix],
   sorted: [Str],
   saved: [Length],
-  declared: ProofOnly<List<Prefix>>,
+  agreed: ProofOnly<List<Prefix>>,
 ) -> List<Length> {
-  proved require are_savings(saved, sorted, declared) and legend.are_declarable(added)
-  claim are_savings(result, sorted, declared + added)
+  proved require are_savings(saved, sorted, agreed) and legend.are_declarable(added)
+  claim are_savings(result, sorted, agreed + added)
 
   writer = Legend.of(added) catch _ { never }
   alone = savings_of(sorted, writer, proof_only(added))
@@ -291,10 +291,10 @@ fn net_saving(
   setting: ProofOnly<Setting>,
 ) -> i128 {
   proved require setting.sorted == sorted and setting.options == options
-  proved require are_savings(saved, sorted, setting.declared) and legend.are_declarable(added)
+  proved require are_savings(saved, sorted, setting.agreed) and legend.are_declarable(added)
   claim result == setting.total_as_given() - setting.total_with(added)
 
-  savings = saved_with(added, sorted, saved, proof_only(setting.declared))
+  savings = saved_with(added, sorted, saved, proof_only(setting.agreed))
   cost = added.sum(
     prefix => i128(prefix.label.size) + prefix.namespace.size + options.declaration_overhead
   )
@@ -310,7 +310,7 @@ fn best_without_gaps(
 ) -> List<Prefix> {
   proved require setting.can_choose_from(offers, saved) and setting.are_gapless(offers)
   claim result.size <= limit and are_distinct(result) and are_among(result, offers)
-  claim all_shorten(setting.sorted, setting.declared, result, setting.options)
+  claim all_shorten(setting.sorted, setting.agreed, result, setting.options)
   claim setting.is_unbeaten(result, offers, limit)
   claim setting.total_with(result) <= setting.total_with([])
 
@@ -329,22 +329,22 @@ fn best_without_gaps(
 fn offers_for(
   sorted: [Str],
   saved: [Length],
-  agreed: Legend,
+  agreed_legend: Legend,
   catalogue: Catalogue,
   options: Options,
   setting: ProofOnly<Setting>,
 ) -> List<Offer> {
   proved require tree.is_ascending(sorted) and saved.size == sorted.size
-  proved require setting.is_of(sorted, agreed, catalogue, options)
+  proved require setting.is_of(sorted, agreed_legend, catalogue, options)
   claim every offer in result { offer.is_fair(setting) }
   claim are_in_order(result)
   claim are_distinct(prefixes_of(result))
   claim setting.leaves_none_out(result, saved)
 
-  branches = candidate_branches(sorted, agreed, catalogue, options, setting)
+  branches = candidate_branches(sorted, agreed_legend, catalogue, options, setting)
   schemes = schemes_of(sorted)
-  known = known_labels(catalogue, schemes, agreed, setting)
-  namer = Namer.new(options.boundaries, reserved_labels(schemes, agreed, catalogue, setting))
+  known = known_labels(catalogue, schemes, agreed_legend, setting)
+  namer = Namer.new(options.boundaries, reserved_labels(schemes, agreed_legend, catalogue, setting))
   labels = labels_for(branches, known, saved, namer, options)
 
   proof labels_differ(setting, branches, labels, known, saved)
@@ -357,12 +357,13 @@ fn offers_for(
 // leaves out those that are agreed, or would split a namespace that has to be kept whole.
 fn candidate_branches(
   sorted: [Str],
-  agreed: Legend,
+  agreed_legend: Legend,
   catalogue: Catalogue,
   options: Options,
   setting: ProofOnly<Setting>,
 ) -> List<Branch> {
-  proved require tree.is_ascending(sorted) and setting.is_of(sorted, agreed, catalogue, options)
+  proved require tree.is_ascending(sorted)
+    and setting.is_of(sorted, agreed_legend, catalogue, options)
   claim every branch in result {
     setting.allows(branch.namespace) and branch.is_range_in(sorted)
   }
@@ -392,12 +393,12 @@ fn candidate_branches(
   prove branches.all_distinct(branch => branch.namespace)
   prove setting.has_every_candidate(branches)
   prove every namespace: Text {
-    agreed.has_namespace(namespace) == has_namespace(setting.declared, namespace)
+    agreed_legend.has_namespace(namespace) == has_namespace(setting.agreed, namespace)
   } by {
-    legend.namespace_is_declared(agreed, setting.declared, namespace)
+    legend.namespace_is_declared(agreed_legend, setting.agreed, namespace)
   }
 
-  branches.retain(branch => not agreed.has_namespace(branch.namespace))
+  branches.retain(branch => not agreed_legend.has_namespace(branch.namespace))
   prove every branch in branches { setting.allows(branch.namespace) }
   tree.in_tree_order(branches, proof_only(sorted))
 }
@@ -514,21 +515,22 @@ fn schemes_of(identifiers: [Str]) -> Set<Text> {
 fn known_labels(
   catalogue: Catalogue,
   schemes: Set<Text>,
-  agreed: Legend,
+  agreed_legend: Legend,
   setting: ProofOnly<Setting>,
 ) -> Map<Text, Text> {
-  proved require setting.has_labels(schemes, agreed, catalogue)
+  proved require setting.has_labels(schemes, agreed_legend, catalogue)
   claim every namespace: Text { result.get(namespace) == setting.known_label(namespace) }
 
   var known = Map<Text, Text>()
   for at, entry in catalogue.entries {
     invariant every namespace: Text {
       known.get(namespace)
-        == known_label(namespace, setting.sorted, setting.declared, catalogue.entries[..at])
+        == known_label(namespace, setting.sorted, setting.agreed, catalogue.entries[..at])
     }
 
-    is_taken = agreed.namespace(entry.label) is not none or schemes.has(entry.label.lower_ascii())
-    prove is_taken != is_free(entry.label, setting.sorted, setting.declared)
+    is_taken =
+      agreed_legend.namespace(entry.label) is not none or schemes.has(entry.label.lower_ascii())
+    prove is_taken != is_free(entry.label, setting.sorted, setting.agreed)
     if not is_taken and not known.has(entry.namespace) { known[entry.namespace] = entry.label }
   }
 
@@ -538,21 +540,21 @@ fn known_labels(
 // Returns the labels that mustn't be made up. A made-up label is in lower case.
 fn reserved_labels(
   take schemes: Set<Text>,
-  agreed: Legend,
+  agreed_legend: Legend,
   catalogue: Catalogue,
   setting: ProofOnly<Setting>,
 ) -> Set<Text> {
-  proved require setting.has_labels(schemes, agreed, catalogue)
+  proved require setting.has_labels(schemes, agreed_legend, catalogue)
   claim every label: Text {
     if is_plain_label(label) and not result.has(label) { setting.may_make_up(label) }
   }
 
   var reserved = schemes
-  reserved.extend(agreed.prefixes().map(prefix => prefix.label.lower_ascii()))
+  reserved.extend(agreed_legend.prefixes().map(prefix => prefix.label.lower_ascii()))
   reserved.extend(catalogue.entries.map(entry => entry.label.lower_ascii()))
 
   // Without these steps, the claim takes a long search to prove.
-  prove every prefix in setting.declared { reserved.has(prefix.label.lower_ascii()) }
+  prove every prefix in setting.agreed { reserved.has(prefix.label.lower_ascii()) }
   prove every label: Text {
     if is_plain_label(label) { label.lower_ascii() == label }
   }
@@ -589,27 +591,27 @@ spec fn beats_any_one(
   added: [Prefix],
   options: Options,
 ) -> Bool {
-  every rival: Prefix {
-    if is_rival(rival, identifiers, agreed, catalogue, options) {
+  every prefix: Prefix {
+    if is_labeled_candidate(prefix, identifiers, agreed, catalogue, options) {
       total_length(identifiers, agreed + added, options)
-        <= total_length(identifiers, agreed + [rival], options)
+        <= total_length(identifiers, agreed + [prefix], options)
     }
   }
 }
 
 // A candidate with its known label, or else with one as long as the longest that can be made up.
-spec fn is_rival(
-  rival: Prefix,
+spec fn is_labeled_candidate(
+  prefix: Prefix,
   identifiers: [Text],
   agreed: [Prefix],
   catalogue: [Prefix],
   options: Options,
 ) -> Bool {
-  is_candidate(rival.namespace, identifiers, agreed, catalogue, options)
-    and if known_label(rival.namespace, identifiers, agreed, catalogue) is some(label) {
-      rival.label == label
+  is_candidate(prefix.namespace, identifiers, agreed, catalogue, options)
+    and if known_label(prefix.namespace, identifiers, agreed, catalogue) is some(label) {
+      prefix.label == label
     } else {
-      rival.label.size == max_label_size
+      prefix.label.size == max_label_size
     }
 }
 

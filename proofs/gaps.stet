@@ -24,12 +24,12 @@ spec fn web_schemes_among(offers: [Offer]) -> Int {
 }
 
 spec fn Setting.with_agreed(self, prefix: Prefix) -> Setting {
-  Setting { ..self, declared: @declared + [prefix] }
+  Setting { ..self, agreed: @agreed + [prefix] }
 }
 
 // The bytes of the agreed declarations, and of the identifiers just as they were given.
 spec fn Setting.total_as_given(self) -> Int {
-  total_length([], @declared, @options) + @sorted.sum(identifier => identifier.size)
+  total_length([], @agreed, @options) + @sorted.sum(identifier => identifier.size)
 }
 
 // The offers are this prefix and the others, which are all unlike it.
@@ -81,11 +81,11 @@ proof fn one_way_is_best(
   require setting.is_unbeaten(ways.if_skipped, others, limit)
   require after.is_unbeaten(ways.rest, others, limit - 1)
   require ways.rest.size < limit, are_among(ways.rest, others)
-  require all_shorten(after.sorted, after.declared, ways.rest, after.options)
+  require all_shorten(after.sorted, after.agreed, ways.rest, after.options)
 
   claim if setting.total_with(ways.if_picked) < setting.total_with(ways.if_skipped) {
     setting.is_unbeaten(ways.if_picked, offers, limit)
-      and all_shorten(setting.sorted, setting.declared, ways.if_picked, setting.options)
+      and all_shorten(setting.sorted, setting.agreed, ways.if_picked, setting.options)
   } else {
     setting.is_unbeaten(ways.if_skipped, offers, limit)
   }
@@ -113,7 +113,7 @@ proof fn picked_is_as_agreed(setting: Setting, prefix: Prefix, rest: [Prefix], p
   require is_permutation(picked, [prefix] + rest)
   claim setting.total_with(picked) == setting.with_agreed(prefix).total_with(rest)
 
-  prefix_order_is_ignored(setting, picked, [prefix] + rest)
+  total_ignores_prefix_order(setting, picked, [prefix] + rest)
 }
 
 // A rival may have the prefix several times.
@@ -126,8 +126,8 @@ proof fn once_is_enough(setting: Setting, prefix: Prefix, rival: [Prefix]) {
   claim setting.with_agreed(prefix).total_with(remaining) <= setting.total_with(rival)
 
   prove every identifier in setting.sorted {
-    shortest_size(identifier, setting.declared + [prefix] + remaining)
-      == shortest_size(identifier, setting.declared + rival)
+    shortest_size(identifier, setting.agreed + [prefix] + remaining)
+      == shortest_size(identifier, setting.agreed + rival)
   }
 
   cost_falls(prefix, rival, setting.options)
@@ -148,10 +148,10 @@ proof fn all_picked_pay(setting: Setting, prefix: Prefix, rest: [Prefix], picked
   spec after = setting.with_agreed(prefix)
 
   require is_permutation(picked, [prefix] + rest)
-  require all_shorten(after.sorted, after.declared, rest, after.options)
+  require all_shorten(after.sorted, after.agreed, rest, after.options)
   require setting.total_with(picked) < setting.total_with(rest)
 
-  claim all_shorten(setting.sorted, setting.declared, picked, setting.options)
+  claim all_shorten(setting.sorted, setting.agreed, picked, setting.options)
 
   picked_is_as_agreed(setting, prefix, rest, picked)
   prove every at in 0..picked.size {
@@ -160,7 +160,7 @@ proof fn all_picked_pay(setting: Setting, prefix: Prefix, rest: [Prefix], picked
     if rest.find(picked[at]) is some(same) {
       picked_is_as_agreed(setting, prefix, rest.without(same), picked.without(at))
     } else {
-      prefix_order_is_ignored(setting, picked.without(at), rest)
+      total_ignores_prefix_order(setting, picked.without(at), rest)
     }
   }
 }

@@ -5,16 +5,21 @@
 part of prefixes
 
 spec fn Setting.known_label(self, namespace: Str) -> Text? {
-  known_label(namespace, @sorted, @declared, @catalogue)
+  known_label(namespace, @sorted, @agreed, @catalogue)
 }
 
 spec fn Setting.may_make_up(self, label: Str) -> Bool {
-  is_free(label, @sorted, @declared) and is_made_up(label, @declared, @catalogue)
+  is_free(label, @sorted, @agreed) and is_made_up(label, @agreed, @catalogue)
 }
 
-spec fn Setting.has_labels(self, schemes: Set<Text>, agreed: Legend, catalogue: Catalogue) -> Bool {
+spec fn Setting.has_labels(
+  self,
+  schemes: Set<Text>,
+  agreed_legend: Legend,
+  catalogue: Catalogue,
+) -> Bool {
   are_schemes(schemes, @sorted)
-    and agreed.declares_exactly(@declared)
+    and agreed_legend.declares_exactly(@agreed)
     and @catalogue == catalogue.entries
 }
 
@@ -51,7 +56,7 @@ spec fn Setting.fits(self, branch: Branch, label: Text?, saved: [Length]) -> Boo
     is_rightly_labeled(
       Prefix { label: text, namespace: branch.namespace },
       @sorted,
-      @declared,
+      @agreed,
       @catalogue,
     )
   } else {
@@ -78,12 +83,11 @@ proof fn labels_differ(
   claim are_all_different(labels)
 }
 
-proof fn labels_ignore_order(setting: Setting, identifiers: [Text], namespace: Str) {
+proof fn labels_ignore_identifier_order(setting: Setting, identifiers: [Text], namespace: Str) {
   require is_permutation(setting.sorted, identifiers)
   claim setting.known_label(namespace)
-    == known_label(namespace, identifiers, setting.declared, setting.catalogue)
+    == known_label(namespace, identifiers, setting.agreed, setting.catalogue)
   claim every label: Text {
-    is_free(label, setting.sorted, setting.declared)
-      == is_free(label, identifiers, setting.declared)
+    is_free(label, setting.sorted, setting.agreed) == is_free(label, identifiers, setting.agreed)
   }
 }

@@ -10,7 +10,7 @@ spec fn Offer.branch(self) -> Branch {
 
 spec fn Offer.is_fair(self, setting: Setting) -> Bool {
   setting.allows(@prefix.namespace)
-    and is_rightly_labeled(@prefix, setting.sorted, setting.declared, setting.catalogue)
+    and is_rightly_labeled(@prefix, setting.sorted, setting.agreed, setting.catalogue)
     and @is_priced(setting.sorted, setting.options)
 }
 
@@ -60,7 +60,7 @@ spec fn are_savings(saved: [Length], sorted: [Str], declared: [Prefix]) -> Bool 
 // What the new prefixes are chosen for, and from.
 spec data Setting {
   sorted: List<Text>,
-  declared: List<Prefix>,
+  agreed: List<Prefix>,
   catalogue: List<Prefix>,
   options: Options,
 }
@@ -68,12 +68,12 @@ spec data Setting {
 spec fn Setting.is_of(
   self,
   sorted: [Str],
-  agreed: Legend,
+  agreed_legend: Legend,
   catalogue: Catalogue,
   options: Options,
 ) -> Bool {
   @sorted == sorted
-    and agreed.declares_exactly(@declared)
+    and agreed_legend.declares_exactly(@agreed)
     and @catalogue == catalogue.entries
     and @options == options
 }
@@ -81,16 +81,16 @@ spec fn Setting.is_of(
 // The namespace may have a new prefix.
 spec fn Setting.allows(self, namespace: Str) -> Bool {
   ends_at_boundary(namespace, @options.boundaries)
-    and not has_namespace(@declared, namespace)
+    and not has_namespace(@agreed, namespace)
     and not splits_a_namespace(namespace, @catalogue, @options)
 }
 
 spec fn Setting.total_with(self, added: [Prefix]) -> Int {
-  total_length(@sorted, @declared + added, @options)
+  total_length(@sorted, @agreed + added, @options)
 }
 
 spec fn Setting.is_priced(self, offers: [Offer], saved: [Length]) -> Bool {
-  are_savings(saved, @sorted, @declared)
+  are_savings(saved, @sorted, @agreed)
     and every offer in offers { offer.is_priced(@sorted, @options) }
 }
 
@@ -109,7 +109,7 @@ spec fn are_among(prefixes: [Prefix], offers: [Offer]) -> Bool {
   }
 }
 
-// Any list of prefixes, of any size.
+// Another choice of prefixes, which may be any list of any size.
 spec data Rival { prefixes: List<Prefix> }
 
 // No other choice of offers within the limit makes the total shorter.
@@ -151,11 +151,11 @@ proof fn gain_is_true(setting: Setting, offers: [Offer], saved: [Length], picks:
     == setting.total_with([])
       - selection.gain_of(ranges_of(offers), saved, picks, selection.no_saving)
 
-  Setting { sorted, declared, options, .. } = setting
+  Setting { sorted, agreed, options, .. } = setting
   added = prefixes_at(offers, picks)
   ranges = ranges_of(offers)
   prove every at in 0..saved.size {
-    shortest_size(sorted[at], declared) - shortest_size(sorted[at], declared + added)
+    shortest_size(sorted[at], agreed) - shortest_size(sorted[at], agreed + added)
       == selection.saving_with(ranges, picks, at, max(saved[at], selection.no_saving))
         - max(saved[at], selection.no_saving)
   }
@@ -165,33 +165,32 @@ proof fn gain_is_true(setting: Setting, offers: [Offer], saved: [Length], picks:
   ) == selection.cost_of(ranges, picks)
 }
 
-proof fn prefix_order_is_ignored(setting: Setting, a: [Prefix], b: [Prefix]) {
+proof fn total_ignores_prefix_order(setting: Setting, a: [Prefix], b: [Prefix]) {
   require is_permutation(a, b)
   claim setting.total_with(a) == setting.total_with(b)
 
   prove every identifier in setting.sorted {
-    shortest_size(identifier, setting.declared + a)
-      == shortest_size(identifier, setting.declared + b)
+    shortest_size(identifier, setting.agreed + a) == shortest_size(identifier, setting.agreed + b)
   }
 }
 
-proof fn order_is_ignored(
+proof fn totals_ignore_identifier_order(
   identifiers: [Text],
   sorted: [Text],
-  declared: [Prefix],
+  agreed: [Prefix],
   options: Options,
   added: [Prefix],
 ) {
   require is_permutation(sorted, identifiers)
-  claim all_shorten(identifiers, declared, added, options)
-    == all_shorten(sorted, declared, added, options)
-  claim total_length(identifiers, declared + added, options)
-    == total_length(sorted, declared + added, options)
-  claim total_length(identifiers, declared, options) == total_length(sorted, declared, options)
+  claim all_shorten(identifiers, agreed, added, options)
+    == all_shorten(sorted, agreed, added, options)
+  claim total_length(identifiers, agreed + added, options)
+    == total_length(sorted, agreed + added, options)
+  claim total_length(identifiers, agreed, options) == total_length(sorted, agreed, options)
 
   prove every at in 0..added.size {
-    total_length(identifiers, declared + added.without(at), options)
-      == total_length(sorted, declared + added.without(at), options)
+    total_length(identifiers, agreed + added.without(at), options)
+      == total_length(sorted, agreed + added.without(at), options)
   }
 }
 
@@ -216,7 +215,7 @@ proof fn picks_carry_over(
     }
   }
 
-  claim all_shorten(setting.sorted, setting.declared, added, setting.options)
+  claim all_shorten(setting.sorted, setting.agreed, added, setting.options)
   claim every rival: Choice {
     if rival.is_among(offers.size) and rival.picks.size <= limit {
       setting.total_with(added) <= setting.total_with(prefixes_at(offers, rival.picks))
@@ -226,7 +225,7 @@ proof fn picks_carry_over(
   claim setting.total_with(added) <= setting.total_with([])
 
   picked = prefixes_at(offers, picks)
-  prefix_order_is_ignored(setting, added, picked)
+  total_ignores_prefix_order(setting, added, picked)
   gain_is_true(setting, offers, saved, picks)
   prove every at in 0..added.size {
     setting.total_with(added) < setting.total_with(added.without(at))

@@ -37,7 +37,7 @@ spec fn Setting.label_size(self, namespace: Str) -> Int {
 
 // The namespace is a candidate, and begins some identifier.
 spec fn Setting.could_use(self, namespace: Str) -> Bool {
-  is_candidate(namespace, @sorted, @declared, @catalogue, @options)
+  is_candidate(namespace, @sorted, @agreed, @catalogue, @options)
     and tree.begins_any(namespace, @sorted)
 }
 
@@ -86,7 +86,7 @@ proof fn unused_prefix_saves_nothing(setting: Setting, prefix: Prefix) {
 
 // With a gap, the true gain may be less.
 proof fn gain_for_is_true(setting: Setting, saved: [Length], branch: Branch, prefix: Prefix) {
-  require are_savings(saved, setting.sorted, setting.declared)
+  require are_savings(saved, setting.sorted, setting.agreed)
   require branch.is_range_in(setting.sorted), prefix.namespace == branch.namespace
 
   spec gain = gain_for(branch, prefix.label.size, saved, setting.options)
@@ -97,12 +97,12 @@ proof fn gain_for_is_true(setting: Setting, saved: [Length], branch: Branch, pre
 }
 
 proof fn sizes_fall(setting: Setting, saved: [Length], branch: Branch, prefix: Prefix, until: Int) {
-  require are_savings(saved, setting.sorted, setting.declared), 0 <= until <= saved.size
+  require are_savings(saved, setting.sorted, setting.agreed), 0 <= until <= saved.size
   require branch.is_range_in(setting.sorted), prefix.namespace == branch.namespace
 
-  spec fall = setting.sorted[..until].sum(identifier => shortest_size(identifier, setting.declared))
+  spec fall = setting.sorted[..until].sum(identifier => shortest_size(identifier, setting.agreed))
     - setting.sorted[..until].sum(
-      identifier => shortest_size(identifier, setting.declared + [prefix])
+      identifier => shortest_size(identifier, setting.agreed + [prefix])
     )
   spec priced_fall = saved[min(branch.start, until)..min(branch.end, until)].sum(
     already => max(branch.namespace.size - prefix.label.size - 1 - already, 0)
@@ -114,8 +114,8 @@ proof fn sizes_fall(setting: Setting, saved: [Length], branch: Branch, prefix: P
   if until > 0 { sizes_fall(setting, saved, branch, prefix, until - 1) }
 }
 
-// The best offers are no worse than the rival's own branch, whose label is no longer than its.
-proof fn rivals_are_beaten(
+// The best offers are no worse than the candidate's own offer, whose label is no longer.
+proof fn no_one_candidate_is_better(
   setting: Setting,
   identifiers: [Text],
   offers: [Offer],
@@ -128,9 +128,9 @@ proof fn rivals_are_beaten(
   require setting.leaves_none_out(offers, saved)
   require setting.total_with(added) <= setting.total_with([]),
     setting.is_unbeaten(added, offers, limit)
-  claim beats_any_one(identifiers, setting.declared, setting.catalogue, added, setting.options)
+  claim beats_any_one(identifiers, setting.agreed, setting.catalogue, added, setting.options)
 
-  Setting { sorted, declared, catalogue, options } = setting
+  Setting { sorted, agreed, catalogue, options } = setting
   prove every offer in offers {
     setting.total_with(added) <= setting.total_with([offer.prefix])
       and (setting.known_label(offer.prefix.namespace) == offer.prefix.label
@@ -143,23 +143,26 @@ proof fn rivals_are_beaten(
     gain_for_is_true(setting, saved, offer.branch(), offer.prefix)
   }
 
-  prove every rival: Prefix {
-    if is_rival(rival, identifiers, declared, catalogue, options) {
-      setting.total_with(added) <= total_length(identifiers, declared + [rival], options)
+  prove every prefix: Prefix {
+    if is_labeled_candidate(prefix, identifiers, agreed, catalogue, options) {
+      setting.total_with(added) <= total_length(identifiers, agreed + [prefix], options)
     }
   } by {
-    prove is_candidate(rival.namespace, sorted, declared, catalogue, options)
-    labels_ignore_order(setting, identifiers, rival.namespace)
-    if not tree.begins_any(rival.namespace, sorted) { unused_prefix_saves_nothing(setting, rival) }
-    prove every branch: Branch {
-      if branch.namespace == rival.namespace and branch.is_range_in(sorted) {
-        setting.total_with([rival])
-          >= setting.total_with([]) - gain_for(branch, rival.label.size, saved, options)
-      }
-    } by {
-      gain_for_is_true(setting, saved, branch, rival)
+    prove is_candidate(prefix.namespace, sorted, agreed, catalogue, options)
+    labels_ignore_identifier_order(setting, identifiers, prefix.namespace)
+    if not tree.begins_any(prefix.namespace, sorted) {
+      unused_prefix_saves_nothing(setting, prefix)
     }
 
-    order_is_ignored(identifiers, sorted, declared, options, [rival])
+    prove every branch: Branch {
+      if branch.namespace == prefix.namespace and branch.is_range_in(sorted) {
+        setting.total_with([prefix])
+          >= setting.total_with([]) - gain_for(branch, prefix.label.size, saved, options)
+      }
+    } by {
+      gain_for_is_true(setting, saved, branch, prefix)
+    }
+
+    totals_ignore_identifier_order(identifiers, sorted, agreed, options, [prefix])
   }
 }
