@@ -17,6 +17,7 @@ import ./core/options
 import ./core/selection { Choice, Length, PricedRange }
 import ./core/tree { Branch, ends_at_boundary }
 import ./core/web_schemes { is_web_scheme }
+import ./steps/setting { Setting }
 import ./terms {
   all_shorten, are_distinct, are_unlike, beats_any_one, is_candidate, is_free, is_labeled_candidate,
   is_made_up, is_rightly_labeled, is_scheme, known_label, splits_a_namespace, total_length,
@@ -173,10 +174,9 @@ fn new_prefixes(
   var sorted = identifiers.map(identifier => identifier[..])
   sorted.sort()
 
-  saved = savings_of(sorted, agreed_legend, agreed)
-  spec setting = Setting { sorted, agreed, catalogue: catalogue.entries, options }
-  offers = offers_for(sorted, saved, agreed_legend, catalogue, options, proof_only(setting))
-  added = best_of(offers, sorted, saved, limit, options, proof_only(setting))
+  setting = Setting.new(sorted, agreed, agreed_legend, catalogue, options)
+  offers = offers_for(setting, agreed_legend)
+  added = best_of(setting, offers, limit)
   proof totals_ignore_identifier_order(identifiers, sorted, agreed, options, added)
   prove every prefix in added {
     is_rightly_labeled(prefix, identifiers, agreed, catalogue.entries)
@@ -185,18 +185,10 @@ fn new_prefixes(
   }
 
   proof if limit > 0 {
-    no_one_candidate_is_better(setting, identifiers, offers, saved, limit, added)
+    no_one_candidate_is_better(setting, identifiers, offers, limit, added)
   }
 
   added
-}
-
-// Returns what each identifier saves. That's negative for one that needs brackets.
-fn savings_of(sorted: [Str], writer: Legend, declared: ProofOnly<List<Prefix>>) -> List<Length> {
-  proved require writer.declares_exactly(declared)
-  claim are_savings(result, sorted, declared)
-
-  sorted.map(identifier => identifier.size - writer.shorten(identifier).size)
 }
 
 // An offer has a gap if it can't write every identifier in its range. Only "http" and "https" can
@@ -208,163 +200,99 @@ type GapCount = Int where 0 <= it <= 2
 // The selection can't price an offer that has a gap, so such an offer is tried both ways. That
 // makes at most four searches.
 fn best_of(
+  setting: Setting,
   offers: [Offer],
-  sorted: [Str],
-  saved: [Length],
   limit: Size,
-  options: Options,
-  setting: ProofOnly<Setting>,
   most_gaps: GapCount = 2,
 ) -> List<Prefix> {
-  proved require tree.is_ascending(sorted)
-    and setting.sorted == sorted
-    and setting.options == options
-  proved require setting.can_choose_from(offers, saved) and web_schemes_among(offers) <= most_gaps
+  proved require can_choose_from(setting, offers) and web_schemes_among(offers) <= most_gaps
   claim result.size <= limit and are_distinct(result) and are_among(result, offers)
   claim all_shorten(setting.sorted, setting.agreed, result, setting.options)
-  claim setting.is_unbeaten(result, offers, limit)
+  claim is_unbeaten(setting, result, offers, limit)
   claim setting.total_with(result) <= setting.total_with([])
   decreases most_gaps
 
-  at = offers.find_where(offer => offer.has_gap(sorted))
-    else return best_without_gaps(offers, saved, limit, setting)
+  at = offers.find_where(offer => offer.has_gap(setting))
+    else return best_without_gaps(setting, offers, limit)
   prefix = offers[at].prefix
   others = offers[..at] + offers[at + 1..]
-  proof others_remain(setting, offers, saved, at, others)
-  if_skipped = best_of(others, sorted, saved, limit, options, setting, most_gaps - 1)
+  proof others_remain(setting, offers, at, others)
+  if_skipped = best_of(setting, others, limit, most_gaps - 1)
   if limit == 0 { return if_skipped }
 
-  spec after = setting.with_agreed(prefix)
-  saved_after = saved_with([prefix], sorted, saved, proof_only(setting.agreed))
-  rest = best_of(others, sorted, saved_after, limit - 1, options, proof_only(after), most_gaps - 1)
+  after = setting.with_agreed([prefix])
+  rest = best_of(after, others, limit - 1, most_gaps - 1)
   var if_picked: List<Prefix> = [prefix]
   if_picked.extend(rest)
   if_picked.sort_by(each => each.namespace[..])
   proof picked_is_valid(offers, prefix, others, rest, if_picked)
-  proof one_way_is_best(setting, offers, prefix, others, limit, Ways {
-    if_skipped,
-    rest,
-    if_picked,
-  })
+  spec ways = Ways { prefix, others, if_skipped, rest, if_picked }
+  proof one_way_is_best(setting, after, offers, limit, ways)
 
   // A tie goes to skipping, so that the prefix pays for itself.
-  pays = net_saving(if_picked, sorted, saved, options, setting)
-    > net_saving(if_skipped, sorted, saved, options, setting)
+  pays = setting.net_saving(if_picked) > setting.net_saving(if_skipped)
   if pays { if_picked } else { if_skipped }
 }
 
 // Whether some identifier in its range can't use it, since the form would look like a web address.
-fn Offer.has_gap(self, sorted: [Str]) -> Bool {
-  proved require tree.is_ascending(sorted)
-  claim if result { is_web_scheme(@prefix.label) } else { is_gapless(@prefix, sorted) }
+fn Offer.has_gap(self, setting: Setting) -> Bool {
+  claim if result { is_web_scheme(@prefix.label) } else { is_gapless(@prefix, setting.sorted) }
 
-  is_web_scheme(@prefix.label) and tree.branch_for("{@prefix.namespace}//", sorted) is not none
-}
-
-// Returns what each identifier saves once these prefixes are declared too.
-fn saved_with(
-  added: [Prefix],
-  sorted: [Str],
-  saved: [Length],
-  agreed: ProofOnly<List<Prefix>>,
-) -> List<Length> {
-  proved require are_savings(saved, sorted, agreed) and legend.are_declarable(added)
-  claim are_savings(result, sorted, agreed + added)
-
-  writer = Legend.of(added) catch _ { never }
-  alone = savings_of(sorted, writer, proof_only(added))
-  List.filled_by(sorted.size, i => max(saved[i], alone[i]))
-}
-
-// Returns what all the identifiers would then save, less the new declarations.
-fn net_saving(
-  added: [Prefix],
-  sorted: [Str],
-  saved: [Length],
-  options: Options,
-  setting: ProofOnly<Setting>,
-) -> i128 {
-  proved require setting.sorted == sorted and setting.options == options
-  proved require are_savings(saved, sorted, setting.agreed) and legend.are_declarable(added)
-  claim result == setting.total_as_given() - setting.total_with(added)
-
-  savings = saved_with(added, sorted, saved, proof_only(setting.agreed))
-  cost = added.sum(
-    prefix => i128(prefix.label.size) + prefix.namespace.size + options.declaration_overhead
-  )
-  savings.sum(saving => i128(saving)) - cost
+  is_web_scheme(@prefix.label)
+    and tree.branch_for("{@prefix.namespace}//", setting.sorted) is not none
 }
 
 // This is best_of for offers that the selection can price.
-fn best_without_gaps(
-  offers: [Offer],
-  saved: [Length],
-  limit: Size,
-  setting: ProofOnly<Setting>,
-) -> List<Prefix> {
-  proved require setting.can_choose_from(offers, saved) and setting.are_gapless(offers)
+fn best_without_gaps(setting: Setting, offers: [Offer], limit: Size) -> List<Prefix> {
+  proved require can_choose_from(setting, offers) and are_gapless(setting, offers)
   claim result.size <= limit and are_distinct(result) and are_among(result, offers)
   claim all_shorten(setting.sorted, setting.agreed, result, setting.options)
-  claim setting.is_unbeaten(result, offers, limit)
+  claim is_unbeaten(setting, result, offers, limit)
   claim setting.total_with(result) <= setting.total_with([])
 
   ranges = offers.map(offer => offer.range)
-  picks = selection.select(ranges, saved, limit)
-  proof selection.paying_picks_differ(ranges, saved, picks)
+  picks = selection.select(ranges, setting.saved, limit)
+  proof selection.paying_picks_differ(ranges, setting.saved, picks)
   picked = picks.map(pick => copy offers[pick].prefix)
   added = picked.sorted_by(prefix => prefix.namespace[..])
-  proof picks_carry_over(setting, offers, saved, picks, limit, added)
+  proof picks_carry_over(setting, offers, picks, limit, added)
   proof rivals_have_positions(setting, offers, limit, added)
   added
 }
 
 // Labels each candidate that might pay for itself, and returns them in the tree's order. They're
 // all labeled before any is picked, so that the selection works with their true lengths.
-fn offers_for(
-  sorted: [Str],
-  saved: [Length],
-  agreed_legend: Legend,
-  catalogue: Catalogue,
-  options: Options,
-  setting: ProofOnly<Setting>,
-) -> List<Offer> {
-  proved require tree.is_ascending(sorted) and saved.size == sorted.size
-  proved require setting.is_of(sorted, agreed_legend, catalogue, options)
+fn offers_for(setting: Setting, agreed_legend: Legend) -> List<Offer> {
+  proved require agreed_legend.declares_exactly(setting.agreed)
   claim every offer in result { offer.is_fair(setting) }
   claim are_in_order(result)
   claim are_distinct(prefixes_of(result))
-  claim setting.leaves_none_out(result, saved)
+  claim leaves_none_out(setting, result)
 
-  branches = candidate_branches(sorted, agreed_legend, catalogue, options, setting)
-  schemes = schemes_of(sorted)
-  known = known_labels(catalogue, schemes, agreed_legend, setting)
-  namer = Namer.new(options.boundaries, reserved_labels(schemes, agreed_legend, catalogue, setting))
-  labels = labels_for(branches, known, saved, namer, options)
+  branches = candidate_branches(setting, agreed_legend)
+  schemes = schemes_of(setting.sorted)
+  known = known_labels(setting, agreed_legend, schemes)
+  namer = Namer.new(setting.options.boundaries, reserved_labels(setting, agreed_legend, schemes))
+  labels = labels_for(setting, branches, known, namer)
 
-  proof labels_differ(setting, branches, labels, known, saved)
-  offers = paying_offers(branches, labels, saved, options)
-  proof none_is_left_out(setting, branches, labels, saved, offers)
+  proof labels_differ(setting, branches, labels, known)
+  offers = paying_offers(setting, branches, labels)
+  proof none_is_left_out(setting, branches, labels, offers)
   offers
 }
 
 // Returns the longest shared beginnings and the catalogued namespaces, in the tree's order. It
 // leaves out those that are agreed, or would split a namespace that has to be kept whole.
-fn candidate_branches(
-  sorted: [Str],
-  agreed_legend: Legend,
-  catalogue: Catalogue,
-  options: Options,
-  setting: ProofOnly<Setting>,
-) -> List<Branch> {
-  proved require tree.is_ascending(sorted)
-    and setting.is_of(sorted, agreed_legend, catalogue, options)
+fn candidate_branches(setting: Setting, agreed_legend: Legend) -> List<Branch> {
+  proved require agreed_legend.declares_exactly(setting.agreed)
   claim every branch in result {
-    setting.allows(branch.namespace) and branch.is_range_in(sorted)
+    setting.allows(branch.namespace) and branch.is_range_in(setting.sorted)
   }
 
   claim tree.are_in_tree_order(result) and result.all_distinct(branch => branch.namespace)
-  claim setting.has_every_candidate(result)
+  claim has_every_candidate(setting, result)
 
+  Setting { sorted, catalogue, options, .. } = setting
   var branches = tree.branches(sorted, options.boundaries)
   branches.retain(branch => not catalogue.has_namespace(branch.namespace))
   if options.keep_namespaces_whole {
@@ -373,19 +301,19 @@ fn candidate_branches(
 
   prove branches.all_distinct(branch => branch.namespace)
   prove every branch in branches {
-    not has_namespace(setting.catalogue, branch.namespace)
-      and not splits_a_namespace(branch.namespace, setting.catalogue, options)
+    not has_namespace(catalogue.entries, branch.namespace)
+      and not splits_a_namespace(branch.namespace, catalogue.entries, options)
   }
 
   prove every namespace: Text {
-    if setting.could_use(namespace) and not has_namespace(setting.catalogue, namespace) {
+    if setting.could_use(namespace) and not has_namespace(catalogue.entries, namespace) {
       any branch in branches { branch.namespace == namespace }
     }
   }
 
   branches.append(catalogue.branches(sorted, options.boundaries))
   prove branches.all_distinct(branch => branch.namespace)
-  prove setting.has_every_candidate(branches)
+  prove has_every_candidate(setting, branches)
   prove every namespace: Text {
     agreed_legend.has_namespace(namespace) == has_namespace(setting.agreed, namespace)
   } by {
@@ -400,17 +328,15 @@ fn candidate_branches(
 // Returns each branch's known label. If it has none, one is made up, unless it couldn't pay even
 // with its plain name.
 fn labels_for(
+  setting: Setting,
   branches: [Branch],
   known: Map<Text, Text>,
-  saved: [Length],
   take namer: Namer,
-  options: Options,
 ) -> List<Text?> {
-  proved require every branch in branches { branch.start <= branch.end <= saved.size }
+  proved require every branch in branches { branch.start <= branch.end <= setting.saved.size }
   claim result.size == branches.size and are_made_up_once(result, branches, known)
   claim every at, branch in branches {
-    result[at] is not none
-      or gain_for(branch, (old namer).name(branch.namespace).size, saved, options) <= 0
+    result[at] is not none or setting.gain_for(branch, (old namer).name(branch.namespace).size) <= 0
   }
 
   claim every at, branch in branches { is_label_for(branch, result[at], known, old namer) }
@@ -421,13 +347,13 @@ fn labels_for(
     invariant every entry in ranking { entry.1 < at and not known.has(branches[entry.1].namespace) }
     invariant every done in 0..at {
       known.has(branches[done].namespace)
-        or gain_for(branches[done], namer.name(branches[done].namespace).size, saved, options) <= 0
+        or setting.gain_for(branches[done], namer.name(branches[done].namespace).size) <= 0
         or any entry in ranking { entry.1 == done }
     }
 
     if known.has(branch.namespace) { continue }
     name = namer.name(branch.namespace)
-    potential = priced(branch, name.size, options).gain_alone(saved)
+    potential = setting.price(branch, name.size).gain_alone(setting.saved)
     if potential > 0 { ranking.push((-potential, at)) }
   }
 
@@ -451,18 +377,13 @@ fn labels_for(
 }
 
 // Returns an offer for each branch that would pay for itself with its label.
-fn paying_offers(
-  branches: [Branch],
-  labels: [Text?],
-  saved: [Length],
-  options: Options,
-) -> List<Offer> {
-  proved require every branch in branches { branch.start <= branch.end <= saved.size }
+fn paying_offers(setting: Setting, branches: [Branch], labels: [Text?]) -> List<Offer> {
+  proved require every branch in branches { branch.start <= branch.end <= setting.saved.size }
   proved require tree.are_in_tree_order(branches)
     and labels.size == branches.size
     and are_all_different(labels)
-  claim every offer in result { offer.is_from(branches, labels, options) }
-  claim are_offered(result, branches, labels, branches.size, saved, options)
+  claim every offer in result { offer.is_from(branches, labels, setting.options) }
+  claim are_offered(setting, branches, labels, result)
   claim are_in_order(result) and prefixes_of(result).all_distinct(prefix => prefix.label)
 
   var offers = List<Offer>()
@@ -474,22 +395,13 @@ fn paying_offers(
     }
 
     label = labels[at] else continue
-    range = priced(branch, label.size, options)
-    if range.gain_alone(saved) > 0 {
+    range = setting.price(branch, label.size)
+    if range.gain_alone(setting.saved) > 0 {
       offers.push(Offer { prefix: Prefix { label, namespace: branch.namespace }, range })
     }
   }
 
   offers
-}
-
-fn priced(branch: Branch, label_size: Size, options: Options) -> PricedRange {
-  PricedRange {
-    start: branch.start,
-    end: branch.end,
-    saving: branch.namespace.size - label_size - ":".size,
-    cost: label_size + branch.namespace.size + options.declaration_overhead,
-  }
 }
 
 // These are in lower case. No new label may be one, since a person would take a short form such as
@@ -506,20 +418,16 @@ fn schemes_of(identifiers: [Str]) -> Set<Text> {
 }
 
 // Returns the first free label of each catalogued namespace that has one.
-fn known_labels(
-  catalogue: Catalogue,
-  schemes: Set<Text>,
-  agreed_legend: Legend,
-  setting: ProofOnly<Setting>,
-) -> Map<Text, Text> {
-  proved require setting.has_labels(schemes, agreed_legend, catalogue)
+fn known_labels(setting: Setting, agreed_legend: Legend, schemes: Set<Text>) -> Map<Text, Text> {
+  proved require agreed_legend.declares_exactly(setting.agreed)
+    and are_schemes(schemes, setting.sorted)
   claim every namespace: Text { result.get(namespace) == setting.known_label(namespace) }
 
   var known = Map<Text, Text>()
-  for at, entry in catalogue.entries {
+  for at, entry in setting.catalogue.entries {
     invariant every namespace: Text {
       known.get(namespace)
-        == known_label(namespace, setting.sorted, setting.agreed, catalogue.entries[..at])
+        == known_label(namespace, setting.sorted, setting.agreed, setting.catalogue.entries[..at])
     }
 
     is_taken =
@@ -532,20 +440,16 @@ fn known_labels(
 }
 
 // Returns the labels that mustn't be made up. A made-up label is in lower case.
-fn reserved_labels(
-  take schemes: Set<Text>,
-  agreed_legend: Legend,
-  catalogue: Catalogue,
-  setting: ProofOnly<Setting>,
-) -> Set<Text> {
-  proved require setting.has_labels(schemes, agreed_legend, catalogue)
+fn reserved_labels(setting: Setting, agreed_legend: Legend, take schemes: Set<Text>) -> Set<Text> {
+  proved require agreed_legend.declares_exactly(setting.agreed)
+    and are_schemes(schemes, setting.sorted)
   claim every label: Text {
-    if is_plain_label(label) and not result.has(label) { setting.may_make_up(label) }
+    if is_plain_label(label) and not result.has(label) { may_make_up(setting, label) }
   }
 
   var reserved = schemes
   reserved.extend(agreed_legend.prefixes().map(prefix => prefix.label.lower_ascii()))
-  reserved.extend(catalogue.entries.map(entry => entry.label.lower_ascii()))
+  reserved.extend(setting.catalogue.entries.map(entry => entry.label.lower_ascii()))
 
   // Without these steps, the claim takes a long search to prove.
   prove every prefix in setting.agreed { reserved.has(prefix.label.lower_ascii()) }

@@ -4,23 +4,9 @@
 
 part of prefixes
 
-spec fn Setting.known_label(self, namespace: Str) -> Text? {
-  known_label(namespace, @sorted, @agreed, @catalogue)
-}
-
-spec fn Setting.may_make_up(self, label: Str) -> Bool {
-  is_free(label, @sorted, @agreed) and is_made_up(label, @agreed, @catalogue)
-}
-
-spec fn Setting.has_labels(
-  self,
-  schemes: Set<Text>,
-  agreed_legend: Legend,
-  catalogue: Catalogue,
-) -> Bool {
-  are_schemes(schemes, @sorted)
-    and agreed_legend.declares_exactly(@agreed)
-    and @catalogue == catalogue.entries
+spec fn may_make_up(setting: Setting, label: Str) -> Bool {
+  is_free(label, setting.sorted, setting.agreed)
+    and is_made_up(label, setting.agreed, setting.catalogue.entries)
 }
 
 spec fn are_schemes(schemes: Set<Text>, identifiers: [Str]) -> Bool {
@@ -51,22 +37,18 @@ spec fn are_made_up_once(labels: [Text?], branches: [Branch], known: Map<Text, T
 }
 
 // The branch has its right label, or has none and wouldn't pay with the longest that it might get.
-spec fn Setting.fits(self, branch: Branch, label: Text?, saved: [Length]) -> Bool {
+spec fn fits(setting: Setting, branch: Branch, label: Text?) -> Bool {
   if label is some(text) {
-    is_rightly_labeled(
-      Prefix { label: text, namespace: branch.namespace },
-      @sorted,
-      @agreed,
-      @catalogue,
-    )
+    setting.is_rightly_labeled(Prefix { label: text, namespace: branch.namespace })
   } else {
-    branch.start <= branch.end <= saved.size
-      and gain_for(branch, @label_size(branch.namespace), saved, @options) <= 0
+    branch.start <= branch.end <= setting.saved.size
+      and setting.gain_for(branch, setting.label_size(branch.namespace)) <= 0
   }
 }
 
-spec fn Setting.all_fit(self, branches: [Branch], labels: [Text?], saved: [Length]) -> Bool {
-  labels.size == branches.size and every at, branch in branches { @fits(branch, labels[at], saved) }
+spec fn all_fit(setting: Setting, branches: [Branch], labels: [Text?]) -> Bool {
+  labels.size == branches.size
+    and every at, branch in branches { fits(setting, branch, labels[at]) }
 }
 
 proof fn labels_differ(
@@ -74,19 +56,18 @@ proof fn labels_differ(
   branches: [Branch],
   labels: [Text?],
   known: Map<Text, Text>,
-  saved: [Length],
 ) {
-  require legend.are_declarable(setting.catalogue),
+  require legend.are_declarable(setting.catalogue.entries),
     branches.all_distinct(branch => branch.namespace)
   require every namespace: Text { known.get(namespace) == setting.known_label(namespace) }
-  require setting.all_fit(branches, labels, saved), are_made_up_once(labels, branches, known)
+  require all_fit(setting, branches, labels), are_made_up_once(labels, branches, known)
   claim are_all_different(labels)
 }
 
 proof fn labels_ignore_identifier_order(setting: Setting, identifiers: [Text], namespace: Str) {
   require is_permutation(setting.sorted, identifiers)
   claim setting.known_label(namespace)
-    == known_label(namespace, identifiers, setting.agreed, setting.catalogue)
+    == known_label(namespace, identifiers, setting.agreed, setting.catalogue.entries)
   claim every label: Text {
     is_free(label, setting.sorted, setting.agreed) == is_free(label, identifiers, setting.agreed)
   }

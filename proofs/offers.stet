@@ -10,7 +10,7 @@ spec fn Offer.branch(self) -> Branch {
 
 spec fn Offer.is_fair(self, setting: Setting) -> Bool {
   setting.allows(@prefix.namespace)
-    and is_rightly_labeled(@prefix, setting.sorted, setting.agreed, setting.catalogue)
+    and setting.is_rightly_labeled(@prefix)
     and @is_priced(setting.sorted, setting.options)
 }
 
@@ -51,51 +51,12 @@ spec fn prefixes_at(offers: [Offer], picks: [Int]) -> [Prefix] {
   picks.map(pick => offers[pick].prefix)
 }
 
-spec fn are_savings(saved: [Length], sorted: [Str], declared: [Prefix]) -> Bool {
-  saved.size == sorted.size and every i, identifier in sorted {
-    saved[i] == identifier.size - shortest_size(identifier, declared)
-  }
+spec fn are_priced(setting: Setting, offers: [Offer]) -> Bool {
+  every offer in offers { offer.is_priced(setting.sorted, setting.options) }
 }
 
-// What the new prefixes are chosen for, and from.
-spec data Setting {
-  sorted: List<Text>,
-  agreed: List<Prefix>,
-  catalogue: List<Prefix>,
-  options: Options,
-}
-
-spec fn Setting.is_of(
-  self,
-  sorted: [Str],
-  agreed_legend: Legend,
-  catalogue: Catalogue,
-  options: Options,
-) -> Bool {
-  @sorted == sorted
-    and agreed_legend.declares_exactly(@agreed)
-    and @catalogue == catalogue.entries
-    and @options == options
-}
-
-// The namespace may have a new prefix.
-spec fn Setting.allows(self, namespace: Str) -> Bool {
-  ends_at_boundary(namespace, @options.boundaries)
-    and not has_namespace(@agreed, namespace)
-    and not splits_a_namespace(namespace, @catalogue, @options)
-}
-
-spec fn Setting.total_with(self, added: [Prefix]) -> Int {
-  total_length(@sorted, @agreed + added, @options)
-}
-
-spec fn Setting.is_priced(self, offers: [Offer], saved: [Length]) -> Bool {
-  are_savings(saved, @sorted, @agreed)
-    and every offer in offers { offer.is_priced(@sorted, @options) }
-}
-
-spec fn Setting.can_choose_from(self, offers: [Offer], saved: [Length]) -> Bool {
-  @is_priced(offers, saved)
+spec fn can_choose_from(setting: Setting, offers: [Offer]) -> Bool {
+  are_priced(setting, offers)
     and are_in_order(offers)
     and are_distinct(prefixes_of(offers))
     and every offer in offers {
@@ -113,10 +74,10 @@ spec fn are_among(prefixes: [Prefix], offers: [Offer]) -> Bool {
 spec data Rival { prefixes: List<Prefix> }
 
 // No other choice of offers within the limit makes the total shorter.
-spec fn Setting.is_unbeaten(self, added: [Prefix], offers: [Offer], limit: Int) -> Bool {
+spec fn is_unbeaten(setting: Setting, added: [Prefix], offers: [Offer], limit: Int) -> Bool {
   every rival: Rival {
     if are_among(rival.prefixes, offers) and rival.prefixes.size <= limit {
-      @total_with(added) <= @total_with(rival.prefixes)
+      setting.total_with(added) <= setting.total_with(rival.prefixes)
     }
   }
 }
@@ -128,7 +89,7 @@ proof fn rivals_have_positions(setting: Setting, offers: [Offer], limit: Int, ad
     }
   }
 
-  claim setting.is_unbeaten(added, offers, limit)
+  claim is_unbeaten(setting, added, offers, limit)
 
   prove every rival: Rival {
     if are_among(rival.prefixes, offers) and rival.prefixes.size <= limit {
@@ -144,14 +105,14 @@ proof fn rivals_have_positions(setting: Setting, offers: [Offer], limit: Int, ad
 }
 
 // What the selection calls a gain is how much shorter the total really is.
-proof fn gain_is_true(setting: Setting, offers: [Offer], saved: [Length], picks: [Int]) {
-  require setting.is_priced(offers, saved), setting.are_gapless(offers)
+proof fn gain_is_true(setting: Setting, offers: [Offer], picks: [Int]) {
+  require are_priced(setting, offers), are_gapless(setting, offers)
   require every pick in picks { 0 <= pick < offers.size }
   claim setting.total_with(prefixes_at(offers, picks))
     == setting.total_with([])
-      - selection.gain_of(ranges_of(offers), saved, picks, selection.no_saving)
+      - selection.gain_of(ranges_of(offers), setting.saved, picks, selection.no_saving)
 
-  Setting { sorted, agreed, options, .. } = setting
+  Setting { sorted, agreed, saved, options, .. } = setting
   added = prefixes_at(offers, picks)
   ranges = ranges_of(offers)
   prove every at in 0..saved.size {
@@ -197,21 +158,20 @@ proof fn totals_ignore_identifier_order(
 proof fn picks_carry_over(
   setting: Setting,
   offers: [Offer],
-  saved: [Length],
   picks: [Int],
   limit: Int,
   added: [Prefix],
 ) {
-  require setting.is_priced(offers, saved),
-    setting.are_gapless(offers),
+  require are_priced(setting, offers),
+    are_gapless(setting, offers),
     limit >= 0,
     every pick in picks { 0 <= pick < offers.size }
   require is_permutation(added, prefixes_at(offers, picks))
-  require selection.all_pay(ranges_of(offers), saved, picks, selection.no_saving)
+  require selection.all_pay(ranges_of(offers), setting.saved, picks, selection.no_saving)
   require every rival: Choice {
     if rival.is_among(offers.size) and rival.picks.size <= limit {
-      selection.gain_of(ranges_of(offers), saved, rival.picks, selection.no_saving)
-        <= selection.gain_of(ranges_of(offers), saved, picks, selection.no_saving)
+      selection.gain_of(ranges_of(offers), setting.saved, rival.picks, selection.no_saving)
+        <= selection.gain_of(ranges_of(offers), setting.saved, picks, selection.no_saving)
     }
   }
 
@@ -226,13 +186,13 @@ proof fn picks_carry_over(
 
   picked = prefixes_at(offers, picks)
   total_ignores_prefix_order(setting, added, picked)
-  gain_is_true(setting, offers, saved, picks)
+  gain_is_true(setting, offers, picks)
   prove every at in 0..added.size {
     setting.total_with(added) < setting.total_with(added.without(at))
   } by {
     if picked.find(added[at]) is some(same) {
       prove is_permutation(added.without(at), picked.without(same))
-      gain_is_true(setting, offers, saved, picks.without(same))
+      gain_is_true(setting, offers, picks.without(same))
     }
   }
 
@@ -241,6 +201,6 @@ proof fn picks_carry_over(
       setting.total_with(added) <= setting.total_with(prefixes_at(offers, rival.picks))
     }
   } by {
-    gain_is_true(setting, offers, saved, rival.picks)
+    gain_is_true(setting, offers, rival.picks)
   }
 }
