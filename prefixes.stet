@@ -8,19 +8,21 @@ pub module
 must not panic
 must terminate
 
-part proofs/candidates, proofs/gaps, proofs/labels, proofs/offers
+part proofs/candidates, proofs/gaps, proofs/offers
 
 import ./core/catalogue { Catalogue }
 import ./core/legend { can_write, has_namespace, plain_form, shortest_size }
-import ./core/naming { Namer, is_plain_label, max_label_size }
+import ./core/naming { max_label_size }
 import ./core/options
-import ./core/selection { Choice, Length, PricedRange }
+import ./core/selection { Choice, PricedRange }
 import ./core/tree { Branch, ends_at_boundary }
 import ./core/web_schemes { is_web_scheme }
+import ./steps/candidates { candidate_branches, has_every_candidate }
+import ./steps/labels { all_fit, are_all_different, labels_for }
 import ./steps/setting { Setting }
 import ./terms {
   all_shorten, are_distinct, are_unlike, beats_any_one, is_candidate, is_free, is_labeled_candidate,
-  is_made_up, is_rightly_labeled, is_scheme, known_label, splits_a_namespace, total_length,
+  is_rightly_labeled, known_label, splits_a_namespace, total_length,
 }
 
 pub type Options = options.Options
@@ -260,8 +262,7 @@ fn best_without_gaps(setting: Setting, offers: [Offer], limit: Size) -> List<Pre
   added
 }
 
-// Labels each candidate that might pay for itself, and returns them in the tree's order. They're
-// all labeled before any is picked, so that the selection works with their true lengths.
+// Returns an offer for each candidate that might pay for itself, in the tree's order.
 fn offers_for(setting: Setting, agreed_legend: Legend) -> List<Offer> {
   proved require agreed_legend.declares_exactly(setting.agreed)
   claim every offer in result { offer.is_fair(setting) }
@@ -270,110 +271,10 @@ fn offers_for(setting: Setting, agreed_legend: Legend) -> List<Offer> {
   claim leaves_none_out(setting, result)
 
   branches = candidate_branches(setting, agreed_legend)
-  schemes = schemes_of(setting.sorted)
-  known = known_labels(setting, agreed_legend, schemes)
-  namer = Namer.new(setting.options.boundaries, reserved_labels(setting, agreed_legend, schemes))
-  labels = labels_for(setting, branches, known, namer)
-
-  proof labels_differ(setting, branches, labels, known)
+  labels = labels_for(setting, agreed_legend, branches)
   offers = paying_offers(setting, branches, labels)
   proof none_is_left_out(setting, branches, labels, offers)
   offers
-}
-
-// Returns the longest shared beginnings and the catalogued namespaces, in the tree's order. It
-// leaves out those that are agreed, or would split a namespace that has to be kept whole.
-fn candidate_branches(setting: Setting, agreed_legend: Legend) -> List<Branch> {
-  proved require agreed_legend.declares_exactly(setting.agreed)
-  claim every branch in result {
-    setting.allows(branch.namespace) and branch.is_range_in(setting.sorted)
-  }
-
-  claim tree.are_in_tree_order(result) and result.all_distinct(branch => branch.namespace)
-  claim has_every_candidate(setting, result)
-
-  Setting { sorted, catalogue, options, .. } = setting
-  var branches = tree.branches(sorted, options.boundaries)
-  branches.retain(branch => not catalogue.has_namespace(branch.namespace))
-  if options.keep_namespaces_whole {
-    branches.retain(branch => not catalogue.encloses(branch.namespace, options.boundaries))
-  }
-
-  prove branches.all_distinct(branch => branch.namespace)
-  prove every branch in branches {
-    not has_namespace(catalogue.entries, branch.namespace)
-      and not splits_a_namespace(branch.namespace, catalogue.entries, options)
-  }
-
-  prove every namespace: Text {
-    if setting.could_use(namespace) and not has_namespace(catalogue.entries, namespace) {
-      any branch in branches { branch.namespace == namespace }
-    }
-  }
-
-  branches.append(catalogue.branches(sorted, options.boundaries))
-  prove branches.all_distinct(branch => branch.namespace)
-  prove has_every_candidate(setting, branches)
-  prove every namespace: Text {
-    agreed_legend.has_namespace(namespace) == has_namespace(setting.agreed, namespace)
-  } by {
-    legend.namespace_is_declared(agreed_legend, setting.agreed, namespace)
-  }
-
-  branches.retain(branch => not agreed_legend.has_namespace(branch.namespace))
-  prove every branch in branches { setting.allows(branch.namespace) }
-  tree.in_tree_order(branches, proof_only(sorted))
-}
-
-// Returns each branch's known label. If it has none, one is made up, unless it couldn't pay even
-// with its plain name.
-fn labels_for(
-  setting: Setting,
-  branches: [Branch],
-  known: Map<Text, Text>,
-  take namer: Namer,
-) -> List<Text?> {
-  proved require every branch in branches { branch.start <= branch.end <= setting.saved.size }
-  claim result.size == branches.size and are_made_up_once(result, branches, known)
-  claim every at, branch in branches {
-    result[at] is not none or setting.gain_for(branch, (old namer).name(branch.namespace).size) <= 0
-  }
-
-  claim every at, branch in branches { is_label_for(branch, result[at], known, old namer) }
-
-  // Of those that have the same name, the one that would gain the most with it gets it.
-  var ranking = List<(i128, Size)>()
-  for at, branch in branches {
-    invariant every entry in ranking { entry.1 < at and not known.has(branches[entry.1].namespace) }
-    invariant every done in 0..at {
-      known.has(branches[done].namespace)
-        or setting.gain_for(branches[done], namer.name(branches[done].namespace).size) <= 0
-        or any entry in ranking { entry.1 == done }
-    }
-
-    if known.has(branch.namespace) { continue }
-    name = namer.name(branch.namespace)
-    potential = setting.price(branch, name.size).gain_alone(setting.saved)
-    if potential > 0 { ranking.push((-potential, at)) }
-  }
-
-  ranking.sort()
-
-  var labels: List<Text?> = branches.map(branch => copy known.get(branch.namespace))
-  for (_, at) in ranking {
-    invariant every i, branch in branches {
-      is_label_for(branch, labels[i], known, old namer)
-        and if labels[i] is some(label) { known.has(branch.namespace) or namer.has_taken(label) }
-    }
-
-    invariant every label: Text {
-      if (old namer).has_taken(label) { namer.has_taken(label) }
-    }
-
-    labels[at] = namer.label(branches[at].namespace)
-  }
-
-  labels
 }
 
 // Returns an offer for each branch that would pay for itself with its label.
@@ -402,60 +303,4 @@ fn paying_offers(setting: Setting, branches: [Branch], labels: [Text?]) -> List<
   }
 
   offers
-}
-
-// These are in lower case. No new label may be one, since a person would take a short form such as
-// "doi:182" for an identifier such as "doi:10.1000/182".
-fn schemes_of(identifiers: [Str]) -> Set<Text> {
-  claim are_schemes(result, identifiers)
-
-  var schemes = Set<Text>()
-  for identifier in identifiers {
-    if identifier.cut(':') is (scheme, some(_)) { schemes.add(scheme.lower_ascii()) }
-  }
-
-  schemes
-}
-
-// Returns the first free label of each catalogued namespace that has one.
-fn known_labels(setting: Setting, agreed_legend: Legend, schemes: Set<Text>) -> Map<Text, Text> {
-  proved require agreed_legend.declares_exactly(setting.agreed)
-    and are_schemes(schemes, setting.sorted)
-  claim every namespace: Text { result.get(namespace) == setting.known_label(namespace) }
-
-  var known = Map<Text, Text>()
-  for at, entry in setting.catalogue.entries {
-    invariant every namespace: Text {
-      known.get(namespace)
-        == known_label(namespace, setting.sorted, setting.agreed, setting.catalogue.entries[..at])
-    }
-
-    is_taken =
-      agreed_legend.namespace(entry.label) is not none or schemes.has(entry.label.lower_ascii())
-    prove is_taken != is_free(entry.label, setting.sorted, setting.agreed)
-    if not is_taken and not known.has(entry.namespace) { known[entry.namespace] = entry.label }
-  }
-
-  known
-}
-
-// Returns the labels that mustn't be made up. A made-up label is in lower case.
-fn reserved_labels(setting: Setting, agreed_legend: Legend, take schemes: Set<Text>) -> Set<Text> {
-  proved require agreed_legend.declares_exactly(setting.agreed)
-    and are_schemes(schemes, setting.sorted)
-  claim every label: Text {
-    if is_plain_label(label) and not result.has(label) { may_make_up(setting, label) }
-  }
-
-  var reserved = schemes
-  reserved.extend(agreed_legend.prefixes().map(prefix => prefix.label.lower_ascii()))
-  reserved.extend(setting.catalogue.entries.map(entry => entry.label.lower_ascii()))
-
-  // Without these steps, the claim takes a long search to prove.
-  prove every prefix in setting.agreed { reserved.has(prefix.label.lower_ascii()) }
-  prove every label: Text {
-    if is_plain_label(label) { label.lower_ascii() == label }
-  }
-
-  reserved
 }

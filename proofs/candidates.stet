@@ -19,14 +19,6 @@ spec fn are_offered(
   }
 }
 
-spec fn has_every_candidate(setting: Setting, branches: [Branch]) -> Bool {
-  every namespace: Text {
-    if setting.could_use(namespace) {
-      any branch in branches { branch.namespace == namespace }
-    }
-  }
-}
-
 // Each candidate is offered, or wouldn't pay with the longest label that it might get.
 spec fn leaves_none_out(setting: Setting, offers: [Offer]) -> Bool {
   every namespace: Text {

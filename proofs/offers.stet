@@ -31,12 +31,6 @@ spec fn Offer.is_from(self, branches: [Branch], labels: [Text?], options: Option
   }
 }
 
-spec fn are_all_different(labels: [Text?]) -> Bool {
-  every j in 0..labels.size {
-    every i in 0..j { labels[i] is none or labels[i] != labels[j] }
-  }
-}
-
 spec fn are_in_order(offers: [Offer]) -> Bool {
   every j in 0..offers.size {
     every i in 0..j { tree.precedes(offers[i].branch(), offers[j].branch()) }
@@ -152,6 +146,15 @@ proof fn totals_ignore_identifier_order(
   prove every at in 0..added.size {
     total_length(identifiers, agreed + added.without(at), options)
       == total_length(sorted, agreed + added.without(at), options)
+  }
+}
+
+proof fn labels_ignore_identifier_order(setting: Setting, identifiers: [Text], namespace: Str) {
+  require is_permutation(setting.sorted, identifiers)
+  claim setting.known_label(namespace)
+    == known_label(namespace, identifiers, setting.agreed, setting.catalogue.entries)
+  claim every label: Text {
+    is_free(label, setting.sorted, setting.agreed) == is_free(label, identifiers, setting.agreed)
   }
 }
 

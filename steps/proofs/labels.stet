@@ -1,8 +1,8 @@
-// Why each offer has the right label, and no two have the same one.
+// Why each candidate has the right label, and no two have the same one.
 //
 // A known label has one meaning in the catalogue, and the namer is never allowed to make one up.
 
-part of prefixes
+part of labels
 
 spec fn may_make_up(setting: Setting, label: Str) -> Bool {
   is_free(label, setting.sorted, setting.agreed)
@@ -36,21 +36,6 @@ spec fn are_made_up_once(labels: [Text?], branches: [Branch], known: Map<Text, T
   }
 }
 
-// The branch has its right label, or has none and wouldn't pay with the longest that it might get.
-spec fn fits(setting: Setting, branch: Branch, label: Text?) -> Bool {
-  if label is some(text) {
-    setting.is_rightly_labeled(Prefix { label: text, namespace: branch.namespace })
-  } else {
-    branch.start <= branch.end <= setting.saved.size
-      and setting.gain_for(branch, setting.label_size(branch.namespace)) <= 0
-  }
-}
-
-spec fn all_fit(setting: Setting, branches: [Branch], labels: [Text?]) -> Bool {
-  labels.size == branches.size
-    and every at, branch in branches { fits(setting, branch, labels[at]) }
-}
-
 proof fn labels_differ(
   setting: Setting,
   branches: [Branch],
@@ -62,13 +47,4 @@ proof fn labels_differ(
   require every namespace: Text { known.get(namespace) == setting.known_label(namespace) }
   require all_fit(setting, branches, labels), are_made_up_once(labels, branches, known)
   claim are_all_different(labels)
-}
-
-proof fn labels_ignore_identifier_order(setting: Setting, identifiers: [Text], namespace: Str) {
-  require is_permutation(setting.sorted, identifiers)
-  claim setting.known_label(namespace)
-    == known_label(namespace, identifiers, setting.agreed, setting.catalogue.entries)
-  claim every label: Text {
-    is_free(label, setting.sorted, setting.agreed) == is_free(label, identifiers, setting.agreed)
-  }
 }
