@@ -1,23 +1,6 @@
 // Why no candidate that's worth having is overlooked.
 
-part of prefixes
-
-// Each branch is offered, if it has a label and pays with it.
-spec fn are_offered(
-  setting: Setting,
-  branches: [Branch],
-  labels: [Text?],
-  offers: [Offer],
-) -> Bool {
-  require branches.size == labels.size,
-    every branch in branches { branch.start <= branch.end <= setting.saved.size }
-
-  every at in 0..branches.size {
-    if labels[at] is some(label) and setting.gain_for(branches[at], label.size) > 0 {
-      any offer in offers { offer.branch() == branches[at] }
-    }
-  }
-}
+part of pipeline
 
 // Each candidate is offered, or wouldn't pay with the longest label that it might get.
 spec fn leaves_none_out(setting: Setting, offers: [Offer]) -> Bool {

@@ -3,7 +3,7 @@
 // A rival either lacks the offer, and is no better than the search that skipped it, or has it, and
 // is no better than the search that took it as agreed.
 
-part of prefixes
+part of choice
 
 // It can write every identifier that begins with its namespace.
 spec fn is_gapless(prefix: Prefix, identifiers: [Str]) -> Bool {
