@@ -47,6 +47,7 @@ pub type Legend {
   namespaces: Map<Text, Text>,
   // The labels to write for each namespace.
   labels: Map<Text, Labels>,
+  // Where to cut an identifier, to look its beginnings up in labels.
   index: NamespaceIndex,
   // The order in which each size of namespace was first declared, which settles ties.
   ranks: Map<Size, Size>,
@@ -123,6 +124,7 @@ fn Legend.check(self, prefix: Prefix) fails PrefixError {
   }
 }
 
+// Declares a prefix that has been checked, and whose namespace is in the index already.
 fn Legend.record(edit self, prefix: Prefix) {
   proved require @can_declare(prefix) and @index.has(prefix.namespace)
   claim @namespace(prefix.label) == prefix.namespace and identical(@index, old @index)
@@ -174,12 +176,15 @@ internal fn Legend.any_namespace_of(self, text: Str, passes: pure fn(Str) -> Boo
     utf8_match(text, namespace, 0)
   }
 
-  for size in @index.sizes_to_try(text) {
+  sizes = @index.sizes_to_try(text)
+  for at in 0..sizes.count() {
     invariant every namespace, _ in @labels {
-      if text.starts_with(namespace) and passes(namespace) { _rest.remaining().has(namespace.size) }
+      if text.starts_with(namespace) and passes(namespace) {
+        sizes.joined()[at..].has(namespace.size)
+      }
     }
 
-    beginning = text.slice(0, size) else continue
+    beginning = text.slice(0, sizes.at(at)) else continue
     if passes(beginning) and @has_namespace(beginning) { return true }
   }
 
@@ -204,7 +209,8 @@ pub fn Legend.shorten(self, identifier: Str) -> Text {
   var best_label: Str? = none, cut = 0
 
   // The longest go first, so that few of the namespaces around them need to be looked up.
-  for size in @index.sizes_to_try(identifier) {
+  sizes = @index.sizes_to_try(identifier)
+  for at in reverse 0..sizes.count() {
     invariant if best_label is some(label) {
       @namespaces.get(label) is some(namespace)
         and namespace.size == cut
@@ -216,11 +222,12 @@ pub fn Legend.shorten(self, identifier: Str) -> Text {
     }
 
     invariant every label, namespace in @namespaces {
-      if can_write(identifier, label, namespace) and not _rest.remaining().has(namespace.size) {
+      if can_write(identifier, label, namespace) and sizes.joined()[at..].has(namespace.size) {
         best_size <= label.size + 1 + identifier.size - namespace.size
       }
     }
 
+    size = sizes.at(at)
     if identifier.size - size >= best_size { continue }
     namespace = identifier.slice(0, size) else continue
     remainder = identifier[size..]

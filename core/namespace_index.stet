@@ -42,10 +42,10 @@ pub fn NamespaceIndex.add_all(edit self, namespaces: [Str]) {
   @long_namespaces.add_all(long)
 }
 
-// Gives the size of each namespace that the text begins with, and some others, largest first.
+// Returns the size of each namespace that the text begins with, and others, in ascending order.
 pub fn NamespaceIndex.sizes_to_try(self, text: Str) -> Sizes {
   claim every namespace: Text {
-    if @has(namespace) and text.starts_with(namespace) { result.remaining().has(namespace.size) }
+    if @has(namespace) and text.starts_with(namespace) { result.joined().has(namespace.size) }
   }
 
   Sizes {
@@ -56,25 +56,20 @@ pub fn NamespaceIndex.sizes_to_try(self, text: Str) -> Sizes {
 
 fn is_long(text: Str) -> Bool { text.size > longest_short_namespace }
 
-// Both lists are read from the end. They aren't joined, so that most searches allocate nothing.
+// Two lists that are read as one. They aren't joined, so that most searches allocate nothing. Nor
+// is this an Iterator, since `stet add` would warn users that each loop over it may not end.
 pub type Sizes { short: [Size], long: List<Size> }
 
-pub Sizes is Iterator {
-  fn next(edit self) -> Size? {
-    claim if result is some(size) {
-      (old self).remaining() == [size] + @remaining()
-    } else {
-      (old self).remaining().is_empty() and @remaining().is_empty()
-    }
+pub fn Sizes.count(self) -> Int { @short.size + @long.size }
 
-    if @long.pop() is some(size) { return size }
-    size = try @short.last()
-    @short = @short[..@short.size - 1]
-    size
-  }
+pub fn Sizes.at(self, at: Int) -> Size {
+  proved require 0 <= at < @count()
+  claim result == @joined()[at]
+
+  if at < @short.size { @short[at] } else { @long[at - @short.size] }
 }
 
-pub spec fn Sizes.remaining(self) -> [Size] { (@short + @long).reversed() }
+pub spec fn Sizes.joined(self) -> [Size] { @short + @long }
 
 pub spec fn NamespaceIndex.has(self, namespace: Str) -> Bool {
   if namespace.size > longest_short_namespace {
