@@ -111,7 +111,7 @@ pub fn Legend.declare(edit self, prefix: Prefix) fails PrefixError {
   }
 
   @check(prefix)
-  @index.add_all([prefix.namespace])
+  @index.add(prefix.namespace)
   @record(prefix)
 }
 
@@ -176,15 +176,13 @@ internal fn Legend.any_namespace_of(self, text: Str, passes: pure fn(Str) -> Boo
     utf8_match(text, namespace, 0)
   }
 
-  sizes = @index.sizes_to_try(text)
-  for at in 0..sizes.count() {
+  sizes = @index.sizes_to_try(text).all()
+  for at, size in sizes {
     invariant every namespace, _ in @labels {
-      if text.starts_with(namespace) and passes(namespace) {
-        sizes.joined()[at..].has(namespace.size)
-      }
+      if text.starts_with(namespace) and passes(namespace) { sizes[at..].has(namespace.size) }
     }
 
-    beginning = text.slice(0, sizes.at(at)) else continue
+    beginning = text.slice(0, size) else continue
     if passes(beginning) and @has_namespace(beginning) { return true }
   }
 
@@ -209,8 +207,8 @@ pub fn Legend.shorten(self, identifier: Str) -> Text {
   var best_label: Str? = none, cut = 0
 
   // The longest go first, so that few of the namespaces around them need to be looked up.
-  sizes = @index.sizes_to_try(identifier)
-  for at in reverse 0..sizes.count() {
+  sizes = @index.sizes_to_try(identifier).all()
+  for at, size in reverse sizes {
     invariant if best_label is some(label) {
       @namespaces.get(label) is some(namespace)
         and namespace.size == cut
@@ -222,12 +220,11 @@ pub fn Legend.shorten(self, identifier: Str) -> Text {
     }
 
     invariant every label, namespace in @namespaces {
-      if can_write(identifier, label, namespace) and sizes.joined()[at..].has(namespace.size) {
+      if can_write(identifier, label, namespace) and sizes[at..].has(namespace.size) {
         best_size <= label.size + 1 + identifier.size - namespace.size
       }
     }
 
-    size = sizes.at(at)
     if identifier.size - size >= best_size { continue }
     namespace = identifier.slice(0, size) else continue
     remainder = identifier[size..]
@@ -270,17 +267,17 @@ data Labels {
   // The shortest.
   best: Text,
   // The shortest of the others, apart from the web schemes. It's written where the best would make
-  // the form look like a web address.
-  spare: Text?,
+  // the form look like a web address. Few namespaces have one, so it's boxed to keep the map small.
+  spare: Box<Text>?,
 }
 
 fn Labels.add(edit self, label: Str) {
   if label.size < @best.size {
-    if not is_web_scheme(@best) { @spare = @best }
+    if not is_web_scheme(@best) { @spare = Box.of(@best) }
     @best = label
   } else if not is_web_scheme(label) {
     if @spare is some(spare) and spare.size <= label.size { return }
-    @spare = label
+    @spare = Box.of(label)
   }
 }
 

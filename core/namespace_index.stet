@@ -18,7 +18,21 @@ pub fn NamespaceIndex.new() -> NamespaceIndex {
   NamespaceIndex { short_sizes: [], long_namespaces: Trie.new() }
 }
 
-// Long namespaces are quicker to find if they were added together, and not one at a time.
+pub fn NamespaceIndex.add(edit self, namespace: Str) {
+  claim @has(namespace)
+  claim every other: Text {
+    if (old self).has(other) { @has(other) }
+  }
+
+  if is_long(namespace) {
+    @long_namespaces.add(namespace)
+  } else if not @short_sizes.has(namespace.size) {
+    @short_sizes.push(namespace.size)
+    @short_sizes.sort()
+  }
+}
+
+// Long namespaces are quicker to find if the trie gets them together, and not one at a time.
 pub fn NamespaceIndex.add_all(edit self, namespaces: [Str]) {
   claim every namespace in namespaces { @has(namespace) }
   claim every other: Text {
@@ -27,16 +41,9 @@ pub fn NamespaceIndex.add_all(edit self, namespaces: [Str]) {
 
   var long = List<Str>()
   for at, namespace in namespaces {
-    invariant every done in namespaces[..at] {
-      if is_long(done) { long.has(done) } else { @short_sizes.has(done.size) }
-    }
+    invariant every done in namespaces[..at] { long.has(done) or @has(done) }
 
-    if is_long(namespace) {
-      long.push(namespace)
-    } else if not @short_sizes.has(namespace.size) {
-      @short_sizes.push(namespace.size)
-      @short_sizes.sort()
-    }
+    if is_long(namespace) { long.push(namespace) } else { @add(namespace) }
   }
 
   @long_namespaces.add_all(long)
@@ -45,31 +52,24 @@ pub fn NamespaceIndex.add_all(edit self, namespaces: [Str]) {
 // Returns the size of each namespace that the text begins with, and others, in ascending order.
 pub fn NamespaceIndex.sizes_to_try(self, text: Str) -> Sizes {
   claim every namespace: Text {
-    if @has(namespace) and text.starts_with(namespace) { result.joined().has(namespace.size) }
+    if @has(namespace) and text.starts_with(namespace) { result.all().has(namespace.size) }
   }
 
-  Sizes {
-    short: @short_sizes,
-    long: if is_long(text) { @long_namespaces.sizes_in(text) } else { [] },
-  }
+  if not is_long(text) { return :borrowed(@short_sizes) }
+  :owned(@short_sizes + @long_namespaces.sizes_in(text))
 }
 
 fn is_long(text: Str) -> Bool { text.size > longest_short_namespace }
 
-// Two lists that are read as one. They aren't joined, so that most searches allocate nothing. Nor
-// is this an Iterator, since `stet add` would warn users that each loop over it may not end.
-pub type Sizes { short: [Size], long: List<Size> }
+// Most texts are too short for a long namespace, and needn't have the sizes copied.
+pub type Sizes = borrowed([Size]) | owned(List<Size>)
 
-pub fn Sizes.count(self) -> Int { @short.size + @long.size }
-
-pub fn Sizes.at(self, at: Int) -> Size {
-  proved require 0 <= at < @count()
-  claim result == @joined()[at]
-
-  if at < @short.size { @short[at] } else { @long[at - @short.size] }
+pub fn Sizes.all(self) -> [Size] {
+  match self {
+    :borrowed(sizes) => sizes
+    :owned(sizes) => sizes
+  }
 }
-
-pub spec fn Sizes.joined(self) -> [Size] { @short + @long }
 
 pub spec fn NamespaceIndex.has(self, namespace: Str) -> Bool {
   if namespace.size > longest_short_namespace {

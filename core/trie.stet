@@ -29,7 +29,7 @@ pub fn Trie.new() -> Trie {
   Trie { paths: [first], forks: Map() }
 }
 
-fn Trie.add(edit self, key: Str) {
+pub fn Trie.add(edit self, key: Str) {
   claim @has(key)
   claim every other: Text {
     if (old self).has(other) { @has(other) }

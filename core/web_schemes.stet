@@ -2,25 +2,27 @@
 //
 // The claims spell the schemes out again, here and elsewhere, so that they don't share a slip.
 
+const http = "http"
+const https = "https"
+const http_start = "{http}://"
+const https_start = "{https}://"
+
 // Whether a short form with this label could look like a web address.
 pub fn is_web_scheme(label: Str) -> Bool {
   claim result == (label == "http" or label == "https")
 
-  after_web_scheme(label) == ""
+  label == http or label == https
 }
 
 pub fn is_web_address(text: Str) -> Bool {
   claim result == (text.starts_with("http://") or text.starts_with("https://"))
 
-  after_web_scheme(text) is some(rest) and rest.starts_with("://")
+  text.starts_with(http_start) or text.starts_with(https_start)
 }
 
 // Whether it's a web address with nothing after its two slashes.
 pub fn is_empty_web_address(text: Str) -> Bool {
   claim result == (text == "http://" or text == "https://")
 
-  after_web_scheme(text) == "://"
+  text == http_start or text == https_start
 }
-
-// The longer scheme has to be tried first, since it begins with the other.
-fn after_web_scheme(text: Str) -> Str? { text.strip_prefix("https") else text.strip_prefix("http") }
