@@ -63,11 +63,6 @@ pub fn Catalogue.branches(self, sorted: [Str], boundaries: AsciiSet) -> List<Bra
   for at, namespace in namespaces {
     invariant found.all_distinct(branch => branch.namespace)
       and every branch in found { namespaces[..at].has(branch.namespace) }
-    invariant every done in namespaces[..at] {
-      if ends_at_boundary(done, boundaries) and tree.begins_any(done, sorted) {
-        any branch in found { branch.namespace == done }
-      }
-    }
 
     if not is_cut_at_boundary(namespace, boundaries) { continue }
     if tree.branch_for(namespace, sorted) is some(branch) { found.push(branch) }

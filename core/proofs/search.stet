@@ -343,8 +343,9 @@ proof fn choice_is_sound(problem: Problem, fork: Fork, floor: Int, plan: Plan, s
       under_is_inside(problem.ranges, problem.saved.size, top, top)
     }
 
-    // A top that saved less than the floor would have lost to the rest by themselves.
     gain_with_top(problem, floor, top, rest)
+
+    // A top that saved less than the floor would have lost to the rest by themselves.
     prove floor <= saving and problem.gain(rest, floor) < plan.gain
 
     picks = [top] + rest
